@@ -1,0 +1,63 @@
+// The story of one agent's shift.
+import ./clauses { rest_needed }
+import ./people { Agent }
+import ./shift { Connection, Seat, Span }
+
+pub type AgentStatus = idle | busy | offline
+
+pub type Desk {
+  pub readonly agent: Agent,
+  pub readonly outages: List<Span>,
+  pub readonly connections: List<Connection> = [],
+}
+  // An agent holds one call at a time.
+  claim every later in 0..@connections.size {
+    every earlier in 0..later {
+      @connections[earlier].span.to <= @connections[later].span.from
+    }
+  }
+  // An agent who is offline holds none.
+  claim every connection in @connections { is_clear(@outages, connection.span) }
+  claim every connection in @connections { connection.span.from < connection.span.to }
+
+pub spec fn is_clear(outages: [Span], span: Span) -> Bool {
+  every outage in outages { max(outage.from, span.from) >= min(outage.to, span.to) }
+}
+
+pub fn Desk.new(seat: Seat) -> Desk { Desk { agent: seat.agent, outages: seat.outages } }
+
+pub fn Desk.connect(edit self, connection: Connection) {
+  proved require connection.span.from < connection.span.to and is_clear(@outages, connection.span)
+  proved require every earlier in @connections { earlier.span.to <= connection.span.from }
+
+  @connections.push(connection)
+}
+
+// The last connection to have begun by this time.
+pub fn Desk.latest(self, time: Int) -> Connection? {
+  @connections.last_where(connection => connection.span.from <= time)
+}
+
+pub fn Desk.status_at(self, time: Int) -> AgentStatus {
+  if @latest(time) is some(connection) and time < connection.span.to { return :busy }
+  if @outages.any(outage => outage.has(time)) { :offline } else { :idle }
+}
+
+// How long it has been since the agent's last call. Everyone begins the shift rested.
+pub fn Desk.rest_at(self, time: Int) -> Int {
+  max(0, time - (@latest(time)?.span.to else -rest_needed))
+}
+
+// Returns as much of `wanted` as comes before the agent's line next drops.
+pub fn Desk.until_outage(self, wanted: Span) -> Span {
+  require wanted.from < wanted.to and @status_at(wanted.from) == :idle
+  claim result.from == wanted.from and result.from < result.to <= wanted.to
+  claim is_clear(@outages, result)
+
+  var to = wanted.to
+  for outage in @outages {
+    if wanted.from < outage.from < min(to, outage.to) { to = outage.from }
+  }
+
+  Span { from: wanted.from, to }
+}

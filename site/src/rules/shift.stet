@@ -1,0 +1,39 @@
+// What happens on a shift whatever the rules are: who rings, and whose line goes down. Times are in
+// seconds from the start of the shift.
+import ./people { Agent, Caller, Language, Topic }
+import ./places { Town }
+
+// The seconds from `from` up to, but not including, `to`.
+pub data Span { from: Int, to: Int }
+
+pub fn Span.has(self, time: Int) -> Bool { @from <= time < @to }
+
+// How many of its seconds come before `end`.
+pub fn Span.seconds_before(self, end: Int) -> Int { max(0, min(@to, end) - @from) }
+
+// `work` is how long a specialist would need. The caller hangs up once their waiting adds up to
+// their `patience`.
+pub data Call {
+  language: Language,
+  topic: Topic,
+  town: Town,
+  arrives: Int,
+  work: Int,
+  patience: Int,
+}
+
+pub fn Call.caller(self) -> Caller {
+  Caller { language: @language, topic: @topic, region: @town.region }
+}
+
+pub data Seat { agent: Agent, outages: List<Span> = [] }
+
+// The calls are in the order that they arrive.
+pub data Shift { length: Size, seats: List<Seat>, calls: List<Call> }
+
+// One stretch of talk between a caller and an agent, who are known by their places in the shift.
+// `waited` is the caller's wait when it began, and `rest` is the agent's rest. If the agent's line
+// drops, it ends early and has some `work_left`.
+pub data Connection { call: Size, agent: Size, span: Span, waited: Int, rest: Int, work_left: Int }
+
+pub fn Connection.is_cut_off(self) -> Bool { @work_left > 0 }
