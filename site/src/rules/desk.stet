@@ -19,6 +19,10 @@ pub type Desk {
   // An agent who is offline holds none.
   claim every connection in @connections { is_clear(@outages, connection.span) }
   claim every connection in @connections { connection.span.from < connection.span.to }
+  // The rest that a connection records is the real gap since the one before.
+  claim every at in 1..@connections.size {
+    @connections[at].rest == @connections[at].span.from - @connections[at - 1].span.to
+  }
 
 pub spec fn is_clear(outages: [Span], span: Span) -> Bool {
   every outage in outages { max(outage.from, span.from) >= min(outage.to, span.to) }
@@ -29,6 +33,9 @@ pub fn Desk.new(seat: Seat) -> Desk { Desk { agent: seat.agent, outages: seat.ou
 pub fn Desk.connect(edit self, connection: Connection) {
   proved require connection.span.from < connection.span.to and is_clear(@outages, connection.span)
   proved require every earlier in @connections { earlier.span.to <= connection.span.from }
+  proved require if @connections.last() is some(last) {
+    connection.rest == connection.span.from - last.span.to
+  }
 
   @connections.push(connection)
 }

@@ -4,7 +4,7 @@ import ./people { Agent, Caller, Language, Topic }
 import ./places { Town }
 
 // The seconds from `from` up to, but not including, `to`.
-pub data Span { from: Int, to: Int }
+pub data Span { from: Size, to: Size }
 
 pub fn Span.has(self, time: Int) -> Bool { @from <= time < @to }
 
@@ -17,7 +17,7 @@ pub data Call {
   language: Language,
   topic: Topic,
   town: Town,
-  arrives: Int,
+  arrives: Size,
   work: Int,
   patience: Int,
 }
@@ -34,6 +34,6 @@ pub data Shift { length: Size, seats: List<Seat>, calls: List<Call> }
 // One stretch of talk between a caller and an agent, who are known by their places in the shift.
 // `waited` is the caller's wait when it began, and `rest` is the agent's rest. If the agent's line
 // drops, it ends early and has some `work_left`.
-pub data Connection { call: Size, agent: Size, span: Span, waited: Int, rest: Int, work_left: Int }
+pub data Connection { call: Size, agent: Size, span: Span, waited: Size, rest: Int, work_left: Int }
 
 pub fn Connection.is_cut_off(self) -> Bool { @work_left > 0 }

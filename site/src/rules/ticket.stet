@@ -14,12 +14,25 @@ pub type Ticket { pub readonly call: Call, pub readonly connections: List<Connec
   claim every connection in @connections {
     @call.arrives <= connection.span.from < connection.span.to
   }
+  // The wait that a connection records is the time that the caller really spent in the queue.
+  claim every at, connection in @connections {
+    connection.waited == wait_after(@call, @connections[..at].last(), connection.span.from)
+  }
+
+spec fn wait_after(call: Call, previous: Connection?, time: Int) -> Int {
+  if previous is some(cut_off) {
+    cut_off.waited + time - cut_off.span.to
+  } else {
+    time - call.arrives
+  }
+}
 
 pub fn Ticket.new(call: Call) -> Ticket { Ticket { call } }
 
 pub fn Ticket.connect(edit self, connection: Connection) {
   proved require @call.arrives <= connection.span.from < connection.span.to
   proved require every earlier in @connections { earlier.span.to <= connection.span.from }
+  proved require connection.waited == wait_after(@call, @connections.last(), connection.span.from)
 
   @connections.push(connection)
 }
@@ -53,3 +66,5 @@ pub fn Ticket.status_at(self, time: Int) -> CallStatus {
 }
 
 pub fn Ticket.work_left(self) -> Int { @connections.last()?.work_left else @call.work }
+
+pub fn Ticket.is_over(self, time: Int) -> Bool { @status_at(time) is :finished | :abandoned }

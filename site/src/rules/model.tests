@@ -1,0 +1,116 @@
+// A slow, plain switchboard to compare the replay and the page with. It keeps a real queue and
+// counts every second as it goes by, where the replay works everything out from its connections.
+import ./clauses { Clause }
+import ./people { Agent }
+import ./shift { Call, Shift }
+
+pub data ModelCall {
+  waited: Int = 0,
+  work_left: Int,
+  has_hung_up: Bool = false,
+  agents: List<Int> = [],
+}
+
+pub data ModelAgent {
+  call: Int? = none,
+  talked: Int = 0,
+  rest: Int = 60,
+  calls_taken: Int = 0,
+  busy_seconds: Int = 0,
+  offline_seconds: Int = 0,
+}
+
+pub data Model {
+  calls: List<ModelCall>,
+  agents: List<ModelAgent>,
+  queue: List<Int> = [],
+  cut_offs: Int = 0,
+}
+
+// Plays the first `seconds` of the shift.
+pub fn Model.new(shift: Shift, clauses: [Clause], seconds: Int) -> Model {
+  var model = Model {
+    calls: shift.calls.map(call => ModelCall { work_left: call.work }),
+    agents: shift.seats.map(_ => ModelAgent {}),
+  }
+
+  for now in 0..seconds {
+    offline = shift.seats.map(seat => seat.outages.any(outage => outage.from <= now < outage.to))
+    model.age_queue(shift)
+    model.end_calls(shift, offline)
+    for index, call in shift.calls {
+      if call.arrives == now { model.queue.push(index) }
+    }
+
+    model.queue.sort()
+    for index in copy model.queue { model.offer(shift, clauses, offline, index) }
+    for index in 0..offline.size {
+      if offline[index] { model.agents[index].offline_seconds += 1 }
+      if model.agents[index].call is not none { model.agents[index].busy_seconds += 1 }
+    }
+  }
+
+  model
+}
+
+fn Model.age_queue(edit self, shift: Shift) {
+  var staying = List<Int>()
+  for index in @queue {
+    @calls[index].waited += 1
+    @calls[index].has_hung_up = @calls[index].waited == shift.calls[index].patience
+    if not @calls[index].has_hung_up { staying.push(index) }
+  }
+
+  @queue = staying
+}
+
+fn Model.end_calls(edit self, shift: Shift, offline: [Bool]) {
+  for index, seat in shift.seats {
+    edit agent = @agents[index]
+    agent.rest += 1
+    call = agent.call else continue
+    agent.talked += 1
+    done = agent.talked * 100 / seat.agent.skills.of(shift.calls[call].topic).pace
+    if done < @calls[call].work_left {
+      if not offline[index] { continue }
+      @calls[call].work_left -= done
+      @queue.push(call)
+      @cut_offs += 1
+    }
+
+    (agent.call, agent.talked, agent.rest) = (none, 0, 0)
+  }
+}
+
+fn Model.offer(edit self, shift: Shift, clauses: [Clause], offline: [Bool], call: Int) {
+  var pool = List<(Int, Int)>()
+  for index, agent in @agents {
+    if offline[index] or agent.call is not none { continue }
+    if may_take(
+      clauses,
+      shift.calls[call],
+      @calls[call].waited,
+      shift.seats[index].agent,
+      agent.rest,
+    ) {
+      pool.push((-agent.rest, index))
+    }
+  }
+
+  (_, chosen) = pool.min() else return
+  @agents[chosen].call = call
+  @agents[chosen].calls_taken += 1
+  @calls[call].agents.push(chosen)
+  @queue.retain(other => other != call)
+}
+
+fn may_take(clauses: [Clause], call: Call, waited: Int, agent: Agent, rest: Int) -> Bool {
+  for clause in clauses {
+    if (clause.language else call.language) != call.language { continue }
+    if (clause.topic else call.topic) != call.topic { continue }
+    if not clause.is_essential and waited >= clause.hold { continue }
+    if not clause.need.is_met(call.caller(), agent, rest) { return false }
+  }
+
+  true
+}

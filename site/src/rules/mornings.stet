@@ -1,0 +1,98 @@
+// Makes up a morning's calls and outages. The same seed always gives the same morning.
+import random { Rng }
+import ./people { Agent, Language, Line, Topic }
+import ./places { Town }
+import ./shift { Call, Seat, Shift, Span }
+
+pub const hour = 3600
+pub const shift_length = 3 * hour
+
+// Calls come at `quiet_rate` an hour as the shift begins and ends, and at `peak_rate` in the
+// middle. Half of them are about the `main_topic`. `weather` multiplies how often lines drop.
+pub table Morning | label: Str | quiet_rate: F64 | peak_rate: F64 | main_topic: Topic
+    | weather: F64 {
+  ordinary | "Ordinary Tuesday" | 70.0  | 150.0 | :claims   | 1.0
+  quiet    | "Quiet Sunday"     | 40.0  | 80.0  | :roadside | 1.0
+  renewals | "Renewal week"     | 120.0 | 180.0 | :billing  | 1.0
+  storm    | "Ice storm"        | 70.0  | 210.0 | :roadside | 3.0
+}
+
+table drops_an_hour(line: Line) -> F64 {
+  :fibre     => 0.1
+  :tower     => 0.5
+  :satellite => 1.4
+}
+
+const french_towns: List<Town> = [
+  :falher, :gravelbourg, :hearst, :maniwaki, :fermont, :roberval, :caraquet, :cheticamp,
+]
+
+const cree_towns: List<Town> = [:fort_chipewyan, :la_ronge, :norway_house, :fort_severn, :chisasibi]
+
+// Where the callers who speak this language ring from.
+pub fn towns_of(language: Language) -> List<Town> {
+  match language {
+    :english => Town.all
+    :french => french_towns
+    :cree => cree_towns
+  }
+}
+
+// The calls and each agent's outages have random numbers of their own, so a change to one agent
+// leaves the rest of the morning as it was.
+pub fn Morning.shift(self, seed: Int, team: [Agent]) -> Shift {
+  var seats = List<Seat>()
+  for index, agent in team {
+    rate = drops_an_hour(agent.line) * @weather
+    var outage_rng = random.stream(seed, index + 1)
+    seats.push(Seat { agent, outages: make_outages(edit outage_rng, rate) })
+  }
+
+  var call_rng = random.stream(seed, 0)
+  Shift { length: shift_length, seats, calls: @calls(edit call_rng) }
+}
+
+fn Morning.calls(self, edit rng: Rng) -> List<Call> {
+  var calls = List<Call>()
+  for time in 0..shift_length {
+    if rng.chance(@rate_at(time) / F64(hour)) { calls.push(@call(edit rng, time)) }
+  }
+
+  calls
+}
+
+fn Morning.rate_at(self, time: Int) -> F64 {
+  progress = F64(time) / F64(shift_length)
+  @quiet_rate + (@peak_rate - @quiet_rate) * 4.0 * progress * (1.0 - progress)
+}
+
+fn Morning.call(self, edit rng: Rng, arrives: Int) -> Call {
+  language: Language = match rng.below(100) {
+    0..=62 => :english
+    63..=90 => :french
+    else => :cree
+  }
+
+  other_topics = Topic.all.filter(topic => topic != @main_topic)
+  Call {
+    language,
+    topic: if rng.chance(0.5) { @main_topic } else { pick(edit rng, other_topics) },
+    town: pick(edit rng, towns_of(language)),
+    arrives,
+    work: rng.between(40, 170) + rng.between(40, 170),
+    patience: rng.between(30, 240) + rng.between(30, 360),
+  }
+}
+
+fn pick<T: Copy>(edit rng: Rng, items: [T]) -> T { items[rng.below(items.size)] }
+
+fn make_outages(edit rng: Rng, hourly_rate: F64) -> List<Span> {
+  var outages = List<Span>(), time = 0
+  loop {
+    gap = -F64(hour) / hourly_rate * (1.0 - rng.float()).ln()
+    from = time + gap.to_int_clamped(1, shift_length)
+    if from >= shift_length { return outages }
+    time = from + rng.between(90, 480)
+    outages.push(Span { from, to: time })
+  }
+}

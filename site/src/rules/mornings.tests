@@ -1,0 +1,24 @@
+import ./team { usual_team }
+
+test "a seed always gives the same morning, and another seed gives another" {
+  shift = Morning.ordinary.shift(1, usual_team)
+  expect Morning.ordinary.shift(1, usual_team) == shift
+  expect Morning.ordinary.shift(2, usual_team).calls != shift.calls
+}
+
+test "calls arrive in order, during the shift, at about the stated rate" {
+  morning = each(Morning.ordinary, Morning.quiet, Morning.renewals, Morning.storm)
+  times = morning.shift(each(1..4), usual_team).calls.map(call => call.arrives)
+  expect times == times.sorted() and times.all(time => 0 <= time < shift_length)
+  expected = morning.quiet_rate + 2.0 * morning.peak_rate
+  expect 0.8 * expected < F64(times.size) < 1.2 * expected
+}
+
+test "a better line drops less often, and changes nothing else" {
+  var team = copy usual_team
+  team[0].line = :fibre
+  before = Morning.storm.shift(1, usual_team)
+  after = Morning.storm.shift(1, team)
+  expect after.seats[0].outages.size < before.seats[0].outages.size
+  expect after.calls == before.calls and after.seats[1..] == before.seats[1..]
+}

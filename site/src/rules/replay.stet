@@ -1,0 +1,168 @@
+// Plays a shift under one list of clauses, a second at a time. The caller who rang first is served
+// first, by whichever agent in their pool has gone longest without a call.
+import ./clauses { Clause, allow }
+import ./desk { Desk }
+import ./shift { Connection, Shift, Span }
+import ./ticket { Ticket }
+
+// `now` is the second that's being played.
+pub type Replay {
+  pub readonly shift: Shift,
+  pub readonly clauses: List<Clause>,
+  pub readonly tickets: List<Ticket>,
+  pub readonly desks: List<Desk>,
+  pub readonly now: Size = 0,
+}
+  // Whatever the clauses are, they're tried on the same calls, agents and outages.
+  claim @tickets.size == @shift.calls.size and @desks.size == @shift.seats.size
+  claim every call, ticket in @tickets { ticket.call == @shift.calls[call] }
+  claim every agent, desk in @desks {
+    desk.agent == @shift.seats[agent].agent and desk.outages == @shift.seats[agent].outages
+  }
+  // The callers and the agents tell the same story.
+  claim every call, ticket in @tickets {
+    every made in ticket.connections {
+      made.call == call and made.agent < @desks.size and @desks[made.agent].connections.has(made)
+    }
+  }
+  claim every agent, desk in @desks {
+    every made in desk.connections {
+      made.agent == agent
+        and made.call < @tickets.size
+        and @tickets[made.call].connections.has(made)
+    }
+  }
+  claim every ticket in @tickets {
+    every made in ticket.connections { made.span.from <= @now }
+  }
+  // A call only goes to an agent who is in its pool.
+  claim every ticket in @tickets {
+    every made in ticket.connections {
+      allow(@clauses, ticket.call.caller(), made.waited, @desks[made.agent].agent, made.rest)
+    }
+  }
+  // Nobody is left waiting while an agent who may take their call is idle.
+  claim every time in 0..@now {
+    every ticket in @tickets {
+      every desk in @desks { not is_match(@clauses, ticket, desk, time) }
+    }
+  }
+
+pub fn Replay.new(shift: Shift, clauses: [Clause]) -> Replay {
+  claim result.shift == shift and result.clauses == clauses and result.now == shift.length
+
+  var replay = Replay {
+    shift,
+    clauses,
+    tickets: shift.calls.map(call => Ticket(call)),
+    desks: shift.seats.map(seat => Desk(seat)),
+  }
+
+  while replay.now < shift.length {
+    invariant replay.now <= shift.length
+
+    replay.play_until(min(replay.now + 60, shift.length))
+  }
+
+  replay
+}
+
+pub fn Replay.last_second(self) -> Int { @shift.length - 1 }
+
+pub fn Replay.can_offer(self, call: Size, agent: Size, time: Int) -> Bool {
+  is_match(@clauses, @tickets[call], @desks[agent], time)
+}
+
+fn is_match(clauses: [Clause], ticket: Ticket, desk: Desk, time: Int) -> Bool {
+  if desk.status_at(time) != :idle or ticket.status_at(time) != :waiting { return false }
+  allow(clauses, ticket.call.caller(), ticket.waited_by(time), desk.agent, desk.rest_at(time))
+}
+
+// Only a few calls are under way in any one minute, so it saves time to look at just those.
+fn Replay.play_until(edit self, end: Size) {
+  proved require @now <= end
+  claim @now == end
+
+  open = places_where(@tickets, ticket => ticket.call.arrives < end and not ticket.is_over(@now))
+  while @now < end {
+    invariant every call, ticket in @tickets {
+      open.has(call) or ticket.call.arrives >= end or ticket.is_over(@now)
+    }
+
+    @play_second(open.filter(call => @tickets[call].status_at(@now) == :waiting))
+  }
+}
+
+fn Replay.play_second(edit self, queue: [Size]) {
+  proved require every call, ticket in @tickets {
+    queue.has(call) or ticket.status_at(@now) != :waiting
+  }
+
+  claim @now == old @now + 1
+  claim every call, ticket in @tickets {
+    queue.has(call) or identical(ticket, (old @tickets)[call])
+  }
+
+  idle = places_where(@desks, desk => desk.status_at(@now) == :idle)
+  for at, call in queue {
+    invariant every other in 0..@tickets.size {
+      every agent in 0..@desks.size {
+        if @can_offer(other, agent, @now) { idle.has(agent) and queue[at..].has(other) }
+      }
+    }
+
+    pool = idle.filter(agent => @can_offer(call, agent, @now))
+    if pool.min_by(agent => -@desks[agent].rest_at(@now)) is some(agent) { @connect(call, agent) }
+  }
+
+  @now += 1
+}
+
+fn Replay.connect(edit self, call: Size, agent: Size) {
+  proved require call < @tickets.size and agent < @desks.size and @can_offer(call, agent, @now)
+  claim @tickets[call].status_at(@now) == :talking and @desks[agent].status_at(@now) == :busy
+  claim every other, ticket in @tickets {
+    other == call or identical(ticket, (old @tickets)[other])
+  }
+
+  claim every other, desk in @desks { other == agent or identical(desk, (old @desks)[other]) }
+
+  made = @connection(call, agent, @now)
+  @tickets[call].connect(made)
+  @desks[agent].connect(made)
+}
+
+// The agent's training sets how long the call takes. If their line drops first, what they got done
+// stays done.
+fn Replay.connection(self, call: Size, agent: Size, now: Int) -> Connection {
+  ticket = @tickets[call]
+  desk = @desks[agent]
+  work = ticket.work_left()
+  pace = desk.agent.skills.of(ticket.call.topic).pace
+  wanted = Span { from: now, to: now + max(1, (work * pace).ceil_div(100)) }
+  span = desk.until_outage(wanted)
+  work_left = max(0, work - (span.to - now) * 100 / pace)
+  Connection {
+    call,
+    agent,
+    span,
+    waited: ticket.waited_by(now),
+    rest: desk.rest_at(now),
+    work_left,
+  }
+}
+
+pub fn places_where<T>(items: [T], is_wanted: pure fn(T) -> Bool) -> List<Size> {
+  claim every place, item in items {
+    if is_wanted(item) { result.has(place) }
+  }
+
+  claim every place in result { place < items.size and is_wanted(items[place]) }
+
+  var places = List<Size>()
+  for place, item in items {
+    if is_wanted(item) { places.push(place) }
+  }
+
+  places
+}

@@ -1,0 +1,102 @@
+import ./model { Model }
+import ./mornings { Morning }
+import ./people { Language, Training }
+import ./samples { call_at, seat }
+import ./shift { Call, Seat }
+import ./team { usual_team }
+
+fn play(seats: List<Seat>, calls: List<Call>, clauses: List<Clause> = []) -> Replay {
+  Replay(Shift { length: 600, seats, calls }, clauses)
+}
+
+// Who each caller talked to, and when.
+fn talks(replay: Replay) -> List<Text> {
+  replay.tickets.map(
+    ticket => ticket.connections
+      .map(made => {
+        "{replay.desks[made.agent].agent.name} {made.span.from}-{made.span.to}"
+      })
+      .join(", ")
+  )
+}
+
+test "one agent takes calls one after another, the oldest first" {
+  replay = play([seat("Ada")], [call_at(0), call_at(5), call_at(5)])
+  expect talks(replay) == ["Ada 0-100", "Ada 100-200", "Ada 200-300"]
+}
+
+test "a call goes to the agent who has gone longest without one" {
+  replay = play([seat("Ada"), seat("Bo")], [call_at(0), call_at(1, work: 50), call_at(200)])
+  expect talks(replay) == ["Ada 0-100", "Bo 1-51", "Bo 200-300"]
+}
+
+test "a call overflows when the preference relaxes, and takes longer there" {
+  seats = [seat("Ada", claims: :basic), seat("Bo", claims: :untrained)]
+  clauses = [Clause { need: :specialist, hold: 30 }, Clause { need: :trained, hold: 90 }]
+  expect talks(play(seats, [call_at(0), call_at(0)], clauses)) == ["Ada 30-160", "Bo 90-270"]
+}
+
+test "a call that nobody may take waits or hangs up, and doesn't hold up the queue" {
+  calls = [call_at(0, language: :cree), call_at(1, patience: 400, language: :cree), call_at(2)]
+  replay = play([seat("Ada")], calls, [Clause { need: :language, is_essential: true, hold: 0 }])
+  expect talks(replay) == ["", "", "Ada 2-102"]
+  expect replay.tickets.map(ticket => ticket.status_at(599)) == [:waiting, :abandoned, :finished]
+}
+
+test "a caller whose patience runs out as an agent comes free has gone" {
+  replay = play([seat("Ada")], [call_at(0), call_at(0, patience: 100), call_at(0, patience: 101)])
+  expect talks(replay) == ["Ada 0-100", "", "Ada 100-200"]
+}
+
+test "a caller who is cut off keeps their place, and the work that was done" {
+  seats = [seat("Ada", outages: [Span { from: 40, to: 70 }])]
+  expect talks(play(seats, [call_at(0), call_at(10)])) == ["Ada 0-40, Ada 70-130", "Ada 130-230"]
+}
+
+test "a call that ends as the line drops isn't cut off" {
+  seats = [seat("Ada", outages: [Span { from: 100, to: 170 }])]
+  expect talks(play(seats, [call_at(0)])) == ["Ada 0-100"]
+}
+
+test "a shift can have no agents, or no calls" {
+  expect talks(play([], [call_at(0)])) == [""]
+  expect talks(play([seat("Ada")], [])).is_empty()
+}
+
+fn expect_same_as_model(shift: Shift, clauses: [Clause]) {
+  model = Model(shift, clauses, shift.length)
+  end = shift.length - 1
+  for index, ticket in Replay(shift, clauses).tickets {
+    expect ticket.connections.map(made => Int(made.agent)) == model.calls[index].agents
+    expect ticket.waited_by(end) == model.calls[index].waited
+    expect (ticket.status_at(end) == :abandoned) == model.calls[index].has_hung_up
+    expect (ticket.status_at(end) == :waiting) == model.queue.has(index)
+  }
+}
+
+// Short times make events fall on the same second.
+type Brief = Int where 1 <= it <= 40
+
+test "a crowded little shift plays as the model does" (
+  agents: List<(Language, Training, Brief, Brief)>,
+  callers: List<(Brief, Brief, Brief, Language)>,
+  clauses: List<Clause>,
+) {
+  seats =
+    agents.map(((language, claims, from, to)) => seat("", language, claims, [Span { from, to }]))
+  calls =
+    callers.map(((arrives, work, patience, language)) => call_at(arrives, work, patience, language))
+  expect_same_as_model(
+    Shift { length: 60, seats, calls: calls.sorted_by(call => call.arrives) },
+    clauses,
+  )
+}
+
+test "a whole ice storm plays as the model does" {
+  expect_same_as_model(Morning.storm.shift(1, usual_team), [
+    Clause { need: :language, is_essential: true },
+    Clause { need: :specialist, topic: :claims, hold: 45 },
+    Clause { need: :rested, hold: 20 },
+    Clause { need: :spare_cree, language: :english, hold: 120 },
+  ])
+}
