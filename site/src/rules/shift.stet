@@ -26,10 +26,12 @@ pub fn Call.caller(self) -> Caller {
   Caller { language: @language, topic: @topic, region: @town.region }
 }
 
+// No two of an agent's outages overlap.
 pub data Seat { agent: Agent, outages: List<Span> = [] }
 
 // The calls are in the order that they arrive.
 pub data Shift { length: Size, seats: List<Seat>, calls: List<Call> }
+  where calls.all(call => call.arrives < length)
 
 // One stretch of talk between a caller and an agent, who are known by their places in the shift.
 // `waited` is the caller's wait when it began, and `rest` is the agent's rest. If the agent's line
