@@ -11,7 +11,7 @@ pub const shift_length = 3 * hour
 // middle. Half of them are about the `main_topic`. `weather` multiplies how often lines drop.
 pub table Morning | label: Str | quiet_rate: F64 | peak_rate: F64 | main_topic: Topic
     | weather: F64 {
-  ordinary | "Ordinary Tuesday" | 70.0  | 150.0 | :claims   | 1.0
+  ordinary | "Ordinary Tuesday" | 70.0  | 160.0 | :claims   | 1.0
   quiet    | "Quiet Sunday"     | 40.0  | 80.0  | :roadside | 1.0
   renewals | "Renewal week"     | 120.0 | 180.0 | :billing  | 1.0
   storm    | "Ice storm"        | 70.0  | 210.0 | :roadside | 3.0

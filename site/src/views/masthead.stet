@@ -1,0 +1,24 @@
+import icons { Icon }
+import ../rules/mornings { Morning }
+import ../state/plan
+
+pub view Masthead() {
+  <header class="dark">
+    <span class="mark"><Icon name={icons.phone_forwarded}/></span>
+    <hgroup>
+      <h1>"Call Overflow Rule Builder"</h1>
+      <p>"Say who may take each call, loosen it as the caller waits, and replay the morning."</p>
+    </hgroup>
+    <div class="row">
+      <select aria-label="Morning" value={plan.morning} on.change={plan.set_morning(value)}>
+        for morning in Morning.all { <option value={morning.name}>{morning.label}</option> }
+      </select>
+      <button
+        data-tip="Make up another morning of this kind, for every draft"
+        on.click={plan.deal_new_calls()}
+      >
+        <Icon name={icons.dices}/>"New calls"
+      </button>
+    </div>
+  </header>
+}
