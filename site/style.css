@@ -11,8 +11,9 @@
   --paper: light-dark(#f6f2e9, #171b1b);
 }
 
-h2 { font-size: 1.25rem; }
-h3 { font-size: 1.1rem; }
+h2, h3 { font-family: var(--font-heading); }
+h2 { font-size: 1.3rem; }
+h3 { font-size: 1.15rem; }
 
 /* The rules stay beside the results, so that each edit can be seen to change them. */
 .app { display: grid; grid-template: auto minmax(0, 1fr) / minmax(0, 1fr); min-height: 100dvh; }
@@ -40,3 +41,5 @@ h3 { font-size: 1.1rem; }
   color: var(--foreground);
   font: 700 0.75rem var(--font-sans);
 }
+
+.token.locked { background: var(--foreground); color: var(--background); }

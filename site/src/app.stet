@@ -1,5 +1,6 @@
 // A page for drafting call overflow rules, and trying them on a made-up shift.
 import widgets/tooltips
+import ./views/clause_list { ClauseList }
 import ./views/draft_list { DraftList }
 import ./views/headline { Headline }
 import ./views/masthead { Masthead }
@@ -10,6 +11,7 @@ view Page() {
     <main class="workbench">
       <div class="rules">
         <DraftList/>
+        <ClauseList/>
       </div>
       <div class="results">
         <Headline/>

@@ -1,5 +1,5 @@
 // A draft is one attempt at the rules.
-import ./clauses { Clause }
+import ./clauses { Clause, Need }
 
 pub data Draft { name: Text, clauses: List<Clause> }
 
@@ -26,3 +26,17 @@ pub const examples: List<Draft> = [
   },
   Draft { name: "Anyone who's free", clauses: [own_language] },
 ]
+
+// A language clause begins as essential, and any other as a preference.
+pub fn Draft.add_clause(edit self, need: Need) {
+  @clauses.push(Clause { need, is_essential: need == :language })
+}
+
+// A place that's out of range is ignored, since another tab may have just removed the clause.
+pub fn Draft.set_clause(edit self, place: Size, clause: Clause) {
+  if place < @clauses.size { @clauses[place] = clause }
+}
+
+pub fn Draft.remove_clause(edit self, place: Size) {
+  if place < @clauses.size { @clauses.remove(place) }
+}

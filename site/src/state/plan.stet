@@ -1,4 +1,5 @@
 // The workspace, and the replay of its chosen draft.
+import ../rules/clauses { Clause, Need }
 import ../rules/load
 import ../rules/mornings { Morning }
 import ../rules/replay { Replay }
@@ -26,3 +27,9 @@ pub fn choose(place: Size) { @current.choose(place) }
 pub fn set_morning(kind: Morning) { @current.morning = kind }
 
 pub fn deal_new_calls() { @current.seed += 1 }
+
+pub fn add_clause(need: Need) { @current.draft().add_clause(need) }
+
+pub fn set_clause(place: Size, clause: Clause) { @current.draft().set_clause(place, clause) }
+
+pub fn remove_clause(place: Size) { @current.draft().remove_clause(place) }

@@ -1,0 +1,124 @@
+// The editor, in which each clause reads as a sentence.
+import icons { Icon }
+import widgets/menus
+import ../rules/clauses { Clause, Need, longest_hold }
+import ../rules/people { Language, Topic }
+import ../state/plan
+import ./words
+
+pub view ClauseList() {
+  <section class="stack" aria-label="Clauses" tabindex="-1">
+    <header class="row">
+      <h2>"Clauses"</h2>
+      <menus.Menu class="small primary end">
+        view label() { <Icon name={icons.plus}/>"Add clause" }
+        for need in Need.all {
+          <menus.MenuItem on.click={add(need)}>"Must {need.demand}"</menus.MenuItem>
+        }
+      </menus.Menu>
+    </header>
+    for place, clause in plan.clauses key place {
+      <ClauseCard place={place} clause={clause}/>
+    }
+    if plan.clauses.is_empty() {
+      <p class="empty">"With no clauses, any agent may take any call."</p>
+    }
+  </section>
+}
+
+fn add(need: Need) {
+  plan.add_clause(need)
+  Window.focus("need-{plan.clauses.size}")
+}
+
+view ClauseCard(place: Size, clause: Clause) {
+  live number = place + 1
+
+  <div
+    class="clause"
+    class.essential={clause.is_essential}
+    role="group"
+    aria-label="Clause {@number}"
+  >
+    <span class="token" class.locked={clause.is_essential}>"{@number}"</span>
+    <div class="sentence">
+      <Audience place={place} clause={clause}/>
+      <div class="phrase">
+        "the agent must"
+        <select
+          id="need-{@number}"
+          aria-label="Requirement of clause {@number}"
+          value={clause.need}
+          on.change={plan.set_clause(place, Clause { ..clause, need: value })}
+        >
+          for need in Need.all { <option value={need.name}>{need.demand}</option> }
+        </select>
+      </div>
+    </div>
+    <Strength place={place} clause={clause}/>
+  </div>
+}
+
+view Audience(place: Size, clause: Clause) {
+  <div class="phrase">
+    "For"
+    <select
+      aria-label="Callers of clause {place + 1}"
+      value={clause.language}
+      on.change={plan.set_clause(place, Clause { ..clause, language: value })}
+    >
+      <option value="">"all calls"</option>
+      for language in Language.all {
+        <option value={language.name}>"{language.label} calls"</option>
+      }
+    </select>
+    "about"
+    <select
+      aria-label="Topic of clause {place + 1}"
+      value={clause.topic}
+      on.change={plan.set_clause(place, Clause { ..clause, topic: value })}
+    >
+      <option value="">"anything"</option>
+      for topic in Topic.all { <option value={topic.name}>{topic.name}</option> }
+    </select>
+    <button
+      class="ghost icon small remove"
+      aria-label="Remove clause {place + 1}"
+      on.click={plan.remove_clause(place)}
+    >
+      <Icon name={icons.x}/>
+    </button>
+  </div>
+}
+
+view Strength(place: Size, clause: Clause) {
+  <div class="strength">
+    <label>
+      <input
+        type="checkbox"
+        role="switch"
+        aria-label="Clause {place + 1} is essential"
+        checked={clause.is_essential}
+        on.change={plan.set_clause(place, Clause { ..clause, is_essential: checked })}
+      />
+      "Essential"
+    </label>
+    if clause.is_essential {
+      <span class="when"><Icon name={icons.lock}/>"Never relaxes"</span>
+    } else {
+      <input
+        type="range"
+        min="0"
+        max="{longest_hold}"
+        step="5"
+        aria-label="Wait before clause {place + 1} relaxes"
+        aria-valuetext="{clause.hold} seconds"
+        value={clause.hold}
+        on.input={plan.set_clause(place, Clause { ..clause, hold: value })}
+      />
+      <span class="when">
+        if clause.hold == 0 { "Has no effect" } else { "Relaxes at {words.minutes(clause.hold)}" }
+      </span>
+    }
+  </div>
+}

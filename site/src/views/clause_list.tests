@@ -1,0 +1,53 @@
+import test_tabs { css, open_tab }
+import ../expected { first_clauses, first_shift }
+
+with test_tabs
+
+test "each clause says when it relaxes" {
+  tab = open_tab("/")
+  expect tab.texts(css(".when"))
+    == ["Never relaxes", "Relaxes at 0:30", "Relaxes at 1:30", "Relaxes at 2:30"]
+  tab.type("Wait before clause 2 relaxes", "0")
+  expect tab.texts(css(".when"))[1] == "Has no effect"
+}
+
+test "a clause that's built on the page is the one that's replayed" {
+  tab = open_tab("/")
+  tab.click("Add clause")
+  tab.click("Must be on fibre")
+  expect tab.is_focused("Requirement of clause 5")
+  tab.type("Requirement of clause 5", "live in the caller's region")
+  tab.type("Callers of clause 5", "French calls")
+  tab.type("Topic of clause 5", "claims")
+  tab.type("Wait before clause 5 relaxes", "285")
+  added = Clause { need: :local, language: :french, topic: :claims, hold: 285 }
+  expect tab.texts(css(".figure")) == expected.headline(first_shift(), first_clauses() + [added])
+
+  tab.type("Callers of clause 5", "all calls")
+  widened = Clause { ..added, language: none }
+  expect tab.texts(css(".figure")) == expected.headline(first_shift(), first_clauses() + [widened])
+}
+
+test "a clause that's made essential and back again keeps its wait" {
+  tab = open_tab("/")
+  var strict = first_clauses()
+  strict[1].is_essential = true
+  tab.click("Clause 2 is essential")
+  expect tab.texts(css(".figure")) == expected.headline(first_shift(), strict)
+  tab.click("Clause 2 is essential")
+  expect tab.value("Wait before clause 2 relaxes") == "30"
+}
+
+test "removing a clause leaves the others, and the other drafts" {
+  tab = open_tab("/")
+  tab.click("Remove clause 2")
+  expect tab.texts(css(".when")) == ["Never relaxes", "Relaxes at 1:30", "Relaxes at 2:30"]
+  expect tab.value("Requirement of clause 2") == "spare_cree"
+  for _ in 0..3 { tab.click("Remove clause 1") }
+  expect tab.is_visible("With no clauses, any agent may take any call.")
+  expect tab.texts(css(".draft small")) == ["0 clauses", "3 clauses", "1 clause"]
+
+  tab.click("Add clause")
+  tab.click("Must speak the caller's language")
+  expect tab.is_checked("Clause 1 is essential")
+}
