@@ -21,6 +21,7 @@ h3 { font-size: 1.15rem; }
 .rules, .results { display: flex; flex-direction: column; gap: 1.1rem; padding: 1.1rem var(--gutter); }
 .rules > *, .results > * { flex: none; }
 .rules { background: var(--paper); }
+.results { container-type: inline-size; }
 
 @media screen and (min-width: 62rem) {
   .app { height: 100dvh; }
@@ -43,3 +44,8 @@ h3 { font-size: 1.15rem; }
 }
 
 .token.locked { background: var(--foreground); color: var(--background); }
+
+/* Each language has the same color wherever it's drawn. */
+.speaks-english { --language: light-dark(#1f9482, #62d6bf); }
+.speaks-french { --language: light-dark(#4565d6, #9db4ff); }
+.speaks-cree { --language: light-dark(#c9508f, #ff9ccb); }

@@ -1,0 +1,29 @@
+section { display: grid; gap: 0.4rem; outline: none; }
+
+/* Its height is fixed, so that nothing below it jumps about while the shift plays. */
+.callers {
+  display: grid;
+  grid-template-columns: repeat(auto-fill, minmax(9rem, 1fr));
+  align-content: start;
+  gap: 0.25rem;
+  height: 6.6rem;
+  overflow-y: auto;
+  scrollbar-width: thin;
+}
+
+.caller {
+  display: flex;
+  justify-content: space-between;
+  gap: 0.25rem;
+  padding: 0.25rem 0.4rem;
+  border-left: 3px solid var(--language);
+  border-radius: 0.3rem;
+  outline-offset: -2px;
+  background: #ffffff12;
+  font-size: 0.78rem;
+  font-variant-numeric: tabular-nums;
+  white-space: nowrap;
+}
+
+.caller:hover { background: #ffffff26; }
+.caller[aria-pressed="true"] { background: var(--language); color: var(--night); }

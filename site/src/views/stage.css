@@ -1,0 +1,19 @@
+.stage {
+  --muted-foreground: #a0b9b6;
+  --accent: #35585b;
+  --secondary: #1b3a3d;
+  --card: #2a4d50;
+  display: grid;
+  grid-template-columns: minmax(0, 1fr);
+  overflow: hidden;
+  border-radius: 0.9rem;
+  background: var(--night);
+}
+
+.scene, .sidelines { display: flex; flex-direction: column; gap: 0.7rem; padding: 1rem; }
+.sidelines { background: #143033; }
+
+@container (min-width: 50rem) {
+  .stage { grid-template-columns: minmax(0, 1fr) 22.5rem; min-height: 33rem; }
+  .sidelines { contain: size; }
+}

@@ -1,0 +1,11 @@
+// The replay: one moment of the shift, and the controls that move through it.
+import ./explanation { Explanation }
+import ./queue { Queue }
+import ./transport { Transport }
+
+pub view Stage() {
+  <div class="stage dark">
+    <div class="scene"><Transport/></div>
+    <div class="sidelines"><Queue/><Explanation/></div>
+  </div>
+}

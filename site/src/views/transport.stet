@@ -1,0 +1,54 @@
+// The replay's clock, and the controls that move it.
+import icons { Icon }
+import widgets/toasts
+import ../rules/reasons
+import ../state/plan
+import ../state/playback { Speed }
+import ./words
+
+pub view Transport() {
+  <div class="row controls">
+    <button class="play" on.click={playback.play_or_pause()}>
+      if playback.is_playing {
+        <Icon name={icons.pause}/>"Pause"
+      } else {
+        <Icon name={icons.play}/>"Play"
+      }
+    </button>
+    <span class="clock">{words.exact_clock(playback.time)}</span>
+    <div class="segmented" role="group" aria-label="Speed">
+      for speed in Speed.all {
+        <button
+          class="small"
+          aria-pressed={speed == playback.speed}
+          on.click={playback.set_speed(speed)}
+        >
+          "{speed.rate}×"
+        </button>
+      }
+    </div>
+    <button
+      class="small end"
+      data-tip="Skip to the next caller who waits while an agent is idle"
+      on.click={skip_to_holdup()}
+    >
+      "Next holdup"<Icon name={icons.skip_forward}/>
+    </button>
+  </div>
+  <input
+    type="range"
+    aria-label="Time in the shift"
+    aria-valuetext={words.exact_clock(playback.time)}
+    min="0"
+    max="{plan.played.last_second()}"
+    value={playback.time}
+    on.input={playback.seek(value)}
+  />
+}
+
+fn skip_to_holdup() {
+  match reasons.next_holdup(plan.played, playback.time) {
+    some(holdup) => playback.inspect(holdup.call, holdup.time)
+    none => toasts.show("There are no more holdups in this shift.")
+  }
+}
