@@ -49,3 +49,7 @@ h3 { font-size: 1.15rem; }
 .speaks-english { --language: light-dark(#1f9482, #62d6bf); }
 .speaks-french { --language: light-dark(#4565d6, #9db4ff); }
 .speaks-cree { --language: light-dark(#c9508f, #ff9ccb); }
+
+.legend { display: flex; flex-wrap: wrap; gap: 0.2rem 0.8rem; color: var(--muted-foreground); font-size: 0.78rem; }
+.legend > span { display: flex; align-items: center; gap: 0.3rem; }
+.legend i { width: 0.65rem; height: 0.65rem; border-radius: 50%; background: var(--swatch, var(--language)); }

@@ -45,8 +45,13 @@ pub fn Desk.latest(self, time: Int) -> Connection? {
   @connections.last_where(connection => connection.span.from <= time)
 }
 
+pub fn Desk.call_at(self, time: Int) -> Size? {
+  connection = try @latest(time)
+  if time < connection.span.to { connection.call } else { none }
+}
+
 pub fn Desk.status_at(self, time: Int) -> AgentStatus {
-  if @latest(time) is some(connection) and time < connection.span.to { return :busy }
+  if @call_at(time) is not none { return :busy }
   if @outages.any(outage => outage.has(time)) { :offline } else { :idle }
 }
 

@@ -3,6 +3,7 @@ import random { Rng }
 import ./people { Agent, Language, Line, Topic }
 import ./places { Town }
 import ./shift { Call, Seat, Shift, Span }
+import ./team { usual_team }
 
 pub const hour = 3600
 pub const shift_length = 3 * hour
@@ -23,19 +24,13 @@ table drops_an_hour(line: Line) -> F64 {
   :satellite => 1.4
 }
 
-const french_towns: List<Town> = [
-  :falher, :gravelbourg, :hearst, :maniwaki, :fermont, :roberval, :caraquet, :cheticamp,
-]
+// Callers don't ring from the agents' own towns, where the map would hide them behind a house.
+const calling_towns: List<Town> = Town.all.filter(town => usual_team.all(it => it.home != town))
 
-const cree_towns: List<Town> = [:fort_chipewyan, :la_ronge, :norway_house, :fort_severn, :chisasibi]
-
-// Where the callers who speak this language ring from.
-pub fn towns_of(language: Language) -> List<Town> {
-  match language {
-    :english => Town.all
-    :french => french_towns
-    :cree => cree_towns
-  }
+pub table towns_of(language: Language) -> List<Town> {
+  :english => calling_towns
+  :french  => [:gravelbourg, :fermont, :roberval, :cheticamp]
+  :cree    => [:fort_chipewyan, :norway_house, :fort_severn]
 }
 
 // The calls and each agent's outages have random numbers of their own, so a change to one agent

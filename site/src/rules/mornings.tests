@@ -1,5 +1,3 @@
-import ./team { usual_team }
-
 test "a seed always gives the same morning, and another seed gives another" {
   shift = Morning.ordinary.shift(1, usual_team)
   expect Morning.ordinary.shift(1, usual_team) == shift

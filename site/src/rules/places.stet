@@ -14,7 +14,9 @@ pub table Town   | label: Str           | region: Region | latitude: F64 | longi
   fort_simpson   | "Fort Simpson, NT"   | :west          | 61.9          | -121.4
   kaslo          | "Kaslo, BC"          | :west          | 49.9          | -116.9
   baker_lake     | "Baker Lake, NU"     | :west          | 64.3          | -96.0
+  tuktoyaktuk    | "Tuktoyaktuk, NT"    | :west          | 69.4          | -133.0
   boissevain     | "Boissevain, MB"     | :prairies      | 49.2          | -100.1
+  churchill      | "Churchill, MB"      | :prairies      | 58.8          | -94.2
   falher         | "Falher, AB"         | :prairies      | 55.7          | -117.2
   fort_chipewyan | "Fort Chipewyan, AB" | :prairies      | 58.7          | -111.2
   gravelbourg    | "Gravelbourg, SK"    | :prairies      | 49.9          | -106.6
@@ -27,7 +29,9 @@ pub table Town   | label: Str           | region: Region | latitude: F64 | longi
   maniwaki       | "Maniwaki, QC"       | :central       | 46.4          | -76.0
   fermont        | "Fermont, QC"        | :central       | 52.8          | -67.1
   roberval       | "Roberval, QC"       | :central       | 48.5          | -72.2
+  wiarton        | "Wiarton, ON"        | :central       | 44.7          | -81.1
   caraquet       | "Caraquet, NB"       | :atlantic      | 47.8          | -64.9
+  cartwright     | "Cartwright, NL"     | :atlantic      | 53.7          | -57.0
   cheticamp      | "Chéticamp, NS"      | :atlantic      | 46.6          | -61.0
   nain           | "Nain, NL"           | :atlantic      | 56.5          | -61.7
   shelburne      | "Shelburne, NS"      | :atlantic      | 43.8          | -65.3

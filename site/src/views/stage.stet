@@ -1,11 +1,12 @@
 // The replay: one moment of the shift, and the controls that move through it.
 import ./explanation { Explanation }
+import ./night_map { NightMap }
 import ./queue { Queue }
 import ./transport { Transport }
 
 pub view Stage() {
   <div class="stage dark">
-    <div class="scene"><Transport/></div>
+    <div class="scene"><Transport/><NightMap/></div>
     <div class="sidelines"><Queue/><Explanation/></div>
   </div>
 }

@@ -22,7 +22,7 @@ test "every idle agent has their reasons, with the time until each relaxes" {
   tab = open_tab("/")
   expect tab.is_visible("Why is call 199 waiting?")
   expect tab.texts(css(".story")) == [
-    "Rang from Boissevain, MB, at 9:26:24. Was cut off when Tom's line dropped. Wâpan will answer at 9:27:59.",
+    "Rang from Churchill, MB, at 9:26:24. Was cut off when Tom's line dropped. Wâpan will answer at 9:27:59.",
   ]
   expect tab.texts(css(".pool"))
     == ["On a call: Hazel, Gurpreet, Odile, Luc, Joan, Cyril. Offline: Tom."]

@@ -1,0 +1,48 @@
+.map { flex: 1 1 auto; width: 100%; min-height: 0; overflow: visible; }
+.land { fill: #1a3c3f; stroke: #2c585b; stroke-linejoin: round; }
+
+.thread { fill: var(--language); }
+
+.thread path {
+  fill: none;
+  stroke: var(--language);
+  stroke-width: 1.3;
+  stroke-dasharray: 1;
+  opacity: 0.75;
+}
+
+.ringing { fill: var(--language); }
+.ripple { fill-opacity: 0.1; stroke: var(--language); stroke-dasharray: 2 3; }
+.explained .ripple { fill-opacity: 0.25; stroke-width: 2; stroke-dasharray: none; }
+
+.walls { fill: var(--night); stroke: #e6f0ee; stroke-width: 1.6; stroke-linejoin: round; }
+.door { fill: #e6f0ee; }
+.is-busy .walls { fill: var(--lamp); stroke: var(--lamp); }
+.is-busy .door { fill: #7a5200; }
+.home .is-busy { filter: drop-shadow(0 0 5px #ffc85799); }
+.is-offline .walls, .cross { stroke: #ff8573; stroke-width: 1.6; }
+
+text {
+  fill: #e6f0ee;
+  stroke: var(--night);
+  stroke-width: 3;
+  stroke-linejoin: round;
+  paint-order: stroke;
+  font-size: 12px;
+  font-weight: 600;
+  text-anchor: middle;
+}
+
+.ring { border: 1px dashed; }
+
+@container (max-width: 30rem) {
+  text { font-size: 18px; translate: 0 4px; }
+}
+
+@media (prefers-reduced-motion: no-preference) {
+  .thread path { animation: connect 0.35s ease-out; }
+  .ripple { animation: ripple 1.2s ease-in-out infinite alternate; }
+}
+
+@keyframes connect { from { stroke-dashoffset: 1; } }
+@keyframes ripple { to { scale: 0.85; } }
