@@ -53,3 +53,4 @@ h3 { font-size: 1.15rem; }
 .legend { display: flex; flex-wrap: wrap; gap: 0.2rem 0.8rem; color: var(--muted-foreground); font-size: 0.78rem; }
 .legend > span { display: flex; align-items: center; gap: 0.3rem; }
 .legend i { width: 0.65rem; height: 0.65rem; border-radius: 50%; background: var(--swatch, var(--language)); }
+.axis { display: flex; justify-content: space-between; margin-top: 0.2rem; color: var(--muted-foreground); font-size: 0.72rem; }

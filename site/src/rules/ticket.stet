@@ -68,3 +68,10 @@ pub fn Ticket.status_at(self, time: Int) -> CallStatus {
 pub fn Ticket.work_left(self) -> Int { @connections.last()?.work_left else @call.work }
 
 pub fn Ticket.is_over(self, time: Int) -> Bool { @status_at(time) is :finished | :abandoned }
+
+// When the caller hung up, if they had by this time.
+pub fn Ticket.hung_up_at(self, time: Int) -> Int? {
+  if @status_at(time) != :abandoned { return none }
+  cut_off = @latest(time) else return @call.arrives + @call.patience
+  cut_off.span.to + @call.patience - cut_off.waited
+}

@@ -18,6 +18,7 @@ test "a caller who isn't answered hangs up when their patience runs out" {
   expect [9, 10, 39, 40].map(time => ticket.status_at(time))
     == [:expected, :waiting, :waiting, :abandoned]
   expect [9, 10, 39, 500].map(time => ticket.waited_by(time)) == [0, 0, 29, 30]
+  expect ticket.hung_up_at(39) is none and ticket.hung_up_at(500) == 40
 }
 
 test "the wait stops when a call is answered" {
@@ -35,4 +36,5 @@ test "a caller who is cut off waits again, with the patience that they had left"
     == [:talking, :waiting, :waiting, :abandoned]
   expect ticket.waited_by(45) == 15
   expect ticket.work_left() == 30
+  expect ticket.hung_up_at(500) == 60
 }

@@ -75,8 +75,8 @@ fn future(ticket: Ticket) -> Text {
     return "{plan.team[next.agent].name} will answer at {words.exact_clock(next.span.from)}."
   }
 
-  leaves = time + ticket.call.patience - ticket.waited_by(time)
-  if leaves >= plan.shift.length { return "Will still be waiting at the close." }
+  leaves =
+    ticket.hung_up_at(plan.played.last_second()) else return "Will still be waiting at the close."
   "Will hang up at {words.exact_clock(leaves)}."
 }
 

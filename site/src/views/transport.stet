@@ -35,15 +35,6 @@ pub view Transport() {
       "Next holdup"<Icon name={icons.skip_forward}/>
     </button>
   </div>
-  <input
-    type="range"
-    aria-label="Time in the shift"
-    aria-valuetext={words.exact_clock(playback.time)}
-    min="0"
-    max="{plan.played.last_second()}"
-    value={playback.time}
-    on.input={playback.seek(value)}
-  />
 }
 
 fn skip_to_holdup() {

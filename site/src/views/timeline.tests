@@ -1,0 +1,14 @@
+import test_tabs { css, open_tab }
+import ../expected { first_clauses, first_shift }
+import ../rules/model { Model }
+
+test "the chart has the model's queue, and a dot for each caller who hung up" with test_tabs {
+  tab = open_tab("/")
+  for minute in [0, 33, 88, 136, 179] {
+    size = Model(first_shift(), first_clauses(), minute * 60 + 1).queue.size
+    expect tab.attribute(css(".chart rect[x='{minute}']"), "height") == "{size}"
+  }
+
+  calls = Model(first_shift(), first_clauses(), 10_800).calls
+  expect tab.count(css(".hang-up")) == calls.count(call => call.has_hung_up)
+}
