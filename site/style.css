@@ -8,6 +8,7 @@
   --gutter: clamp(0.9rem, 2vw, 1.5rem);
   --night: #0e2528;
   --lamp: #ffc857;
+  --alarm: light-dark(#cf3f27, #ff8573);
   --paper: light-dark(#f6f2e9, #171b1b);
 }
 
@@ -21,7 +22,9 @@ h3 { font-size: 1.15rem; }
 .rules, .results { display: flex; flex-direction: column; gap: 1.1rem; padding: 1.1rem var(--gutter); }
 .rules > *, .results > * { flex: none; }
 .rules { background: var(--paper); }
-.results { container-type: inline-size; }
+.results { container-type: inline-size; gap: 0.8rem; }
+.screen { display: grid; grid-template-columns: minmax(0, 1fr); gap: 0.8rem; margin: 0; padding: 0; }
+.hint { margin: 0; color: var(--muted-foreground); font-size: 0.82rem; }
 
 @media screen and (min-width: 62rem) {
   .app { height: 100dvh; }
@@ -54,3 +57,4 @@ h3 { font-size: 1.15rem; }
 .legend > span { display: flex; align-items: center; gap: 0.3rem; }
 .legend i { width: 0.65rem; height: 0.65rem; border-radius: 50%; background: var(--swatch, var(--language)); }
 .axis { display: flex; justify-content: space-between; margin-top: 0.2rem; color: var(--muted-foreground); font-size: 0.72rem; }
+.axis span { display: flex; justify-content: center; width: 0; white-space: nowrap; }

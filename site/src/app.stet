@@ -1,11 +1,14 @@
 // A page for drafting call overflow rules, and trying them on a made-up shift.
+import widgets/tabs
 import widgets/toasts
 import widgets/tooltips
+import ./state/screen { Screen }
 import ./views/clause_list { ClauseList }
 import ./views/draft_list { DraftList }
 import ./views/headline { Headline }
 import ./views/masthead { Masthead }
 import ./views/stage { Stage }
+import ./views/waits_screen { WaitsScreen }
 
 view Page() {
   <div class="app">
@@ -17,10 +20,28 @@ view Page() {
       </div>
       <div class="results">
         <Headline/>
-        <Stage/>
+        <Screens/>
       </div>
     </main>
     <toasts.ToastList/>
     <tooltips.Tooltips/>
   </div>
+}
+
+view Screens() {
+  <tabs.Tabs
+    id="screens"
+    aria-label="Results"
+    items={Screen.all}
+    selected={screen.shown}
+    on.select={screen.show(value)}
+  >
+    view label(item) { {item.label} }
+  </tabs.Tabs>
+  <tabs.Panel id="screens" class="screen">
+    match screen.shown {
+      :replay => <Stage/>
+      :waits => <WaitsScreen/>
+    }
+  </tabs.Panel>
 }

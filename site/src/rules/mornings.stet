@@ -7,6 +7,7 @@ import ./team { usual_team }
 
 pub const hour = 3600
 pub const shift_length = 3 * hour
+pub const most_patience = 600
 
 // Calls come at `quiet_rate` an hour as the shift begins and ends, and at `peak_rate` in the
 // middle. Half of them are about the `main_topic`. `weather` multiplies how often lines drop.
@@ -75,7 +76,7 @@ fn Morning.call(self, edit rng: Rng, arrives: Int) -> Call {
     town: pick(edit rng, towns_of(language)),
     arrives,
     work: rng.between(40, 170) + rng.between(40, 170),
-    patience: rng.between(30, 240) + rng.between(30, 360),
+    patience: rng.between(30, 240) + rng.between(30, most_patience - 240),
   }
 }
 

@@ -77,11 +77,7 @@ pub fn Tally.wait_of(self, percent: Int) -> Int? {
   @sorted_waits[(@calls() * percent).ceil_div(100) - 1]
 }
 
-pub table Grouping | label: Str {
-  language         | "Language"
-  topic            | "Topic"
-  region           | "Region"
-}
+pub type Grouping = language | topic | region
 
 pub type Group = language(Language) | topic(Topic) | region(Region)
 

@@ -47,6 +47,8 @@ pub fn play_or_pause() {
   @is_playing = not @is_playing
 }
 
+pub fn pause() { @is_playing = false }
+
 pub fn set_speed(wanted: Speed) { @speed = wanted }
 
 pub fn seek(wanted: Int) {

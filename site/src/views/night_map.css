@@ -20,7 +20,7 @@
 .is-busy .walls { fill: var(--lamp); stroke: var(--lamp); }
 .is-busy .door { fill: #7a5200; }
 .home .is-busy { filter: drop-shadow(0 0 5px #ffc85799); }
-.is-offline .walls, .cross { stroke: #ff8573; stroke-width: 1.6; }
+.is-offline .walls, .cross { stroke: var(--alarm); stroke-width: 1.6; }
 
 text {
   fill: #e6f0ee;

@@ -1,11 +1,12 @@
+.timeline { margin-inline: 0.6rem; }
 .chart { position: relative; padding-bottom: 0.6rem; }
 .chart:has(:focus-visible) { outline: 2px solid var(--ring); outline-offset: 3px; }
 svg { display: block; width: 100%; height: 3rem; margin-top: 0.4rem; fill: #5c9693; }
 .queued { --swatch: #5c9693; }
-.gone { --swatch: #ff8573; }
+.gone { --swatch: var(--alarm); }
 
 .hang-up, .needle { position: absolute; bottom: 0; translate: -50%; pointer-events: none; }
-.hang-up { width: 6px; height: 6px; border-radius: 50%; background: #ff8573; }
+.hang-up { width: 6px; height: 6px; border-radius: 50%; background: var(--alarm); }
 .needle { width: 2px; height: 3.5rem; background: var(--lamp); }
 
 .needle::before {

@@ -14,7 +14,7 @@ pub view Timeline() {
   live scale = max(least_scale, @queues.max() else 0)
   live hang_ups = plan.played.tickets.filter_map(it => it.hung_up_at(@length - 1))
 
-  <div>
+  <div class="timeline">
     <div class="chart">
       <div class="legend">
         <span><i class="queued"></i>"Queue each minute, 0 to {@scale}"</span>

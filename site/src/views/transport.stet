@@ -8,7 +8,7 @@ import ./words
 
 pub view Transport() {
   <div class="row controls">
-    <button class="play" on.click={playback.play_or_pause()}>
+    <button id="play" class="play" on.click={playback.play_or_pause()}>
       if playback.is_playing {
         <Icon name={icons.pause}/>"Pause"
       } else {
