@@ -17,7 +17,7 @@ pub fn loads(replay: Replay) -> List<Load> {
 fn Load.new(desk: Desk, end: Int) -> Load {
   Load {
     calls: desk.connections.size,
-    cut_offs: desk.connections.count(made => made.is_cut_off() and made.span.to < end),
+    cut_offs: desk.connections.count(made => made.is_cut_off_before(end)),
     busy: desk.connections.sum(made => made.span.seconds_before(end)),
     online: end - desk.outages.sum(outage => outage.seconds_before(end)),
     longest_run: longest_run(desk, end),

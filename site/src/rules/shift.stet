@@ -39,3 +39,5 @@ pub data Shift { length: Size, seats: List<Seat>, calls: List<Call> }
 pub data Connection { call: Size, agent: Size, span: Span, waited: Size, rest: Int, work_left: Int }
 
 pub fn Connection.is_cut_off(self) -> Bool { @work_left > 0 }
+
+pub fn Connection.is_cut_off_before(self, end: Int) -> Bool { @is_cut_off() and @span.to < end }

@@ -5,6 +5,7 @@ import ../rules/mornings
 import ../rules/waits { Group, Grouping, Outcome, Result, Tally }
 import ../state/plan
 import ../state/screen
+import ./call_log { CallLog }
 import ./words
 
 data GroupRow {
@@ -70,6 +71,7 @@ pub view WaitsScreen() {
     "The waits include callers who hung up."
   </p>
   <GroupTable/>
+  <CallLog/>
 }
 
 // Every plot has the same scale, under every draft, so that they can be compared by eye.
@@ -90,6 +92,7 @@ view Plot(group: Group) {
   </figure>
 }
 
+// The Tab key skips the dots, since the list of calls does the same job.
 view Dot(ended: Result) {
   <button
     class="plain dot was-{ended.outcome.name}"
