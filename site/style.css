@@ -58,3 +58,7 @@ h3 { font-size: 1.15rem; }
 .legend i { width: 0.65rem; height: 0.65rem; border-radius: 50%; background: var(--swatch, var(--language)); }
 .axis { display: flex; justify-content: space-between; margin-top: 0.2rem; color: var(--muted-foreground); font-size: 0.72rem; }
 .axis span { display: flex; justify-content: center; width: 0; white-space: nowrap; }
+
+/* The table draws these cells itself, so a view's own sheet can't reach them. */
+#agents td { padding-block: 0.3rem; }
+#agents .strip-cell { width: 100%; }

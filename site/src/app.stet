@@ -6,6 +6,7 @@ import ./state/screen { Screen }
 import ./views/clause_list { ClauseList }
 import ./views/draft_list { DraftList }
 import ./views/headline { Headline }
+import ./views/load_screen { LoadScreen }
 import ./views/masthead { Masthead }
 import ./views/stage { Stage }
 import ./views/waits_screen { WaitsScreen }
@@ -42,6 +43,7 @@ view Screens() {
     match screen.shown {
       :replay => <Stage/>
       :waits => <WaitsScreen/>
+      :load => <LoadScreen/>
     }
   </tabs.Panel>
 }

@@ -16,16 +16,14 @@ pub data ModelAgent {
   talked: Int = 0,
   rest: Int = 60,
   calls_taken: Int = 0,
+  cut_offs: Int = 0,
+  run: Int = 0,
+  longest_run: Int = 0,
   busy_seconds: Int = 0,
   offline_seconds: Int = 0,
 }
 
-pub data Model {
-  calls: List<ModelCall>,
-  agents: List<ModelAgent>,
-  queue: List<Int> = [],
-  cut_offs: Int = 0,
-}
+pub data Model { calls: List<ModelCall>, agents: List<ModelAgent>, queue: List<Int> = [] }
 
 // Plays the first `seconds` of the shift.
 pub fn Model.new(shift: Shift, clauses: [Clause], seconds: Int) -> Model {
@@ -44,13 +42,18 @@ pub fn Model.new(shift: Shift, clauses: [Clause], seconds: Int) -> Model {
 
     model.queue.sort()
     for index in copy model.queue { model.offer(shift, clauses, offline, index) }
-    for index in 0..offline.size {
-      if offline[index] { model.agents[index].offline_seconds += 1 }
-      if model.agents[index].call is not none { model.agents[index].busy_seconds += 1 }
-    }
+    for index, is_offline in offline { model.agents[index].count_second(is_offline) }
   }
 
   model
+}
+
+fn ModelAgent.count_second(edit self, is_offline: Bool) {
+  @run += 1
+  if is_offline { @offline_seconds += 1 }
+  if @call is none { return }
+  @busy_seconds += 1
+  @longest_run = max(@longest_run, @run)
 }
 
 fn Model.age_queue(edit self, shift: Shift) {
@@ -75,7 +78,7 @@ fn Model.end_calls(edit self, shift: Shift, offline: [Bool]) {
       if not offline[index] { continue }
       @calls[call].work_left -= done
       @queue.push(call)
-      @cut_offs += 1
+      agent.cut_offs += 1
     }
 
     (agent.call, agent.talked, agent.rest) = (none, 0, 0)
@@ -100,6 +103,7 @@ fn Model.offer(edit self, shift: Shift, clauses: [Clause], offline: [Bool], call
   (_, chosen) = pool.min() else return
   @agents[chosen].call = call
   @agents[chosen].calls_taken += 1
+  if @agents[chosen].rest >= 60 { @agents[chosen].run = 0 }
   @calls[call].agents.push(chosen)
   @queue.retain(other => other != call)
 }

@@ -6,6 +6,7 @@ import ./playback
 pub table Screen | label: Str {
   replay         | "Replay"
   waits          | "Who waits"
+  load           | "Who's overworked"
 }
 
 pub var shown = Screen.replay
