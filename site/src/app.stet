@@ -8,8 +8,10 @@ import ./views/draft_list { DraftList }
 import ./views/headline { Headline }
 import ./views/load_screen { LoadScreen }
 import ./views/masthead { Masthead }
+import ./views/pool_screen { PoolScreen }
 import ./views/stage { Stage }
 import ./views/waits_screen { WaitsScreen }
+import ./views/warnings { Warnings }
 
 view Page() {
   <div class="app">
@@ -21,6 +23,7 @@ view Page() {
       </div>
       <div class="results">
         <Headline/>
+        <Warnings/>
         <Screens/>
       </div>
     </main>
@@ -42,6 +45,7 @@ view Screens() {
   <tabs.Panel id="screens" class="screen">
     match screen.shown {
       :replay => <Stage/>
+      :pool => <PoolScreen/>
       :waits => <WaitsScreen/>
       :load => <LoadScreen/>
     }

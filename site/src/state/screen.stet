@@ -5,6 +5,7 @@ import ./playback
 
 pub table Screen | label: Str {
   replay         | "Replay"
+  pool           | "Who may answer"
   waits          | "Who waits"
   load           | "Who's overworked"
 }

@@ -1,0 +1,13 @@
+import test_tabs { css, open_tab }
+
+test "a draft that strands callers, or lets language relax, gets a warning" with test_tabs {
+  tab = open_tab("/")
+  expect tab.count(css(".alert")) == 0
+  tab.click("Draft B: Hold out for the best")
+  expect tab.texts(css(".alert"))
+    == ["The essential clauses leave nobody to take Cree roadside calls."]
+  tab.type("Callers of clause 1", "English calls")
+  expect tab.texts(css(".alert")) == [
+    "A caller in French or Cree may get an agent who doesn't speak it. Make language essential for all calls to prevent that.",
+  ]
+}
