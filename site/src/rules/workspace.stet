@@ -4,16 +4,39 @@ import ./mornings { Morning }
 import ./people { Agent }
 import ./team { usual_team }
 
+// The comparison replays every draft, so more than this would make it slow and hard to read.
+pub const most_drafts = 6
+
 pub data Workspace {
   drafts: List<Draft> = drafts.examples,
   chosen: Size = 0,
   morning: Morning = :ordinary,
   seed: Int = 1,
   team: List<Agent> = usual_team,
-} where chosen < drafts.size
+} where chosen < drafts.size <= most_drafts
 
 pub fn Workspace.draft(self) -> edit Draft { @drafts[@chosen] }
 
 pub fn Workspace.choose(edit self, place: Size) {
   if place < @drafts.size { @chosen = place }
+}
+
+pub fn Workspace.copy_draft(edit self) {
+  claim @drafts[..old @drafts.size] == old @drafts
+
+  if @drafts.size == most_drafts { return }
+  twin = Draft { ..@draft(), name: "{@draft().name} (copy)" }
+  @drafts.push(twin)
+  @chosen = @drafts.size - 1
+}
+
+// The last draft can't be deleted.
+pub fn Workspace.delete_draft(edit self) {
+  claim if old @drafts.size > 1 {
+    @drafts == (old @drafts)[..old @chosen] + (old @drafts)[old @chosen + 1..]
+  }
+
+  if @drafts.size == 1 { return }
+  deleted = replace(edit @chosen, min(@chosen, @drafts.size - 2))
+  @drafts.remove(deleted)
 }

@@ -33,3 +33,9 @@ pub fn add_clause(need: Need) { @current.draft().add_clause(need) }
 pub fn set_clause(place: Size, clause: Clause) { @current.draft().set_clause(place, clause) }
 
 pub fn remove_clause(place: Size) { @current.draft().remove_clause(place) }
+
+pub fn copy_draft() { @current.copy_draft() }
+
+pub fn rename_draft(new_name: Str) { @current.draft().name = new_name }
+
+pub fn delete_draft() { @current.delete_draft() }

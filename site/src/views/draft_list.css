@@ -14,3 +14,4 @@ section { --gap: 0.5rem; }
 .draft[aria-pressed="true"] .token { background: var(--primary); color: var(--primary-foreground); }
 .draft-name { flex: 1; overflow: hidden; font-weight: 600; text-overflow: ellipsis; white-space: nowrap; }
 small { color: var(--muted-foreground); }
+.buttons { --gap: 0; }

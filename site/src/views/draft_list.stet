@@ -1,9 +1,13 @@
+import icons { Icon }
+import unicode
+import widgets/dialog
+import ../rules/workspace { most_drafts }
 import ../state/plan
 import ./words
 
 pub view DraftList() {
   <section class="stack" aria-label="Drafts">
-    <h2>"Drafts"</h2>
+    <header class="row"><h2>"Drafts"</h2><DraftButtons/></header>
     <div class="drafts">
       for place, draft in plan.drafts key place {
         <button
@@ -19,4 +23,57 @@ pub view DraftList() {
       }
     </div>
   </section>
+}
+
+view DraftButtons() {
+  var is_renaming = false
+
+  <div class="row end buttons">
+    <button
+      class="ghost small"
+      disabled={plan.drafts.size == most_drafts}
+      data-tip="Start a new draft from this one. You can have {most_drafts}."
+      on.click={plan.copy_draft()}
+    >
+      <Icon name={icons.copy_plus}/>"Duplicate"
+    </button>
+    <button
+      class="ghost small icon"
+      aria-label="Rename draft"
+      data-tip="Rename"
+      on.click={@is_renaming = true}
+    >
+      <Icon name={icons.pencil}/>
+    </button>
+    <button
+      class="ghost small icon"
+      aria-label="Delete draft"
+      data-tip="Delete"
+      disabled={plan.drafts.size == 1}
+      on.click={plan.delete_draft()}
+    >
+      <Icon name={icons.trash}/>
+    </button>
+  </div>
+  if @is_renaming { <RenameDialog on.close={@is_renaming = false}/> }
+}
+
+view RenameDialog(on.close) {
+  var typed = plan.name
+  live name = unicode.trim(@typed)
+
+  fn rename() {
+    plan.rename_draft(@name)
+    on.close()
+  }
+
+  <dialog.Dialog aria-label="Rename this draft" on.close={on.close()}>
+    <form on.submit={rename()}>
+      <label>"Name of the draft" <input autofocus value={edit @typed}/></label>
+      <footer>
+        <button type="button" on.click={on.close()}>"Cancel"</button>
+        <button class="primary" disabled={@name.is_empty()}>"Rename"</button>
+      </footer>
+    </form>
+  </dialog.Dialog>
 }

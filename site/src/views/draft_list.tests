@@ -1,0 +1,38 @@
+import test_tabs { css, open_tab }
+
+with test_tabs
+
+test "a duplicate starts with the same results, and is edited by itself" {
+  tab = open_tab("/")
+  figures = tab.texts(css(".figure"))
+  tab.click("Duplicate")
+  expect tab.texts(css("[aria-pressed=true] .draft-name")) == ["Widen in steps (copy)"]
+  expect tab.texts(css(".figure")) == figures
+  tab.click("Remove clause 2")
+  expect tab.texts(css(".draft small")) == ["4 clauses", "3 clauses", "1 clause", "3 clauses"]
+  for _ in 0..2 { tab.click("Duplicate") }
+  expect tab.is_disabled("Duplicate")
+}
+
+test "a name can't be blank, and one that's abandoned is forgotten" {
+  tab = open_tab("/")
+  tab.click("Rename draft")
+  tab.type("Name of the draft", "  ")
+  tab.press("enter")
+  expect tab.is_disabled("Rename")
+  tab.press("escape")
+  tab.click("Rename draft")
+  expect tab.value("Name of the draft") == "Widen in steps"
+  tab.type("Name of the draft", " Hiver ")
+  tab.press("enter")
+  expect tab.is_visible("Draft A: Hiver")
+}
+
+test "deleting a draft chooses its neighbor, until one is left" {
+  tab = open_tab("/")
+  tab.click("Draft B: Hold out for the best")
+  tab.click("Delete draft")
+  expect tab.texts(css("[aria-pressed=true] .draft-name")) == ["Anyone who's free"]
+  tab.click("Delete draft")
+  expect tab.texts(css(".draft-name")) == ["Widen in steps"] and tab.is_disabled("Delete draft")
+}
