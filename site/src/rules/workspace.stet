@@ -1,4 +1,5 @@
 // All that the supervisor has set up: the drafts, and the morning that they're tried on.
+import json { Json }
 import ./drafts { Draft }
 import ./mornings { Morning }
 import ./people { Agent }
@@ -13,7 +14,9 @@ pub data Workspace {
   morning: Morning = :ordinary,
   seed: Int = 1,
   team: List<Agent> = usual_team,
-} where chosen < drafts.size <= most_drafts
+} where chosen < drafts.size <= most_drafts and team.size > 0
+
+pub Workspace is Json
 
 pub fn Workspace.draft(self) -> edit Draft { @drafts[@chosen] }
 
@@ -39,4 +42,15 @@ pub fn Workspace.delete_draft(edit self) {
   if @drafts.size == 1 { return }
   deleted = replace(edit @chosen, min(@chosen, @drafts.size - 2))
   @drafts.remove(deleted)
+}
+
+// Goes to another version, and chooses the draft that this changes so that the change can be seen.
+pub fn Workspace.restore(edit self, version: Workspace) {
+  var shown = @chosen
+  for place, draft in reverse version.drafts {
+    if @drafts.get(place) != draft { shown = place }
+  }
+
+  self = version
+  @choose(shown)
 }

@@ -1,4 +1,6 @@
-// The workspace, and the replay of its chosen draft.
+// The workspace, which is saved in the browser, and the replay of its chosen draft.
+import storage
+import extra/undo
 import ../rules/clauses { Clause, Need }
 import ../rules/load
 import ../rules/mornings { Morning }
@@ -6,7 +8,17 @@ import ../rules/replay { Replay }
 import ../rules/waits { Tally }
 import ../rules/workspace { Workspace }
 
-var current = Workspace {}
+// Undo would erase another tab's work, so its change clears the history.
+live saved = storage.slot("workspace", Workspace {}, on.outside_change: forget_history())
+live current = @saved.value
+
+var history = undo.History<Workspace>.new()
+
+// The clause whose slider is being dragged. A whole drag is one step to undo.
+var sliding: Size? = none
+
+pub live can_undo = @history.can_undo()
+pub live can_redo = @history.can_redo()
 
 pub live drafts = @current.drafts
 pub live chosen = @current.chosen
@@ -22,20 +34,58 @@ pub live results = waits.results(@played)
 pub live tally = Tally(@results)
 pub live loads = load.loads(@played)
 
-pub fn choose(place: Size) { @current.choose(place) }
+fn forget_history() {
+  @history.clear()
+  end_slide()
+}
 
-pub fn set_morning(kind: Morning) { @current.morning = kind }
+fn change(make_change: pure fn(edit Workspace)) {
+  before = @current
+  @saved.change(make_change)
+  if @current != before { @history.record(before) }
+  end_slide()
+}
 
-pub fn deal_new_calls() { @current.seed += 1 }
+pub fn undo_change() {
+  var restored = copy @current
+  if @history.undo(edit restored) { @saved.change(it => it.restore(restored)) }
+  end_slide()
+}
 
-pub fn add_clause(need: Need) { @current.draft().add_clause(need) }
+pub fn redo_change() {
+  var restored = copy @current
+  if @history.redo(edit restored) { @saved.change(it => it.restore(restored)) }
+  end_slide()
+}
 
-pub fn set_clause(place: Size, clause: Clause) { @current.draft().set_clause(place, clause) }
+// Looking at another draft isn't a step to undo.
+pub fn choose(place: Size) {
+  @saved.change(it => it.choose(place))
+  end_slide()
+}
 
-pub fn remove_clause(place: Size) { @current.draft().remove_clause(place) }
+pub fn set_morning(kind: Morning) { change(it => it.morning = kind) }
 
-pub fn copy_draft() { @current.copy_draft() }
+pub fn deal_new_calls() { change(it => it.seed += 1) }
 
-pub fn rename_draft(new_name: Str) { @current.draft().name = new_name }
+pub fn add_clause(need: Need) { change(it => it.draft().add_clause(need)) }
 
-pub fn delete_draft() { @current.delete_draft() }
+pub fn set_clause(place: Size, clause: Clause) {
+  change(it => it.draft().set_clause(place, clause))
+}
+
+pub fn slide_clause(place: Size, clause: Clause) {
+  if @sliding != place { @history.record(@current) }
+  @sliding = place
+  @saved.change(it => it.draft().set_clause(place, clause))
+}
+
+pub fn end_slide() { @sliding = none }
+
+pub fn remove_clause(place: Size) { change(it => it.draft().remove_clause(place)) }
+
+pub fn copy_draft() { change(it => it.copy_draft()) }
+
+pub fn rename_draft(new_name: Str) { change(it => it.draft().name = new_name) }
+
+pub fn delete_draft() { change(it => it.delete_draft()) }

@@ -114,7 +114,8 @@ view Strength(place: Size, clause: Clause) {
         aria-label="Wait before clause {place + 1} relaxes"
         aria-valuetext="{clause.hold} seconds"
         value={clause.hold}
-        on.input={plan.set_clause(place, Clause { ..clause, hold: value })}
+        on.input={plan.slide_clause(place, Clause { ..clause, hold: value })}
+        on.change={plan.end_slide()}
       />
       <span class="when">
         if clause.hold == 0 { "Has no effect" } else { "Relaxes at {words.minutes(clause.hold)}" }

@@ -10,6 +10,24 @@ pub view Masthead() {
       <p>"Say who may take each call, loosen it as the caller waits, and replay the morning."</p>
     </hgroup>
     <div class="row">
+      <button
+        class="icon"
+        aria-label="Undo"
+        data-tip="Undo"
+        disabled={not plan.can_undo}
+        on.click={plan.undo_change()}
+      >
+        <Icon name={icons.undo_2}/>
+      </button>
+      <button
+        class="icon"
+        aria-label="Redo"
+        data-tip="Redo"
+        disabled={not plan.can_redo}
+        on.click={plan.redo_change()}
+      >
+        <Icon name={icons.redo_2}/>
+      </button>
       <select aria-label="Morning" value={plan.morning} on.change={plan.set_morning(value)}>
         for morning in Morning.all { <option value={morning.name}>{morning.label}</option> }
       </select>

@@ -72,7 +72,7 @@ view Rung(step: Step) {
 
 view Agents(agents: [Agent]) {
   <div class="agents">
-    for agent in agents key agent.name {
+    for place, agent in agents key place {
       <span class="agent">
         <Avatar name={agent.name} aria-hidden="true"/>
         <span><b>{agent.name}</b><small>{agent.skills.of(@caller.topic).label}</small></span>

@@ -1,0 +1,61 @@
+import test_tabs { css, open_tab }
+
+with test_tabs
+
+const slider = "Wait before clause 2 relaxes"
+
+test "the drafts and the morning outlast a reload" {
+  tab = open_tab("/")
+  tab.click("Duplicate")
+  tab.type(slider, "200")
+  tab.type("Morning", "Quiet Sunday")
+  tab.click("New calls")
+  figures = tab.texts(css(".figure"))
+  tab.reload()
+  expect tab.value(slider) == "200" and tab.count(css(".draft")) == 4
+  expect tab.texts(css(".figure")) == figures
+}
+
+test "undo goes back to the draft that was changed, and redo goes forward" {
+  tab = open_tab("/")
+  expect tab.is_disabled("Undo")
+  tab.click("Remove clause 2")
+  tab.click("Draft C: Anyone who's free")
+  tab.click("Delete draft")
+  tab.click("Undo")
+  expect tab.texts(css("[aria-pressed=true] .draft-name")) == ["Anyone who's free"]
+  tab.click("Undo")
+  expect tab.count(css(".clause")) == 4 and tab.is_disabled("Undo")
+  tab.click("Redo")
+  expect tab.count(css(".clause")) == 3
+}
+
+test "each drag of a slider is one step to undo" {
+  tab = open_tab("/")
+  tab.type(slider, "45")
+  tab.point_at(slider, 20, 8)
+  tab.pointer_down()
+  for x in [40.0, 60.0, 80.0] { tab.point_at(slider, x, 8) }
+  tab.pointer_up()
+  expect tab.value(slider) != "45"
+  tab.click("Undo")
+  expect tab.value(slider) == "45"
+  tab.click("Undo")
+  expect tab.value(slider) == "30"
+}
+
+test "two tabs keep each other's edits, and neither can undo the other's" {
+  first = open_tab("/")
+  second = open_tab("/")
+  first.type(slider, "200")
+  second.click("Remove clause 4")
+  expect first.count(css(".clause")) == 3 and second.value(slider) == "200"
+  expect first.is_disabled("Undo")
+}
+
+test "a saved workspace that makes no sense is set aside for the examples" {
+  tab = open_tab("/")
+  tab.store(:local, "workspace", each("[", `{"drafts":[]}`, `{"chosen":7}`, `{"team":[]}`))
+  tab.reload()
+  expect tab.count(css(".draft")) == 3 and tab.count(css(".home")) == 12
+}
