@@ -4,6 +4,7 @@ import widgets/toasts
 import widgets/tooltips
 import ./state/screen { Screen }
 import ./views/clause_list { ClauseList }
+import ./views/compare_screen { CompareScreen }
 import ./views/draft_list { DraftList }
 import ./views/headline { Headline }
 import ./views/load_screen { LoadScreen }
@@ -48,6 +49,7 @@ view Screens() {
       :pool => <PoolScreen/>
       :waits => <WaitsScreen/>
       :load => <LoadScreen/>
+      :compare => <CompareScreen/>
     }
   </tabs.Panel>
 }

@@ -8,6 +8,7 @@ pub table Screen | label: Str {
   pool           | "Who may answer"
   waits          | "Who waits"
   load           | "Who's overworked"
+  compare        | "Compare drafts"
 }
 
 pub var shown = Screen.replay

@@ -1,0 +1,72 @@
+// The measures by which drafts are compared.
+import ./load
+import ./people { Language }
+import ./replay { Replay }
+import ./ticket { Ticket }
+import ./waits { Group, Result, Tally }
+
+pub type Unit = count | time | percent
+pub type Better = more | less | neither
+
+pub table Measure | label: Str                     | unit: Unit | better: Better {
+  answered        | "Answered"                     | :count     | :more
+  abandoned       | "Abandoned"                    | :count     | :less
+  waiting         | "Still waiting"                | :count     | :neither
+  median          | "Median wait"                  | :time      | :less
+  english         | "9 in 10 English calls within" | :time      | :less
+  french          | "9 in 10 French calls within"  | :time      | :less
+  cree            | "9 in 10 Cree calls within"    | :time      | :less
+  specialist      | "Answered by a specialist"     | :count     | :more
+  misunderstood   | "Taken in the wrong language"  | :count     | :less
+  cut_off         | "Cut off by a dropped line"    | :count     | :less
+  overworked      | "Agents overworked"            | :count     | :less
+  heaviest        | "Heaviest load"                | :percent   | :less
+}
+
+// A wait is none if there were no such callers.
+pub fn Measure.score(self, replay: Replay) -> Int? {
+  results = waits.results(replay)
+  loads = load.loads(replay)
+  match self {
+    :answered => Tally(results).answered
+    :abandoned => Tally(results).abandoned
+    :waiting => Tally(results).waiting
+    :median => Tally(results).wait_of(50)
+    :english => long_wait(results, :english)
+    :french => long_wait(results, :french)
+    :cree => long_wait(results, :cree)
+    :specialist => results.count(ended => reached_specialist(replay, ended))
+    :misunderstood => replay.tickets.count(ticket => was_misunderstood(replay, ticket))
+    :cut_off => loads.sum(it => it.cut_offs)
+    :overworked => loads.count(it => it.is_overworked())
+    :heaviest => loads.map(it => it.percent()).max()
+  }
+}
+
+fn long_wait(results: [Result], language: Language) -> Int? {
+  Tally(Group.language(language).among(results)).wait_of(90)
+}
+
+// If the call was cut off along the way, it's the last agent who counts.
+fn reached_specialist(replay: Replay, ended: Result) -> Bool {
+  made = replay.tickets[ended.place].connections.last() else return false
+  training = replay.desks[made.agent].agent.skills.of(ended.call.topic)
+  ended.outcome == :answered and training == :specialist
+}
+
+fn was_misunderstood(replay: Replay, ticket: Ticket) -> Bool {
+  ticket.connections.any(made => not replay.desks[made.agent].agent.speaks(ticket.call.language))
+}
+
+// There's no best if they all tie.
+pub fn Measure.best(self, scores: [Int]) -> Int? {
+  if scores.min() == scores.max() { return none }
+  match @better {
+    :more => scores.max()
+    :less => scores.min()
+    :neither => none
+  }
+}
+
+expect Measure.answered.best([3, 9, 5]) == 9 and Measure.median.best([3, 9, 5]) == 3
+expect Measure.answered.best([4, 4]) is none and Measure.waiting.best([0, 1]) is none

@@ -1,0 +1,57 @@
+import test_tabs { css, open_tab }
+import ../expected { covering, first_shift }
+import ../rules/clauses { Clause }
+import ../rules/drafts
+import ../rules/model { Model }
+import ../rules/people { Language }
+import ../rules/replay { places_where }
+
+with test_tabs
+
+fn expected_column(clauses: [Clause]) -> List<Text> {
+  shift = first_shift()
+  model = Model(shift, clauses, 10_800)
+  long_waits = Language.all.map(language => {
+    places = places_where(shift.calls, call => call.language == language)
+    covering(places.map(place => model.calls[place].waited), 90)
+  })
+
+  var specialists = 0, misunderstood = 0
+  for place, call in shift.calls {
+    agents = model.calls[place].agents.map(agent => shift.seats[agent].agent)
+    if agents.any(agent => not agent.languages.has(call.language)) { misunderstood += 1 }
+    if model.calls[place].has_hung_up or model.queue.has(place) { continue }
+    if agents[agents.size - 1].skills.of(call.topic) == :specialist { specialists += 1 }
+  }
+
+  headline = expected.headline(shift, clauses)
+  cut_offs = model.agents.sum(it => it.cut_offs)
+  heaviest =
+    model.agents.map(it => it.busy_seconds * 100 / (10_800 - it.offline_seconds)).max() else 0
+  headline[..4]
+    + long_waits
+    + ["{specialists}", "{misunderstood}", "{cut_offs}", headline[4], "{heaviest}%"]
+}
+
+test "each column has its own draft's figures, and follows an edit" {
+  tab = open_tab("/")
+  tab.click("Compare drafts")
+  tab.click("Draft B: Hold out for the best")
+  for place, draft in drafts.examples {
+    expect tab.texts(css("td:nth-child({place + 2}) .amount")) == expected_column(draft.clauses)
+  }
+
+  tab.click("Remove clause 1")
+  expect tab.texts(css("td:nth-child(3) .amount"))
+    == expected_column(drafts.examples[1].clauses[1..])
+}
+
+test "the best of each row is marked, unless there's nothing to compare it with" {
+  tab = open_tab("/")
+  tab.click("Compare drafts")
+  abandoned = tab.texts(css("tr:nth-child(2) .amount")).filter_map(text => text.to_int())
+  expect tab.texts(css("tr:nth-child(2) .best .amount")) == ["{abandoned.min() else -1}"]
+  for _ in 0..2 { tab.click("Delete draft") }
+  expect tab.texts(css("th")) == ["Measure", "A: Anyone who's free"]
+  expect tab.count(css(".best")) == 0
+}
