@@ -60,7 +60,7 @@ h3 { font-size: 1.15rem; }
 .axis span { display: flex; justify-content: center; width: 0; white-space: nowrap; }
 
 /* The table draws these cells itself, so a view's own sheet can't reach them. */
-#agents td { padding-block: 0.3rem; }
+#agents td, #team td { padding-block: 0.3rem; }
 #agents .strip-cell { width: 100%; }
 #scores td { padding-block: 0.45rem; }
 #scores th { white-space: normal; overflow-wrap: anywhere; }

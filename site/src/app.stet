@@ -11,6 +11,7 @@ import ./views/load_screen { LoadScreen }
 import ./views/masthead { Masthead }
 import ./views/pool_screen { PoolScreen }
 import ./views/stage { Stage }
+import ./views/team_screen { TeamScreen }
 import ./views/waits_screen { WaitsScreen }
 import ./views/warnings { Warnings }
 
@@ -50,6 +51,7 @@ view Screens() {
       :waits => <WaitsScreen/>
       :load => <LoadScreen/>
       :compare => <CompareScreen/>
+      :team => <TeamScreen/>
     }
   </tabs.Panel>
 }

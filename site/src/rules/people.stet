@@ -33,7 +33,7 @@ pub data Skills {
   roadside: Training = :untrained,
 }
 
-pub fn Skills.of(self, topic: Topic) -> Training {
+pub fn Skills.of(self, topic: Topic) -> edit Training {
   match topic {
     :billing => @billing
     :claims => @claims
@@ -44,5 +44,17 @@ pub fn Skills.of(self, topic: Topic) -> Training {
 pub data Agent { name: Text, home: Town, languages: List<Language>, skills: Skills, line: Line }
 
 pub fn Agent.speaks(self, language: Language) -> Bool { @languages.has(language) }
+
+pub fn Agent.with_language(self, language: Language, is_spoken: Bool) -> Agent {
+  languages = Language.all.filter(it => if it == language { is_spoken } else { @speaks(it) })
+  Agent { ..self, languages }
+}
+
+pub fn Agent.with_training(self, topic: Topic, training: Training) -> Agent {
+  var trained = self
+  edit level = trained.skills.of(topic)
+  level = training
+  trained
+}
 
 pub data Caller { language: Language, topic: Topic, region: Region }

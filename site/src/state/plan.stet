@@ -4,6 +4,7 @@ import extra/undo
 import ../rules/clauses { Clause, Need }
 import ../rules/load
 import ../rules/mornings { Morning }
+import ../rules/people { Agent }
 import ../rules/replay { Replay }
 import ../rules/waits { Tally }
 import ../rules/workspace { Workspace }
@@ -89,3 +90,7 @@ pub fn copy_draft() { change(it => it.copy_draft()) }
 pub fn rename_draft(new_name: Str) { change(it => it.draft().name = new_name) }
 
 pub fn delete_draft() { change(it => it.delete_draft()) }
+
+pub fn set_agent(place: Size, agent: Agent) { change(it => it.team[place] = agent) }
+
+pub fn reset_team() { change(it => it.team = Workspace {}.team) }

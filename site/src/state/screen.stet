@@ -9,6 +9,7 @@ pub table Screen | label: Str {
   waits          | "Who waits"
   load           | "Who's overworked"
   compare        | "Compare drafts"
+  team           | "Team"
 }
 
 pub var shown = Screen.replay

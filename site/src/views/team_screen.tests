@@ -1,0 +1,33 @@
+import test_tabs { css, open_tab }
+import ../expected { first_clauses, first_shift }
+import ../rules/mornings { Morning }
+
+with test_tabs
+
+test "changes to the team are replayed, until it's reset" {
+  tab = open_tab("/")
+  tab.click("Team")
+  tab.click("Dale speaks French")
+  tab.type("Dale's claims training", "Specialist")
+  tab.type("Tom's line", "Fibre")
+
+  var changed = copy usual_team
+  changed[5].languages = [:english, :french]
+  changed[5].skills.claims = :specialist
+  changed[2].line = :fibre
+  expect tab.texts(css(".figure"))
+    == expected.headline(Morning.ordinary.shift(1, changed), first_clauses())
+  tab.click("Reset the team")
+  expect tab.texts(css(".figure")) == expected.headline(first_shift(), first_clauses())
+  expect tab.is_disabled("Gilles speaks French") and not tab.is_disabled("Luc speaks French")
+}
+
+test "with no Cree speaker, no Cree caller is ever put through" {
+  tab = open_tab("/")
+  tab.click("Team")
+  tab.click("Wâpan speaks Cree")
+  tab.click("Mary speaks Cree")
+  expect tab.has_text(css(".alert"), "Cree billing calls; Cree claims calls; Cree roadside calls.")
+  tab.click("Who waits")
+  expect tab.texts(css("#groups td"))[16..19] == ["Cree", "40", "0"]
+}
