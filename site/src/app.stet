@@ -1,7 +1,9 @@
 // A page for drafting call overflow rules, and trying them on a made-up shift.
+import widgets/shortcuts
 import widgets/tabs
 import widgets/toasts
 import widgets/tooltips
+import ./state/commands
 import ./state/screen { Screen }
 import ./views/clause_list { ClauseList }
 import ./views/compare_screen { CompareScreen }
@@ -16,7 +18,12 @@ import ./views/waits_screen { WaitsScreen }
 import ./views/warnings { Warnings }
 
 view Page() {
-  <div class="app">
+  var listener = shortcuts.Listener()
+
+  <div
+    class="app"
+    on.keydown={if @listener.press(event, commands.all) is some(id) { commands.perform(id) }}
+  >
     <Masthead/>
     <main class="workbench">
       <div class="rules">

@@ -1,8 +1,11 @@
 import icons { Icon }
 import ../rules/mornings { Morning }
 import ../state/plan
+import ./help { Help }
 
 pub view Masthead() {
+  var is_helping = false
+
   <header class="dark">
     <span class="mark"><Icon name={icons.phone_forwarded}/></span>
     <hgroup>
@@ -37,6 +40,15 @@ pub view Masthead() {
       >
         <Icon name={icons.dices}/>"New calls"
       </button>
+      <button
+        class="icon"
+        aria-label="How it works"
+        data-tip="How it works"
+        on.click={@is_helping = true}
+      >
+        <Icon name={icons.info}/>
+      </button>
     </div>
   </header>
+  if @is_helping { <Help on.close={@is_helping = false}/> }
 }

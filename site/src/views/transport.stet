@@ -1,7 +1,6 @@
 // The replay's clock, and the controls that move it.
 import icons { Icon }
-import widgets/toasts
-import ../rules/reasons
+import ../state/commands
 import ../state/plan
 import ../state/playback { Speed }
 import ./words
@@ -30,16 +29,9 @@ pub view Transport() {
     <button
       class="small end"
       data-tip="Skip to the next caller who waits while an agent is idle"
-      on.click={skip_to_holdup()}
+      on.click={commands.perform(:next_holdup)}
     >
       "Next holdup"<Icon name={icons.skip_forward}/>
     </button>
   </div>
-}
-
-fn skip_to_holdup() {
-  match reasons.next_holdup(plan.played, playback.time) {
-    some(holdup) => playback.inspect(holdup.call, holdup.time)
-    none => toasts.show("There are no more holdups in this shift.")
-  }
 }

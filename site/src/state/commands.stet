@@ -1,0 +1,38 @@
+// What the keyboard can do.
+import widgets/shortcuts { Command, Keys }
+import widgets/toasts
+import ../rules/reasons
+import ./plan
+import ./playback
+import ./screen
+
+pub table Action | label: Str          | keys: Keys {
+  play           | "Play or pause"     | "k"
+  back           | "Back 5 seconds"    | "j"
+  forward        | "Forward 5 seconds" | "l"
+  next_holdup    | "Next holdup"       | "n"
+  undo           | "Undo"              | "mod+z"
+  redo           | "Redo"              | "mod+shift+z"
+}
+
+pub const all: List<Command<Action>> =
+  Action.all.map(id => Command { id, label: id.label, keys: id.keys })
+
+pub fn perform(wanted: Action) {
+  if wanted is not :undo | :redo and screen.shown != :replay { screen.show(:replay) }
+  match wanted {
+    :play => playback.play_or_pause()
+    :back => playback.seek(playback.time - 5)
+    :forward => playback.seek(playback.time + 5)
+    :next_holdup => skip_to_holdup()
+    :undo => plan.undo_change()
+    :redo => plan.redo_change()
+  }
+}
+
+fn skip_to_holdup() {
+  match reasons.next_holdup(plan.played, playback.time) {
+    some(holdup) => playback.inspect(holdup.call, holdup.time)
+    none => toasts.show("There are no more holdups in this shift.")
+  }
+}
