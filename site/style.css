@@ -24,6 +24,7 @@ h3 { font-size: 1.15rem; }
 .rules { background: var(--paper); }
 .results { container-type: inline-size; gap: 0.8rem; }
 .screen { display: grid; grid-template-columns: minmax(0, 1fr); gap: 0.8rem; margin: 0; padding: 0; }
+.alert { margin: 0; }
 .hint { margin: 0; color: var(--muted-foreground); font-size: 0.82rem; }
 
 @media screen and (min-width: 62rem) {
@@ -53,7 +54,7 @@ h3 { font-size: 1.15rem; }
 .speaks-french { --language: light-dark(#4565d6, #9db4ff); }
 .speaks-cree { --language: light-dark(#c9508f, #ff9ccb); }
 
-.legend { display: flex; flex-wrap: wrap; gap: 0.2rem 0.8rem; color: var(--muted-foreground); font-size: 0.78rem; }
+.legend { display: flex; flex-wrap: wrap; gap: 0.2rem 0.6rem; color: var(--muted-foreground); font-size: 0.75rem; }
 .legend > span { display: flex; align-items: center; gap: 0.3rem; }
 .legend i { width: 0.65rem; height: 0.65rem; border-radius: 50%; background: var(--swatch, var(--language)); }
 .axis { display: flex; justify-content: space-between; margin-top: 0.2rem; color: var(--muted-foreground); font-size: 0.72rem; }
@@ -62,6 +63,12 @@ h3 { font-size: 1.15rem; }
 /* The table draws these cells itself, so a view's own sheet can't reach them. */
 #agents td, #team td { padding-block: 0.3rem; }
 #agents .strip-cell { width: 100%; }
+#calls :is(th, td) { padding-inline: 0.6rem; }
 #scores td { padding-block: 0.45rem; }
 #scores th { white-space: normal; overflow-wrap: anywhere; }
-#scores th + th { width: 14rem; }
+#scores th + th { width: 15rem; }
+
+@container (max-width: 36rem) {
+  #scores th + th { width: 22%; }
+  #scores :is(th, td) { min-width: 0; padding-inline: 0.3rem; font-size: 0.8rem; white-space: normal; }
+}

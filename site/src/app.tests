@@ -35,3 +35,20 @@ test "another morning, or new calls, are replayed at once" {
   expect tab.texts(css(".figure"))
     == expected.headline(Morning.storm.shift(2, usual_team), first_clauses())
 }
+
+test "every screen fits a phone, and no table is cut off on a laptop" {
+  set_time_limit(120s)
+  tab = open_tab("/")
+  for _ in 0..3 { tab.click("Duplicate") }
+  for shown in Screen.all {
+    tab.resize(1280, 720)
+    tab.click(shown.label)
+    expect not tab.overflows_horizontally(css(".results"))
+    for id in ["#groups", "#calls", "#agents", "#scores", "#team"] {
+      if tab.count(css(id)) > 0 { expect not tab.overflows_horizontally(css(id)) }
+    }
+
+    tab.resize(360, 740)
+    expect not tab.overflows_horizontally(css("html"))
+  }
+}

@@ -4,3 +4,7 @@
 .bar span { display: block; height: 0.6rem; border-radius: 0.15rem; background: var(--input); opacity: 0.45; }
 .best { color: var(--primary-text); font-weight: 700; }
 .best .bar span { background: currentColor; opacity: 1; }
+
+@container (max-width: 36rem) {
+  .bar { display: none; }
+}

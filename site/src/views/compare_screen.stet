@@ -63,7 +63,7 @@ view Score(measure: Measure, scores: [Int?], place: Int) {
   <div class="score" class.best={is_best}>
     <span class="amount">{written(score, measure.unit)}</span>
     // Every bar gets the same room, however wide its column is.
-    <span class="bar" style.width="{36 / scores.size}cqw">
+    <span class="bar" style.width="calc({72 / scores.size}cqw - 5.2rem)">
       <span style.width="{words.percent(score, max(1, known.max() else 1)).round()}%"></span>
     </span>
     if is_best {

@@ -4,7 +4,7 @@ svg[role="img"] { display: block; width: 100%; min-width: 8rem; height: 1.4rem; 
 .talk { fill: var(--language); stroke: var(--paper); stroke-width: 0.6; vector-effect: non-scaling-stroke; }
 .outage { --swatch: var(--foreground); fill: var(--swatch); scale: 1 0.18; transform-origin: center; border-radius: 0; }
 
-.gauge { display: grid; gap: 0.15rem; width: 7.4rem; margin-left: auto; }
+.gauge { display: inline-grid; gap: 0.15rem; width: 7.4rem; }
 .percent { display: flex; align-items: baseline; }
 .percent b { margin-left: auto; }
 .percent small { color: inherit; }

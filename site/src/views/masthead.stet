@@ -35,10 +35,11 @@ pub view Masthead() {
         for morning in Morning.all { <option value={morning.name}>{morning.label}</option> }
       </select>
       <button
+        aria-label="New calls"
         data-tip="Make up another morning of this kind, for every draft"
         on.click={plan.deal_new_calls()}
       >
-        <Icon name={icons.dices}/>"New calls"
+        <Icon name={icons.dices}/><span class="wide-only">"New calls"</span>
       </button>
       <button
         class="icon"

@@ -35,8 +35,10 @@ text {
 
 .ring { border: 1px dashed; }
 
-@container (max-width: 30rem) {
-  text { font-size: 18px; translate: 0 4px; }
+/* The names are drawn larger where the map is small. */
+@media (max-width: 32rem), (max-height: 48rem), (75rem < width < 84rem) {
+  text { font-size: 18px; translate: 0 6px; }
+  .home .house { scale: 1.25; }
 }
 
 @media (prefers-reduced-motion: no-preference) {

@@ -1,12 +1,13 @@
 section { display: grid; gap: 0.4rem; outline: none; }
+h3 { margin: 0; }
 
 /* Its height is fixed, so that nothing below it jumps about while the shift plays. */
 .callers {
   display: grid;
   grid-template-columns: repeat(auto-fill, minmax(9rem, 1fr));
-  align-content: start;
+  grid-auto-rows: max-content;
   gap: 0.25rem;
-  height: 6.6rem;
+  height: 6.3rem;
   overflow-y: auto;
   scrollbar-width: thin;
 }
@@ -27,3 +28,7 @@ section { display: grid; gap: 0.4rem; outline: none; }
 
 .caller:hover { background: #ffffff26; }
 .caller[aria-pressed="true"] { background: var(--language); color: var(--night); }
+
+@container (min-width: 50rem) {
+  .callers { height: clamp(6.3rem, 25dvh - 6rem, 12rem); }
+}

@@ -14,6 +14,9 @@
 .sidelines { background: #143033; }
 
 @container (min-width: 50rem) {
-  .stage { grid-template-columns: minmax(0, 1fr) 22.5rem; min-height: 33rem; }
-  .sidelines { contain: size; }
+  /* It takes the height that the window has left, and the map shrinks to fit. */
+  .stage {
+    grid-template: minmax(0, 1fr) / minmax(0, 1fr) 21.5rem;
+    height: clamp(30rem, 100dvh - 15.2rem, 66cqw);
+  }
 }
