@@ -1,4 +1,5 @@
 // Which of the results is on show.
+import widgets/toasts
 import ../rules/reasons
 import ./plan
 import ./playback
@@ -21,10 +22,13 @@ pub fn show(wanted: Screen) {
 
 // Opens the replay where this call was first held up, or else where it arrived.
 pub fn watch(call: Size) {
-  playback.inspect(
-    call,
-    reasons.first_holdup(plan.played, call)?.time else plan.shift.calls[call].arrives,
-  )
+  ticket = plan.played.tickets[call]
+  playback.inspect(call, reasons.first_holdup(plan.played, call)?.time else ticket.call.arrives)
   @shown = :replay
   Window.focus("play")
+
+  // A call that didn't wait isn't in the queue, so the replay would say nothing of it.
+  if not playback.queue.has(call) and ticket.connections.first() is some(made) {
+    toasts.show("{plan.team[made.agent].name} answered call {call + 1} at once.")
+  }
 }

@@ -20,3 +20,12 @@ test "a call that was cut off names both agents, and can be watched" {
   tab.click("Watch call 199")
   expect tab.is_visible("Why is call 199 waiting?") and tab.is_focused("Play")
 }
+
+test "watching a call that never waited says who took it" {
+  tab = open_tab("/")
+  tab.click("Who waits")
+  tab.click("Call")
+  tab.click("Watch call 1")
+  agent = Model(first_shift(), first_clauses(), 600).calls[0].agents[0]
+  expect tab.is_visible("{first_shift().seats[agent].agent.name} answered call 1 at once.")
+}
