@@ -18,6 +18,9 @@ pub type Ticket { pub readonly call: Call, pub readonly connections: List<Connec
   claim every at, connection in @connections {
     connection.waited == wait_after(@call, @connections[..at].last(), connection.span.from)
   }
+  // A call that has been abandoned or finished is never answered afterward.
+  claim every connection in @connections { connection.waited < @call.patience }
+  claim every at in 1..@connections.size { @connections[at - 1].is_cut_off() }
 
 spec fn wait_after(call: Call, previous: Connection?, time: Int) -> Int {
   if previous is some(cut_off) {
@@ -33,6 +36,8 @@ pub fn Ticket.connect(edit self, connection: Connection) {
   proved require @call.arrives <= connection.span.from < connection.span.to
   proved require every earlier in @connections { earlier.span.to <= connection.span.from }
   proved require connection.waited == wait_after(@call, @connections.last(), connection.span.from)
+  proved require connection.waited < @call.patience
+  proved require if @connections.last() is some(last) { last.is_cut_off() }
 
   @connections.push(connection)
 }
