@@ -52,3 +52,10 @@ test "every screen fits a phone, and no table is cut off on a laptop" {
     expect not tab.overflows_horizontally(css("html"))
   }
 }
+
+test "random use of each screen breaks nothing" {
+  set_time_limit(10m)
+  tab = open_tab("/")
+  tab.click(Screen.all[each(0..Screen.all.size)].label)
+  tab.run_random_steps(25)
+}

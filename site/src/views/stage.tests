@@ -86,3 +86,19 @@ test "each holdup has an idle agent, and the page says when they've run out" {
   tab.click("Next holdup")
   expect tab.is_visible("There are no more holdups in this shift.")
 }
+
+test "the replay goes on through a change to a morning with far fewer calls" {
+  tab = open_tab("/")
+  tab.set_frame_rate(4)
+  tab.type("Morning", "Ice storm")
+  tab.type("Time in the shift", "9000")
+  tab.click("Next holdup")
+  tab.click("Play")
+  tab.type("Morning", "Quiet Sunday")
+  before = tab.texts(css(".clock"))
+  wait(2s)
+  expect tab.texts(css(".clock")) > before
+  tab.click("Team")
+  tab.click("Replay")
+  expect tab.is_visible("Play")
+}

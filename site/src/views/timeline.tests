@@ -12,3 +12,15 @@ test "the chart has the model's queue, and a dot for each caller who hung up" wi
   calls = Model(first_shift(), first_clauses(), 10_800).calls
   expect tab.count(css(".hang-up")) == calls.count(call => call.has_hung_up)
 }
+
+test "a click on the chart goes to that time" with test_tabs {
+  tab = open_tab("/")
+  tab.resize(1440, 900)
+  box = tab.bounding_box(css(".chart svg"))
+  tab.point_at("Time in the shift", box.width / 6.0, 40.0)
+  tab.pointer_down()
+  tab.pointer_up()
+
+  // A pixel is about 17 seconds.
+  expect 1765 <= (tab.value("Time in the shift").to_int() else 0) <= 1835
+}
