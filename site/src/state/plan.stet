@@ -6,6 +6,7 @@ import ../rules/load
 import ../rules/mornings { Morning }
 import ../rules/people { Agent }
 import ../rules/replay { Replay }
+import ../rules/team { usual_team }
 import ../rules/waits { Tally }
 import ../rules/workspace { Workspace }
 
@@ -93,4 +94,4 @@ pub fn delete_draft() { change(it => it.delete_draft()) }
 
 pub fn set_agent(place: Size, agent: Agent) { change(it => it.team[place] = agent) }
 
-pub fn reset_team() { change(it => it.team = Workspace {}.team) }
+pub fn reset_team() { change(it => it.team = usual_team) }

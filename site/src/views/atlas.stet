@@ -9,13 +9,14 @@ const coast: Str = embed "coast.txt"
 
 pub data Point { x: F64, y: F64 }
 
-fn Point.text(self) -> Text { "{@x.to_fixed(1)} {@y.to_fixed(1)}" }
+fn Point.text(self) -> Text { "{@x} {@y}" }
 
 // It's a conic projection, true along 55° north and upright at 94° west.
 fn project(latitude: F64, longitude: F64) -> Point {
   radius = (95.0 - latitude) * 13.0
   angle = ((longitude + 94.0) * 0.82).to_radians()
-  Point { x: 304.0 + radius * angle.sin(), y: radius * angle.cos() - 243.0 }
+  (x, y) = (304.0 + radius * angle.sin(), radius * angle.cos() - 243.0)
+  Point { x: x.round_to(1), y: y.round_to(1) }
 }
 
 pub fn locate(town: Town) -> Point { project(town.latitude, town.longitude) }

@@ -55,3 +55,13 @@ test "the best of each row is marked, unless there's nothing to compare it with"
   expect tab.texts(css("th")) == ["Measure", "A: Anyone who's free"]
   expect tab.count(css(".best")) == 0
 }
+
+test "the bars of a row are in proportion" {
+  tab = open_tab("/")
+  tab.click("Compare drafts")
+  expect tab.texts(css("tr:nth-child(2) .amount")) == ["14", "72", "15"]
+  for place, width in [19, 100, 21] {
+    expect tab.count(css("tr:nth-child(2) td:nth-child({place + 2}) [style*='width: {width}%']"))
+      == 1
+  }
+}

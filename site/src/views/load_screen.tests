@@ -33,3 +33,15 @@ test "a strip has its own agent's calls and outages" {
   expect tab.attribute(css("{tom} .outage[x='{outage.from}']"), "width")
     == "{outage.to - outage.from}"
 }
+
+test "each call in a strip has its caller's color" {
+  tab = open_tab("/")
+  tab.click("Who's overworked")
+  shift = first_shift()
+  var in_cree = 0
+  for place, call in Model(shift, first_clauses(), 10_800).calls {
+    if shift.calls[place].language == :cree { in_cree += call.agents.count(agent => agent == 7) }
+  }
+
+  expect tab.count(css("[aria-label^=Mary] .talk.speaks-cree")) == in_cree
+}

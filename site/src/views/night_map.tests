@@ -8,6 +8,8 @@ test "the map shows what each agent is doing, and who they're talking to" with t
   expect tab.texts(css(".is-idle + text")) == ["Wâpan", "Dale", "Mary", "Gilles"]
   expect tab.texts(css(".is-offline + text")) == ["Tom"]
   expect tab.count(css(".ringing")) == 5 and tab.count(css(".thread")) == 7
+  churchill = atlas.locate(:churchill)
+  expect tab.attribute(css(".explained"), "transform") == "translate({churchill.x} {churchill.y})"
 
   shift = first_shift()
   for place, agent in Model(shift, first_clauses(), 5251).agents {

@@ -12,6 +12,9 @@ test "the ladder shows who joins at each wait, and who never does" {
   expect tab.texts(css("li:nth-child(3) .agent small")) == ["Specialist", "Basic"]
   expect tab.texts(css("li:nth-child(3) .relaxing")) == ["3 must not be kept for Cree callers"]
   expect tab.texts(css(".left-out .agent b")) == ["Gilles"]
+
+  // Half of the team is half of the circle's area.
+  expect tab.count(css("li:nth-child(2) .circle [style*='width: 70.7']")) == 1
 }
 
 test "the ladder follows the caller and the clauses" {

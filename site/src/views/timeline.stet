@@ -26,7 +26,7 @@ pub view Timeline() {
         }
       </svg>
       for place, time in @hang_ups key place {
-        <span class="hang-up" style.left="{words.percent(time, @length)}%"></span>
+        <span class="hang-up" style.left="{words.percent(time, @length).round_to(2)}%"></span>
       }
       <input
         type="range"
@@ -37,7 +37,7 @@ pub view Timeline() {
         value={playback.time}
         on.input={playback.seek(value)}
       />
-      <span class="needle" style.left="{words.percent(playback.time, @length)}%"></span>
+      <span class="needle" style.left="{words.percent(playback.time, @length).round_to(2)}%"></span>
     </div>
     <div class="axis">
       for time in 0..=@length by 1800 { <span>{words.clock(time)}</span> }

@@ -24,3 +24,16 @@ test "a click on the chart goes to that time" with test_tabs {
   // A pixel is about 17 seconds.
   expect 1765 <= (tab.value("Time in the shift").to_int() else 0) <= 1835
 }
+
+test "the needle and the dots are at their times" with test_tabs {
+  tab = open_tab("/")
+  tab.type("Time in the shift", "2700")
+  expect tab.count(css(".needle[style*='left: 25%']")) == 1
+
+  shift = first_shift()
+  for place, call in Model(shift, first_clauses(), 10_800).calls {
+    if not call.has_hung_up or not call.agents.is_empty() { continue }
+    left = (F64(shift.calls[place].arrives + call.waited) / 108.0).round_to(2)
+    expect tab.count(css(".hang-up[style*='left: {left}%']")) > 0
+  }
+}
