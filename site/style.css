@@ -19,11 +19,26 @@ h3 { font-size: 1.15rem; }
 /* The rules stay beside the results, so that each edit can be seen to change them. */
 .app { display: grid; grid-template: auto minmax(0, 1fr) / minmax(0, 1fr); min-height: 100dvh; }
 .workbench { display: grid; grid-template-columns: minmax(0, 1fr); }
-.rules, .results { display: flex; flex-direction: column; gap: 1.1rem; padding: 1.1rem var(--gutter); }
+
+.rules, .results {
+  display: flex;
+  flex-direction: column;
+  gap: 1.1rem;
+  padding: 1.1rem var(--gutter);
+}
+
 .rules > *, .results > * { flex: none; }
 .rules { background: var(--paper); }
 .results { container-type: inline-size; gap: 0.8rem; }
-.screen { display: grid; grid-template-columns: minmax(0, 1fr); gap: 0.8rem; margin: 0; padding: 0; }
+
+.screen {
+  display: grid;
+  grid-template-columns: minmax(0, 1fr);
+  gap: 0.8rem;
+  margin: 0;
+  padding: 0;
+}
+
 .alert { margin: 0; }
 .hint { margin: 0; color: var(--muted-foreground); font-size: 0.82rem; }
 
@@ -54,10 +69,31 @@ h3 { font-size: 1.15rem; }
 .speaks-french { --language: light-dark(#4565d6, #9db4ff); }
 .speaks-cree { --language: light-dark(#c9508f, #ff9ccb); }
 
-.legend { display: flex; flex-wrap: wrap; gap: 0.2rem 0.6rem; color: var(--muted-foreground); font-size: 0.75rem; }
+.legend {
+  display: flex;
+  flex-wrap: wrap;
+  gap: 0.2rem 0.6rem;
+  color: var(--muted-foreground);
+  font-size: 0.75rem;
+}
+
 .legend > span { display: flex; align-items: center; gap: 0.3rem; }
-.legend i { width: 0.65rem; height: 0.65rem; border-radius: 50%; background: var(--swatch, var(--language)); }
-.axis { display: flex; justify-content: space-between; margin-top: 0.2rem; color: var(--muted-foreground); font-size: 0.72rem; }
+
+.legend i {
+  width: 0.65rem;
+  height: 0.65rem;
+  border-radius: 50%;
+  background: var(--swatch, var(--language));
+}
+
+.axis {
+  display: flex;
+  justify-content: space-between;
+  margin-top: 0.2rem;
+  color: var(--muted-foreground);
+  font-size: 0.72rem;
+}
+
 .axis span { display: flex; justify-content: center; width: 0; white-space: nowrap; }
 
 /* The table draws these cells itself, so a view's own sheet can't reach them. */
@@ -70,5 +106,11 @@ h3 { font-size: 1.15rem; }
 
 @container (max-width: 36rem) {
   #scores th + th { width: 22%; }
-  #scores :is(th, td) { min-width: 0; padding-inline: 0.3rem; font-size: 0.8rem; white-space: normal; }
+
+  #scores :is(th, td) {
+    min-width: 0;
+    padding-inline: 0.3rem;
+    font-size: 0.8rem;
+    white-space: normal;
+  }
 }

@@ -12,6 +12,14 @@ section { --gap: 0.5rem; }
 .draft:hover { background: var(--secondary); }
 .draft[aria-pressed="true"] { background: var(--card); box-shadow: 0 0 0 1.5px var(--primary); }
 .draft[aria-pressed="true"] .token { background: var(--primary); color: var(--primary-foreground); }
-.draft-name { flex: 1; overflow: hidden; font-weight: 600; text-overflow: ellipsis; white-space: nowrap; }
+
+.draft-name {
+  flex: 1;
+  overflow: hidden;
+  font-weight: 600;
+  text-overflow: ellipsis;
+  white-space: nowrap;
+}
+
 small { color: var(--muted-foreground); }
 .buttons { --gap: 0; }

@@ -12,9 +12,30 @@ li {
 }
 
 .wait { font: 600 1.35rem var(--font-heading); white-space: nowrap; }
-.circle { display: grid; place-items: center; aspect-ratio: 1; border: 1px dashed var(--input); border-radius: 50%; }
-.circle span { aspect-ratio: 1; border-radius: 50%; background: var(--chart-1); transition: width 0.3s; }
-.change { display: flex; flex-wrap: wrap; align-items: baseline; gap: 0.2rem 1rem; margin: 0 0 0.5rem; }
+
+.circle {
+  display: grid;
+  place-items: center;
+  aspect-ratio: 1;
+  border: 1px dashed var(--input);
+  border-radius: 50%;
+}
+
+.circle span {
+  aspect-ratio: 1;
+  border-radius: 50%;
+  background: var(--chart-1);
+  transition: width 0.3s;
+}
+
+.change {
+  display: flex;
+  flex-wrap: wrap;
+  align-items: baseline;
+  gap: 0.2rem 1rem;
+  margin: 0 0 0.5rem;
+}
+
 .relaxing { color: var(--muted-foreground); }
 .agents { display: flex; flex-wrap: wrap; gap: 0.4rem; }
 
@@ -31,7 +52,10 @@ li {
 
 .agent small { display: block; color: var(--muted-foreground); font-size: 0.72rem; }
 .left-out { border: 0; border-radius: 0.6rem; background: var(--paper); }
-.left-out .circle { background: repeating-linear-gradient(135deg, var(--border) 0 2px, transparent 0 8px); }
+
+.left-out .circle {
+  background: repeating-linear-gradient(135deg, var(--border) 0 2px, transparent 0 8px);
+}
 
 @container (max-width: 30rem) {
   li { grid-template-columns: 1fr 2.5rem; }

@@ -18,7 +18,17 @@ svg { display: block; width: 100%; height: 3rem; margin-top: 0.4rem; fill: #5c96
   background: inherit;
 }
 
-/* The real slider lies unseen over the chart. Its thumb has no width, so the needle meets the pointer. */
-input { position: absolute; inset: 0; width: 100%; height: 100%; margin: 0; opacity: 0; cursor: ew-resize; }
+/* The real slider lies unseen over the chart. Its thumb has no width, so that the needle meets
+   the pointer. */
+input {
+  position: absolute;
+  inset: 0;
+  width: 100%;
+  height: 100%;
+  margin: 0;
+  opacity: 0;
+  cursor: ew-resize;
+}
+
 input::-webkit-slider-thumb { width: 1px; height: 5rem; border: 0; }
 input::-moz-range-thumb { width: 1px; height: 5rem; border: 0; }

@@ -1,5 +1,13 @@
 .controls { --gap: 0.5rem; }
-.play { width: 5.6rem; border-color: transparent; background: var(--lamp); color: var(--night); font-weight: 700; }
+
+.play {
+  width: 5.6rem;
+  border-color: transparent;
+  background: var(--lamp);
+  color: var(--night);
+  font-weight: 700;
+}
+
 .play:hover { filter: brightness(1.08); }
 
 .clock {

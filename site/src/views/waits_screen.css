@@ -1,6 +1,22 @@
-.plots { display: grid; grid-template-columns: repeat(auto-fit, minmax(11.5rem, 1fr)); gap: 0.75rem; }
-figure { margin: 0; padding: 0.6rem 1.3rem 0.5rem 3.1rem; border-radius: 0.6rem; background: var(--paper); }
-figcaption { margin: 0 0 0 -2.3rem; color: var(--foreground); font: 600 1.1rem var(--font-heading); }
+.plots {
+  display: grid;
+  grid-template-columns: repeat(auto-fit, minmax(11.5rem, 1fr));
+  gap: 0.75rem;
+}
+
+figure {
+  margin: 0;
+  padding: 0.6rem 1.3rem 0.5rem 3.1rem;
+  border-radius: 0.6rem;
+  background: var(--paper);
+}
+
+figcaption {
+  margin: 0 0 0 -2.3rem;
+  color: var(--foreground);
+  font: 600 1.1rem var(--font-heading);
+}
+
 .plot { position: relative; height: 12rem; margin-block: 1rem 0.5rem; }
 
 .level {
