@@ -13,9 +13,9 @@ pub table Measure | label: Str                     | unit: Unit | better: Better
   abandoned       | "Abandoned"                    | :count     | :less
   waiting         | "Still waiting"                | :count     | :neither
   median          | "Median wait"                  | :time      | :less
-  english         | "9 in 10 English calls within" | :time      | :less
-  french          | "9 in 10 French calls within"  | :time      | :less
-  cree            | "9 in 10 Cree calls within"    | :time      | :less
+  english         | "9 in 10 English waits within" | :time      | :less
+  french          | "9 in 10 French waits within"  | :time      | :less
+  cree            | "9 in 10 Cree waits within"    | :time      | :less
   specialist      | "Answered by a specialist"     | :count     | :more
   misunderstood   | "Taken in the wrong language"  | :count     | :less
   cut_off         | "Cut off by a dropped line"    | :count     | :less

@@ -30,6 +30,7 @@ pub view CompareScreen() {
 
   <p class="hint">
     "Every draft gets the same {plan.shift.calls.size} calls and the same dropped lines. "
+    "The waits include callers who hung up. "
     "A small lead may be luck, so try New calls and the other mornings too."
   </p>
   <data_table.Table
