@@ -32,7 +32,7 @@ These are proved for any clauses, team and shift, of each replay that runs to it
 | **A preference holds until its wait is up,** and no longer. A longer wait never shrinks the pool. | |
 | **An agent holds one call at a time,** and none while offline. A caller has one agent at a time. | How long a call takes. |
 | **Every call ends up answered, abandoned or still waiting,** and the three counts add up to the calls. One that has ended is never answered afterward. | The wait of a caller who is still in the queue, and so the moment that they hang up. |
-| **Nobody waits while an agent who may take the call is idle.** So there's a reason for every idle agent, and each reason is a requirement that they fail and that hasn't relaxed. | That no reason is left out, and who goes first. |
+| **Nobody waits while an agent who may take the call is idle.** So there's a reason for every idle agent, and each reason is a requirement that they fail and that hasn't relaxed. | Telling who is idle or waiting at a given second, that no reason is left out, and who goes first. |
 | **The clauses can't change the morning's calls or outages.** | Making up the morning, and giving the same one to each draft. |
 | **The wait at which a rested agent is said to join a pool** is just when the clauses begin to allow them. | The ladder and the warnings that are built on that. |
 
