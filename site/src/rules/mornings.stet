@@ -2,7 +2,7 @@
 import random { Rng }
 import ./people { Agent, Language, Line, Topic }
 import ./places { Town }
-import ./shift { Call, Seat, Shift, Span }
+import ./shift { Call, Seat, Shift, Span, are_apart, are_in_order }
 import ./team { usual_team }
 
 pub const hour = 3600
@@ -37,6 +37,8 @@ pub table towns_of(language: Language) -> List<Town> {
 // The calls and each agent's outages have random numbers of their own, so a change to one agent
 // leaves the rest of the morning as it was.
 pub fn Morning.shift(self, seed: Int, team: [Agent]) -> Shift {
+  claim result.length == shift_length and result.seats.map(seat => seat.agent) == team
+
   var seats = List<Seat>()
   for index, agent in team {
     rate = drops_an_hour(agent.line) * @weather
@@ -49,8 +51,12 @@ pub fn Morning.shift(self, seed: Int, team: [Agent]) -> Shift {
 }
 
 fn Morning.calls(self, edit rng: Rng) -> List<Call> {
+  claim are_in_order(result) and every call in result { call.arrives < shift_length }
+
   var calls = List<Call>()
   for time in 0..shift_length {
+    invariant are_in_order(calls) and every call in calls { call.arrives < time }
+
     if rng.chance(@rate_at(time) / F64(hour)) { calls.push(@call(edit rng, time)) }
   }
 
@@ -83,8 +89,12 @@ fn Morning.call(self, edit rng: Rng, arrives: Int) -> Call {
 fn pick<T: Copy>(edit rng: Rng, items: [T]) -> T { items[rng.below(items.size)] }
 
 fn make_outages(edit rng: Rng, hourly_rate: F64) -> List<Span> {
+  claim are_apart(result)
+
   var outages = List<Span>(), time = 0
   loop {
+    invariant are_apart(outages) and every outage in outages { outage.to <= time }
+
     gap = -F64(hour) / hourly_rate * (1.0 - rng.float()).ln()
     from = time + gap.to_int_clamped(1, shift_length)
     if from >= shift_length { return outages }

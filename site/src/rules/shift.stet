@@ -8,6 +8,13 @@ pub data Span { from: Size, to: Size }
 
 pub fn Span.has(self, time: Int) -> Bool { @from <= time < @to }
 
+pub fn Span.overlaps(self, other: Span) -> Bool {
+  claim result == any time: Size { @has(time) and other.has(time) }
+
+  start = max(@from, other.from)
+  @has(start) and other.has(start)
+}
+
 // How many of its seconds come before `end`.
 pub fn Span.seconds_before(self, end: Int) -> Int { max(0, min(@to, end) - @from) }
 
@@ -26,12 +33,36 @@ pub fn Call.caller(self) -> Caller {
   Caller { language: @language, topic: @topic, region: @town.region }
 }
 
-// No two of an agent's outages overlap.
-pub data Seat { agent: Agent, outages: List<Span> = [] }
+// If two outages overlapped, a load would count the same second offline twice.
+pub data Seat { agent: Agent, outages: List<Span> = [] } where are_apart(outages)
 
-// The calls are in the order that they arrive.
+pub fn are_apart(spans: [Span]) -> Bool {
+  claim result == every later in 0..spans.size {
+    every earlier in 0..later { not spans[earlier].overlaps(spans[later]) }
+  }
+
+  for later, span in spans {
+    if spans[..later].any(earlier => earlier.overlaps(span)) { return false }
+  }
+
+  true
+}
+
+// The calls are served in the order that they're listed, so that has to be the order of arrival.
 pub data Shift { length: Size, seats: List<Seat>, calls: List<Call> }
-  where calls.all(call => call.arrives < length)
+  where calls.all(call => call.arrives < length) and are_in_order(calls)
+
+pub fn are_in_order(calls: [Call]) -> Bool {
+  claim result == every later in 0..calls.size {
+    every earlier in 0..later { calls[earlier].arrives <= calls[later].arrives }
+  }
+
+  for at in 1..calls.size {
+    if calls[at].arrives < calls[at - 1].arrives { return false }
+  }
+
+  true
+}
 
 // One stretch of talk between a caller and an agent, who are known by their places in the shift.
 // `waited` is the caller's wait when it began, and `rest` is the agent's rest. If the agent's line
