@@ -46,17 +46,42 @@ pub fn Desk.latest(self, time: Int) -> Connection? {
 }
 
 pub fn Desk.call_at(self, time: Int) -> Size? {
+  claim (result is none) == every made in @connections { not made.span.has(time) }
+  claim every made in @connections {
+    if made.span.has(time) { result == made.call }
+  }
+
   connection = try @latest(time)
   if time < connection.span.to { connection.call } else { none }
 }
 
 pub fn Desk.status_at(self, time: Int) -> AgentStatus {
+  spec is_talking = any made in @connections { made.span.from <= time < made.span.to }
+  spec is_down = any outage in @outages { outage.from <= time < outage.to }
+  claim (result == :busy) == is_talking
+  claim (result == :offline) == is_down
+  claim (result == :idle) == (not is_talking and not is_down)
+
   if @call_at(time) is not none { return :busy }
   if @outages.any(outage => outage.has(time)) { :offline } else { :idle }
 }
 
 // How long it has been since the agent's last call. Everyone begins the shift rested.
 pub fn Desk.rest_at(self, time: Int) -> Int {
+  spec has_worked = any made in @connections { made.span.from <= time }
+  claim if time >= 0 and not has_worked { result == rest_needed + time }
+
+  // The rest reaches back to the end of a call, and no further.
+  claim if has_worked {
+    any made in @connections {
+      made.span.from <= time and result == max(0, time - made.span.to)
+    }
+  }
+
+  claim every made in @connections {
+    if made.span.from <= time { result <= max(0, time - made.span.to) }
+  }
+
   max(0, time - (@latest(time)?.span.to else -rest_needed))
 }
 
@@ -65,6 +90,7 @@ pub fn Desk.until_outage(self, wanted: Span) -> Span {
   require wanted.from < wanted.to and @status_at(wanted.from) == :idle
   claim result.from == wanted.from and result.from < result.to <= wanted.to
   claim is_clear(@outages, result)
+  claim result.to == wanted.to or any outage in @outages { outage.has(result.to) }
 
   var to = wanted.to
   for outage in @outages {

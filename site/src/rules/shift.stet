@@ -27,7 +27,7 @@ pub data Call {
   arrives: Size,
   work: Int,
   patience: Int,
-}
+} where patience > 0
 
 pub fn Call.caller(self) -> Caller {
   Caller { language: @language, topic: @topic, region: @town.region }

@@ -50,6 +50,9 @@ pub fn Ticket.latest(self, time: Int) -> Connection? {
 // How long the caller has spent in the queue. If they're cut off, the clock goes on from where it
 // stopped.
 pub fn Ticket.waited_by(self, time: Int) -> Int {
+  // `a_wait_is_the_time_queued`, below, says exactly what it is.
+  claim 0 <= result <= @call.patience
+
   waited = match @latest(time) {
     some(connection) if connection.is_cut_off() =>
       connection.waited + max(0, time - connection.span.to)
@@ -61,6 +64,15 @@ pub fn Ticket.waited_by(self, time: Int) -> Int {
 }
 
 pub fn Ticket.status_at(self, time: Int) -> CallStatus {
+  spec is_talking = any made in @connections { made.span.from <= time < made.span.to }
+  spec is_done = any made in @connections { made.span.to <= time and made.work_left <= 0 }
+  spec is_unserved = @call.arrives <= time and not is_talking and not is_done
+  claim (result == :expected) == (time < @call.arrives)
+  claim (result == :talking) == is_talking
+  claim (result == :finished) == is_done
+  claim (result == :waiting) == (is_unserved and @waited_by(time) < @call.patience)
+  claim (result == :abandoned) == (is_unserved and @waited_by(time) == @call.patience)
+
   if time < @call.arrives { return :expected }
   if @latest(time) is some(connection) {
     if time < connection.span.to { return :talking }
@@ -76,7 +88,36 @@ pub fn Ticket.is_over(self, time: Int) -> Bool { @status_at(time) is :finished |
 
 // When the caller hung up, if they had by this time.
 pub fn Ticket.hung_up_at(self, time: Int) -> Int? {
+  claim (result is none) == (@status_at(time) != :abandoned)
+  claim if result is some(left) {
+    left <= time and @status_at(left - 1) == :waiting and @status_at(left) == :abandoned
+  }
+
   if @status_at(time) != :abandoned { return none }
   cut_off = @latest(time) else return @call.arrives + @call.patience
   cut_off.span.to + @call.patience - cut_off.waited
+}
+
+pub spec fn Ticket.seconds_queued(self, time: Int) -> Int {
+  range_list(0, time).count(second => @status_at(second) == :waiting)
+}
+
+// A wait is just the number of seconds that the caller has spent in the queue.
+pub proof fn a_wait_is_the_time_queued(ticket: Ticket, time: Size) {
+  claim ticket.waited_by(time) == ticket.seconds_queued(time)
+
+  if time > 0 {
+    a_wait_is_the_time_queued(ticket, time - 1)
+    the_clock_runs_while_waiting(ticket, time - 1)
+  }
+}
+
+proof fn the_clock_runs_while_waiting(ticket: Ticket, time: Size) {
+  claim ticket.waited_by(time + 1)
+    == ticket.waited_by(time) + Int(ticket.status_at(time) == :waiting)
+}
+
+pub proof fn an_ended_call_stays_ended(ticket: Ticket, time: Size, later: Size) {
+  require time <= later and ticket.is_over(time)
+  claim ticket.status_at(later) == ticket.status_at(time)
 }
