@@ -24,6 +24,25 @@ pub table Need | demand: Str                      | lack: Str {
 
 // `rest` is how long it has been since the agent's last call.
 pub fn Need.is_met(self, caller: Caller, agent: Agent, rest: Int) -> Bool {
+  spec training = match caller.topic {
+    :billing => agent.skills.billing
+    :claims => agent.skills.claims
+    :roadside => agent.skills.roadside
+  }
+
+  // An agent falls short just when what `lack` says of them is true.
+  claim (not result) == match self {
+    :language => every spoken in agent.languages { spoken != caller.language }
+    :trained => training == :untrained
+    :specialist => training is :untrained | :basic
+    :local => agent.home.region != caller.region
+    :no_satellite => agent.line is not :fibre | :tower
+    :fibre => agent.line is :tower | :satellite
+    :rested => rest < 60
+    :spare_french => agent.languages.has(:french) and caller.language != :french
+    :spare_cree => agent.languages.has(:cree) and caller.language != :cree
+  }
+
   match self {
     :language => agent.speaks(caller.language)
     :trained => agent.skills.of(caller.topic) != :untrained
@@ -48,6 +67,10 @@ pub data Clause {
 }
 
 pub fn Clause.covers(self, caller: Caller) -> Bool {
+  spec names_another_language = @language is some(language) and language != caller.language
+  spec names_another_topic = @topic is some(topic) and topic != caller.topic
+  claim result == not (names_another_language or names_another_topic)
+
   (@language is none or @language == caller.language) and (@topic is none or @topic == caller.topic)
 }
 
@@ -89,14 +112,23 @@ pub proof fn the_pool_only_widens(
   claim allow(clauses, caller, longer, agent, rest)
 }
 
+// In any draft, a preference shuts out an agent who fails it until its hold is up. From that second
+// on, the draft is as it would be without it.
 pub proof fn a_preference_relaxes_on_time(
-  clause: Clause,
+  clauses: [Clause],
+  place: Size,
   caller: Caller,
   waited: Int,
   agent: Agent,
   rest: Int,
 ) {
-  require clause.covers(caller) and not clause.is_essential
-  require not clause.need.is_met(caller, agent, rest)
-  claim allow([clause], caller, waited, agent, rest) == (waited >= clause.hold)
+  require place < clauses.size and clauses[place].covers(caller) and not clauses[place].is_essential
+  require not clauses[place].need.is_met(caller, agent, rest)
+
+  spec others_allow = every at, other in clauses {
+    at == place or not other.bars(caller, waited, agent, rest)
+  }
+
+  claim allow(clauses, caller, waited, agent, rest)
+    == (waited >= clauses[place].hold and others_allow)
 }

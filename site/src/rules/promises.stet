@@ -25,6 +25,52 @@ pub proof fn nobody_gets_an_agent_who_cannot_understand_them(replay: Replay, cla
   }
 }
 
+pub proof fn an_essential_rest_is_a_full_minute(replay: Replay, clause: Clause) {
+  require replay.clauses.has(clause) and clause.is_essential and clause.need == :rested
+  require clause.language is none and clause.topic is none
+  claim every desk in replay.desks {
+    every at in 1..desk.connections.size {
+      desk.connections[at].span.from - desk.connections[at - 1].span.to >= 60
+    }
+  }
+}
+
+pub proof fn no_preference_is_given_up_early(replay: Replay, clause: Clause) {
+  require replay.clauses.has(clause)
+  claim every ticket in replay.tickets {
+    every made in ticket.connections {
+      caller = ticket.call.caller()
+      if clause.covers(caller) and ticket.waited_by(made.span.from) < clause.hold {
+        clause.need.is_met(caller, replay.desks[made.agent].agent, made.rest)
+      }
+    }
+  }
+}
+
+// If an agent is neither talking nor offline while a caller waits, they fail an essential clause,
+// or a preference whose hold isn't up.
+pub proof fn no_preference_holds_a_caller_too_long(
+  replay: Replay,
+  call: Size,
+  agent: Size,
+  time: Size,
+) {
+  require call < replay.tickets.size and agent < replay.desks.size and time < replay.now
+
+  spec ticket = replay.tickets[call]
+  spec desk = replay.desks[agent]
+
+  require ticket.status_at(time) == :waiting
+  require every made in desk.connections { not made.span.has(time) }
+  require every outage in replay.shift.seats[agent].outages { not outage.has(time) }
+
+  claim any clause in replay.clauses {
+    clause.covers(ticket.call.caller())
+      and not clause.need.is_met(ticket.call.caller(), desk.agent, desk.rest_at(time))
+      and (clause.is_essential or ticket.waited_by(time) < clause.hold)
+  }
+}
+
 pub proof fn no_two_callers_share_an_agent(replay: Replay, one: Size, other: Size, time: Int) {
   require one < other < replay.tickets.size
   claim every first in replay.tickets[one].connections {
