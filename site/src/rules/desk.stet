@@ -19,7 +19,8 @@ pub type Desk {
   // An agent who is offline holds none.
   claim every connection in @connections { is_clear(@outages, connection.span) }
   claim every connection in @connections { connection.span.from < connection.span.to }
-  // The rest that a connection records is the real gap since the one before.
+  // The rest that a connection records is the real gap since the one before, if there was one.
+  claim if @connections.first() is some(first) { first.rest == rest_needed + first.span.from }
   claim every at in 1..@connections.size {
     @connections[at].rest == @connections[at].span.from - @connections[at - 1].span.to
   }
@@ -35,6 +36,8 @@ pub fn Desk.connect(edit self, connection: Connection) {
   proved require every earlier in @connections { earlier.span.to <= connection.span.from }
   proved require if @connections.last() is some(last) {
     connection.rest == connection.span.from - last.span.to
+  } else {
+    connection.rest == rest_needed + connection.span.from
   }
 
   @connections.push(connection)

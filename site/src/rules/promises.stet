@@ -1,6 +1,6 @@
 // The harms that must never happen, put from the side of the callers and the agents. Each is proved
 // for every replay that can be made.
-import ./clauses { Clause }
+import ./clauses { Clause, allow }
 import ./replay { Replay }
 
 pub proof fn an_essential_is_met_however_long_the_wait(replay: Replay, clause: Clause) {
@@ -68,6 +68,29 @@ pub proof fn no_preference_holds_a_caller_too_long(
     clause.covers(ticket.call.caller())
       and not clause.need.is_met(ticket.call.caller(), desk.agent, desk.rest_at(time))
       and (clause.is_essential or ticket.waited_by(time) < clause.hold)
+  }
+}
+
+// A caller who rang earlier is only passed over for an agent who isn't in their pool. That holds
+// after they've been cut off too.
+pub proof fn nobody_jumps_the_queue(replay: Replay, first: Size, second: Size) {
+  require first < replay.tickets.size and second < replay.tickets.size
+
+  spec ticket = replay.tickets[first]
+
+  require ticket.call.arrives < replay.tickets[second].call.arrives
+
+  claim every made in replay.tickets[second].connections {
+    waited = ticket.waited_by(made.span.from)
+    if ticket.status_at(made.span.from) == :waiting {
+      not allow(
+        replay.clauses,
+        ticket.call.caller(),
+        waited,
+        replay.desks[made.agent].agent,
+        made.rest,
+      )
+    }
   }
 }
 

@@ -2,7 +2,8 @@
 // first, by whichever agent in their pool has gone longest without a call.
 import ./clauses { Clause, allow }
 import ./desk { Desk }
-import ./shift { Connection, Shift, Span }
+import ./people { Agent }
+import ./shift { Call, Connection, Shift, Span }
 import ./ticket { Ticket }
 
 // `now` is the second that's being played.
@@ -47,6 +48,57 @@ pub type Replay {
       every desk in @desks { not is_match(@clauses, ticket, desk, time) }
     }
   }
+  // An agent never takes a call while an earlier one that they may take is left waiting.
+  claim every desk in @desks {
+    every made in desk.connections {
+      every earlier, ticket in @tickets {
+        if earlier < made.call { not passes_over(@clauses, made, desk.agent, ticket) }
+      }
+    }
+  }
+  // A call goes to the agent in its pool who has rested longest. So it had no better choice among
+  // those who stayed idle, or those who took a later call in the same second.
+  claim every ticket in @tickets {
+    every made in ticket.connections {
+      every agent, desk in @desks {
+        if desk.status_at(made.span.from) == :idle {
+          rest = desk.rest_at(made.span.from)
+          not is_better(@clauses, ticket.call, made, agent, desk.agent, rest)
+        }
+      }
+    }
+  }
+  claim every ticket in @tickets {
+    every made in ticket.connections {
+      every agent, desk in @desks {
+        every other in desk.connections {
+          if other.span.from == made.span.from and other.call > made.call {
+            not is_better(@clauses, ticket.call, made, agent, desk.agent, other.rest)
+          }
+        }
+      }
+    }
+  }
+
+// Whether the agent could have had this waiting caller instead, when `made` began.
+pub spec fn passes_over(clauses: [Clause], made: Connection, agent: Agent, ticket: Ticket) -> Bool {
+  ticket.status_at(made.span.from) == :waiting
+    and allow(clauses, ticket.call.caller(), ticket.waited_by(made.span.from), agent, made.rest)
+}
+
+// Whether the agent in this place should have had the call instead. A tie goes to whoever is listed
+// first.
+pub spec fn is_better(
+  clauses: [Clause],
+  call: Call,
+  made: Connection,
+  place: Int,
+  agent: Agent,
+  rest: Int,
+) -> Bool {
+  allow(clauses, call.caller(), made.waited, agent, rest)
+    and (rest > made.rest or (rest == made.rest and place < made.agent))
+}
 
 pub fn Replay.new(shift: Shift, clauses: [Clause]) -> Replay {
   claim result.shift == shift and result.clauses == clauses and result.now == shift.length
@@ -58,7 +110,11 @@ pub fn Replay.new(shift: Shift, clauses: [Clause]) -> Replay {
     desks: shift.seats.map(seat => Desk(seat)),
   }
 
-  while replay.now < shift.length { replay.play_until(min(replay.now + 60, shift.length)) }
+  while replay.now < shift.length {
+    invariant replay.is_between_seconds()
+
+    replay.play_until(min(replay.now + 60, shift.length))
+  }
 
   replay
 }
@@ -74,10 +130,17 @@ fn is_match(clauses: [Clause], ticket: Ticket, desk: Desk, time: Int) -> Bool {
   allow(clauses, ticket.call.caller(), ticket.waited_by(time), desk.agent, desk.rest_at(time))
 }
 
+// No call has yet been connected in the second that's being played.
+spec fn Replay.is_between_seconds(self) -> Bool {
+  every desk in @desks {
+    every made in desk.connections { made.span.from < @now }
+  }
+}
+
 // Only a few calls are under way in any one minute, so it saves time to look at just those.
 fn Replay.play_until(edit self, end: Size) {
-  proved require @now <= end
-  claim @now == end
+  proved require @now <= end and @is_between_seconds()
+  claim @now == end and @is_between_seconds()
 
   open = places_where(@tickets, ticket => ticket.call.arrives < end and not ticket.is_over(@now))
   while @now < end {
@@ -90,11 +153,12 @@ fn Replay.play_until(edit self, end: Size) {
 }
 
 fn Replay.play_second(edit self, queue: [Size]) {
+  proved require @is_between_seconds() and is_ascending(queue)
   proved require every call, ticket in @tickets {
     queue.has(call) or ticket.status_at(@now) != :waiting
   }
 
-  claim @now == old @now + 1
+  claim @now == old @now + 1 and @is_between_seconds()
   claim every call, ticket in @tickets {
     queue.has(call) or identical(ticket, (old @tickets)[call])
   }
@@ -107,21 +171,52 @@ fn Replay.play_second(edit self, queue: [Size]) {
       }
     }
 
+    invariant every desk in @desks {
+      every made in desk.connections {
+        made.span.from < @now or every later in queue[at..] { made.call < later }
+      }
+    }
+
     pool = idle.filter(agent => @can_offer(call, agent, @now))
-    if pool.min_by(agent => -@desks[agent].rest_at(@now)) is some(agent) { @connect(call, agent) }
+    if @most_rested(pool) is some(agent) { @connect(call, agent) }
   }
 
   @now += 1
 }
 
+fn Replay.most_rested(self, pool: [Size]) -> Size? {
+  proved require is_ascending(pool) and every agent in pool { agent < @desks.size }
+  claim (result is none) == pool.is_empty()
+  claim if result is some(agent) {
+    pool.has(agent) and every other in pool { not @goes_before(other, agent) }
+  }
+
+  pool.min_by(agent => -@desks[agent].rest_at(@now))
+}
+
+spec fn Replay.goes_before(self, one: Size, other: Size) -> Bool {
+  lead = @desks[one].rest_at(@now) - @desks[other].rest_at(@now)
+  lead > 0 or (lead == 0 and one < other)
+}
+
 fn Replay.connect(edit self, call: Size, agent: Size) {
   proved require call < @tickets.size and agent < @desks.size and @can_offer(call, agent, @now)
+  proved require every earlier in 0..call { not @can_offer(earlier, agent, @now) }
+  proved require every other in 0..@desks.size {
+    if @can_offer(call, other, @now) { not @goes_before(other, agent) }
+  }
+
+  proved require every desk in @desks {
+    every made in desk.connections { made.span.from < @now or made.call < call }
+  }
+
   claim @tickets[call].status_at(@now) == :talking and @desks[agent].status_at(@now) == :busy
   claim every other, ticket in @tickets {
     other == call or identical(ticket, (old @tickets)[other])
   }
 
   claim every other, desk in @desks { other == agent or identical(desk, (old @desks)[other]) }
+  claim every made in @desks[agent].connections { made.span.from < @now or made.call == call }
 
   made = @connection(call, agent, @now)
   @tickets[call].connect(made)
@@ -154,6 +249,7 @@ pub fn places_where<T>(items: [T], is_wanted: pure fn(T) -> Bool) -> List<Size> 
   }
 
   claim every place in result { place < items.size and is_wanted(items[place]) }
+  claim is_ascending(result)
 
   var places = List<Size>()
   for place, item in items {
@@ -161,4 +257,10 @@ pub fn places_where<T>(items: [T], is_wanted: pure fn(T) -> Bool) -> List<Size> 
   }
 
   places
+}
+
+pub spec fn is_ascending(places: [Size]) -> Bool {
+  every later in 0..places.size {
+    every earlier in 0..later { places[earlier] < places[later] }
+  }
 }

@@ -30,6 +30,12 @@ test "a call goes to the agent who has gone longest without one" {
   expect talks(replay) == ["Ada 0-100", "Bo 1-51", "Bo 200-300"]
 }
 
+test "of two calls in one second, the first gets the better rested agent" {
+  calls = [call_at(0), call_at(0, work: 50), call_at(200), call_at(200, work: 10)]
+  expect talks(play([seat("Ada"), seat("Bo")], calls))
+    == ["Ada 0-100", "Bo 0-50", "Bo 200-300", "Ada 200-210"]
+}
+
 test "a call overflows when the preference relaxes, and takes longer there" {
   seats = [seat("Ada", claims: :basic), seat("Bo", claims: :untrained)]
   clauses = [Clause { need: :specialist, hold: 30 }, Clause { need: :trained, hold: 90 }]
