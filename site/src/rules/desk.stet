@@ -40,6 +40,11 @@ pub fn Desk.connect(edit self, connection: Connection) {
     connection.rest == rest_needed + connection.span.from
   }
 
+  // It doesn't rewrite the past.
+  claim every time in 0..connection.span.from {
+    @status_at(time) == (old self).status_at(time) and @rest_at(time) == (old self).rest_at(time)
+  }
+
   @connections.push(connection)
 }
 

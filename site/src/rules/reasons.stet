@@ -1,9 +1,16 @@
 // Who is waiting at a moment of the shift, and why the idle agents aren't offered their calls.
 import ./clauses { Need, allow }
-import ./replay { Replay, places_where }
+import ./replay { Replay, is_ascending, places_where }
+import ./ticket { an_ended_call_stays_ended }
 
 // The calls that are waiting, in the order that they'd be served.
 pub fn queue_at(replay: Replay, time: Int) -> List<Size> {
+  claim every call, ticket in replay.tickets {
+    result.has(call) == (ticket.status_at(time) == :waiting)
+  }
+
+  claim is_ascending(result) and every call in result { call < replay.tickets.size }
+
   places_where(replay.tickets, ticket => ticket.status_at(time) == :waiting)
 }
 
@@ -18,19 +25,41 @@ pub fn why_not(replay: Replay, call: Size, agent: Size, time: Int) -> List<Reaso
   require call < replay.tickets.size and agent < replay.desks.size and 0 <= time < replay.now
   spec is_waiting = replay.tickets[call].status_at(time) == :waiting
   spec is_idle = replay.desks[agent].status_at(time) == :idle
+  spec asker = replay.tickets[call].call.caller()
+  spec wait = replay.tickets[call].waited_by(time)
+  spec candidate = replay.desks[agent].agent
+  spec rest = replay.desks[agent].rest_at(time)
 
-  // There's always a reason, and it's called essential just when its clause is.
+  // There's always a reason.
   claim if is_waiting and is_idle { not result.is_empty() }
+
+  // Each names a clause that covers the caller, with that clause's requirement, which the agent
+  // fails.
   claim every reason in result {
-    (reason.relaxes_in is none) == replay.clauses[reason.clause].is_essential
+    reason.clause < replay.clauses.size
+      and replay.clauses[reason.clause].covers(asker)
+      and reason.need == replay.clauses[reason.clause].need
+      and not reason.need.is_met(asker, candidate, rest)
   }
 
-  // No reason is a preference that has already relaxed, or something that the agent satisfies.
+  // It's called essential just when its clause is, and otherwise counts down to the clause's hold.
   claim every reason in result {
-    desk = replay.desks[agent]
-    (reason.relaxes_in else 1) > 0
-      and not reason.need.is_met(replay.tickets[call].call.caller(), desk.agent, desk.rest_at(time))
+    clause = replay.clauses[reason.clause]
+    match reason.relaxes_in {
+      some(seconds) => not clause.is_essential and seconds > 0 and wait + seconds == clause.hold
+      none => clause.is_essential
+    }
   }
+
+  // None is left out, and none is given twice.
+  claim every place, clause in replay.clauses {
+    is_failed = clause.covers(asker) and not clause.need.is_met(asker, candidate, rest)
+    if is_failed and (clause.is_essential or wait < clause.hold) {
+      any reason in result { reason.clause == place }
+    }
+  }
+
+  claim every at in 1..result.size { result[at - 1].clause < result[at].clause }
 
   desk = replay.desks[agent]
   caller = replay.tickets[call].call.caller()
@@ -54,6 +83,15 @@ pub data Bystander { key agent: Size, reasons: List<Reason> }
 
 // Those who will be let in soonest come first.
 pub fn bystanders(replay: Replay, call: Size, time: Int) -> List<Bystander> {
+  require call < replay.tickets.size and 0 <= time < replay.now
+
+  // It lists just the idle agents, each with their own reasons.
+  claim every agent, desk in replay.desks {
+    (desk.status_at(time) == :idle) == any it in result { it.agent == agent }
+  }
+
+  claim every it in result { it.reasons == why_not(replay, call, it.agent, time) }
+
   found = idle_at(replay, time)
     .map(agent => Bystander { agent, reasons: why_not(replay, call, agent, time) })
   found.sorted_by(it => it.barred_for())
@@ -66,10 +104,31 @@ fn Bystander.barred_for(self) -> Int {
 // The first moment at which a call is waiting although some agent is idle.
 pub data Holdup { time: Int, call: Size }
 
+pub spec fn is_held_up(replay: Replay, call: Size, time: Int) -> Bool {
+  replay.tickets[call].status_at(time) == :waiting
+    and any desk in replay.desks { desk.status_at(time) == :idle }
+}
+
 pub fn first_holdup(replay: Replay, call: Size) -> Holdup? {
+  require call < replay.tickets.size
+  claim if result is some(it) {
+    it.call == call and it.time < replay.shift.length and is_held_up(replay, call, it.time)
+  }
+
+  claim every time in 0..(result?.time else replay.shift.length) {
+    not is_held_up(replay, call, time)
+  }
+
   ticket = replay.tickets[call]
   for time in ticket.call.arrives..replay.shift.length {
-    if ticket.is_over(time) { break }
+    if ticket.is_over(time) {
+      prove every later in time..replay.shift.length { ticket.is_over(later) } by {
+        an_ended_call_stays_ended(ticket, time, later)
+      }
+
+      break
+    }
+
     if ticket.status_at(time) == :waiting and not idle_at(replay, time).is_empty() {
       return Holdup { time, call }
     }

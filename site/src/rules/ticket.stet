@@ -39,6 +39,12 @@ pub fn Ticket.connect(edit self, connection: Connection) {
   proved require connection.waited < @call.patience
   proved require if @connections.last() is some(last) { last.is_cut_off() }
 
+  // It doesn't rewrite the past.
+  claim every time in 0..connection.span.from {
+    @status_at(time) == (old self).status_at(time)
+      and @waited_by(time) == (old self).waited_by(time)
+  }
+
   @connections.push(connection)
 }
 
