@@ -1,5 +1,5 @@
 // Who is waiting at a moment of the shift, and why the idle agents aren't offered their calls.
-import ./clauses { Need, allow }
+import ./clauses { Need, allow, rest_needed }
 import ./replay { Replay, is_ascending, places_where }
 import ./ticket { an_ended_call_stays_ended }
 
@@ -92,13 +92,67 @@ pub fn bystanders(replay: Replay, call: Size, time: Int) -> List<Bystander> {
 
   claim every it in result { it.reasons == why_not(replay, call, it.agent, time) }
 
+  // Nobody will be let in before someone who is listed above them.
+  claim every at in 1..result.size {
+    every delay: u32 {
+      if is_let_in(replay, call, result[at].agent, time, delay) {
+        is_let_in(replay, call, result[at - 1].agent, time, delay)
+      }
+    }
+  }
+
   found = idle_at(replay, time)
     .map(agent => Bystander { agent, reasons: why_not(replay, call, agent, time) })
-  found.sorted_by(it => it.barred_for())
+  prove every it in found {
+    every delay: u32 {
+      is_let_in(replay, call, it.agent, time, delay)
+        == (delay >= it.barred_for(replay.desks[it.agent].rest_at(time)))
+    }
+  } by {
+    barred_until_let_in(replay, call, it, time)
+  }
+
+  found.sorted_by(it => it.barred_for(replay.desks[it.agent].rest_at(time)))
 }
 
-fn Bystander.barred_for(self) -> Int {
-  @reasons.map(reason => reason.relaxes_in else Int.max_value()).max() else 0
+// Whether the agent will be in the call's pool, if both are still free after this delay.
+pub spec fn is_let_in(replay: Replay, call: Size, agent: Size, time: Int, delay: Int) -> Bool {
+  ticket = replay.tickets[call]
+  desk = replay.desks[agent]
+  allow(
+    replay.clauses,
+    ticket.call.caller(),
+    ticket.waited_by(time) + delay,
+    desk.agent,
+    desk.rest_at(time) + delay,
+  )
+}
+
+fn Bystander.barred_for(self, rest: Int) -> Int {
+  require rest >= 0
+  claim every delay: u32 {
+    (delay >= result) == every reason in @reasons { delay >= reason.lasts_for(rest) }
+  }
+
+  @reasons.map(reason => reason.lasts_for(rest)).max() else 0
+}
+
+// A lack of rest mends itself, even if its clause never relaxes.
+fn Reason.lasts_for(self, rest: Int) -> Int {
+  require rest >= 0
+
+  in_force_for = @relaxes_in else Int.max_value()
+  if @need == :rested { min(in_force_for, rest_needed - rest) } else { in_force_for }
+}
+
+proof fn barred_until_let_in(replay: Replay, call: Size, it: Bystander, time: Int) {
+  require call < replay.tickets.size and it.agent < replay.desks.size and 0 <= time < replay.now
+  require it.reasons == why_not(replay, call, it.agent, time)
+
+  spec rest = replay.desks[it.agent].rest_at(time)
+  claim every delay: u32 {
+    is_let_in(replay, call, it.agent, time, delay) == (delay >= it.barred_for(rest))
+  }
 }
 
 // The first moment at which a call is waiting although some agent is idle.

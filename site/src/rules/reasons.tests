@@ -25,6 +25,15 @@ test "each idle agent has every reason, and the nearest to being let in is first
   ]
 }
 
+test "an agent whose rest is nearly over comes before one who waits for a preference" {
+  seats = [seat("Cy", claims: :basic), seat("Ada")]
+  rested = Clause { need: :rested, hold: 300, is_essential: each(true, false) }
+  shift = Shift { length: 300, seats, calls: [call_at(0), call_at(150)] }
+  replay = Replay(shift, [rested, Clause { need: :specialist, hold: 30 }])
+  expect replay.tickets[1].connections.map(made => (made.agent, made.span.from)) == [(1, 160)]
+  expect bystanders(replay, 1, 150).map(it => it.agent) == [1, 0]
+}
+
 test "the holdups come one after another, and then run out" {
   expect next_holdup(sample(), 0) == Holdup { time: 10, call: 1 }
   expect next_holdup(sample(), 10) == Holdup { time: 50, call: 2 }

@@ -36,6 +36,9 @@ test "an agent who only lacks their rest is shown as resting" {
   tab.type("Requirement of clause 1", "have had a minute's rest")
   tab.type("Time in the shift", "3000")
   tab.click("Next holdup")
-  expect tab.has_text(css(".pool"), "Resting: {tab.texts(css(".bystander")).join(", ")}.")
+  expect tab.has_text(css(".pool"), "Resting: Odile, Wâpan, Mary.")
+  expect tab.texts(css(".bystander")) == ["Mary", "Odile", "Wâpan"]
   expect tab.texts(css(".reason .token + span"))[0] == "Hasn't had a minute's rest essential"
+  tab.click(css(".caller:first-child"))
+  expect tab.has_text(css(".story"), "Mary will answer")
 }
