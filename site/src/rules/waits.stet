@@ -3,7 +3,7 @@ import ./people { Language, Topic }
 import ./places { Region }
 import ./replay { Replay }
 import ./shift { Call }
-import ./ticket { Ticket }
+import ./ticket { Ticket, a_wait_is_the_time_queued }
 
 pub table Outcome | label: Str {
   answered        | "Answered"
@@ -32,7 +32,25 @@ pub data Result { key place: Size, call: Call, outcome: Outcome, waited: Int }
 
 pub fn results(replay: Replay) -> List<Result> {
   claim result.size == replay.shift.calls.size
-  claim every place, it in result { it.call == replay.shift.calls[place] }
+  claim every place, it in result { it.place == place and it.call == replay.shift.calls[place] }
+
+  // Each outcome and wait is as it stood in the shift's last second.
+  spec close = replay.shift.length
+  claim every place, it in result {
+    (it.outcome == :answered) == any made in replay.tickets[place].connections {
+      made.span.from < close and (made.work_left <= 0 or made.span.to >= close)
+    }
+  }
+
+  claim every it in result {
+    (it.outcome == :abandoned) == (it.waited == it.call.patience)
+  }
+
+  claim every place, it in result {
+    it.waited == replay.tickets[place].seconds_queued(close - 1)
+  } by {
+    a_wait_is_the_time_queued(replay.tickets[place], close - 1)
+  }
 
   end = replay.last_second()
   List.filled_by(replay.tickets.size, place => {
@@ -54,9 +72,16 @@ pub type Tally {
   pub readonly sorted_waits: List<Int>,
 }
   claim @answered + @abandoned + @waiting == @sorted_waits.size
+  claim every later in 0..@sorted_waits.size {
+    every earlier in 0..later { @sorted_waits[earlier] <= @sorted_waits[later] }
+  }
 
 pub fn Tally.new(calls: [Result]) -> Tally {
   claim result.calls() == calls.size
+  claim result.answered == calls.count(it => it.outcome == :answered)
+  claim result.abandoned == calls.count(it => it.outcome == :abandoned)
+  claim result.waiting == calls.count(it => it.outcome == :waiting)
+  claim is_permutation(result.sorted_waits, calls.map(it => it.waited))
 
   Tally {
     answered: calls.count(it => it.outcome == :answered),
@@ -72,6 +97,11 @@ pub fn Tally.calls(self) -> Size { @sorted_waits.size }
 // if there were no callers.
 pub fn Tally.wait_of(self, percent: Int) -> Int? {
   require 1 <= percent <= 100
+  claim (result is none) == (@calls() == 0)
+  claim if result is some(limit) {
+    @sorted_waits.count(wait => wait <= limit) * 100 >= @calls() * percent
+      and @sorted_waits.count(wait => wait < limit) * 100 < @calls() * percent
+  }
 
   if @sorted_waits.is_empty() { return none }
   @sorted_waits[(@calls() * percent).ceil_div(100) - 1]
@@ -98,6 +128,12 @@ pub fn Group.label(self) -> Text {
 }
 
 pub fn Group.among(self, calls: [Result]) -> List<Result> {
+  claim result == calls.filter(it => {
+    self == :language(it.call.language)
+      or self == :topic(it.call.topic)
+      or self == :region(it.call.town.region)
+  })
+
   calls.filter(it => match self {
     :language(language) => it.call.language == language
     :topic(topic) => it.call.topic == topic
