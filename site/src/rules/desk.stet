@@ -1,7 +1,7 @@
 // The story of one agent's shift.
 import ./clauses { rest_needed }
 import ./people { Agent }
-import ./shift { Connection, Seat, Span }
+import ./shift { Connection, Seat, Span, are_apart }
 
 pub type AgentStatus = idle | busy | offline
 
@@ -10,6 +10,7 @@ pub type Desk {
   pub readonly outages: List<Span>,
   pub readonly connections: List<Connection> = [],
 }
+  claim are_apart(@outages)
   // An agent holds one call at a time.
   claim every later in 0..@connections.size {
     every earlier in 0..later {
