@@ -20,6 +20,12 @@ pub type Desk {
   // An agent who is offline holds none.
   claim every connection in @connections { is_clear(@outages, connection.span) }
   claim every connection in @connections { connection.span.from < connection.span.to }
+  // A call is only cut off when the agent's line drops.
+  claim every connection in @connections {
+    if connection.is_cut_off() {
+      any outage in @outages { outage.has(connection.span.to) }
+    }
+  }
   // The rest that a connection records is the real gap since the one before, if there was one.
   claim if @connections.first() is some(first) { first.rest == rest_needed + first.span.from }
   claim every at in 1..@connections.size {
@@ -35,6 +41,10 @@ pub fn Desk.new(seat: Seat) -> Desk { Desk { agent: seat.agent, outages: seat.ou
 pub fn Desk.connect(edit self, connection: Connection) {
   proved require connection.span.from < connection.span.to and is_clear(@outages, connection.span)
   proved require every earlier in @connections { earlier.span.to <= connection.span.from }
+  proved require if connection.is_cut_off() {
+    any outage in @outages { outage.has(connection.span.to) }
+  }
+
   proved require if @connections.last() is some(last) {
     connection.rest == connection.span.from - last.span.to
   } else {

@@ -226,6 +226,10 @@ fn Replay.connect(edit self, call: Size, agent: Size) {
 // The agent's training sets how long the call takes. If their line drops first, what they got done
 // stays done.
 fn Replay.connection(self, call: Size, agent: Size, now: Int) -> Connection {
+  claim if result.is_cut_off() {
+    any outage in @desks[agent].outages { outage.has(result.span.to) }
+  }
+
   ticket = @tickets[call]
   desk = @desks[agent]
   work = ticket.work_left()
