@@ -1,7 +1,8 @@
 // A slow, plain switchboard to compare the replay and the page with. It keeps a real queue and
 // counts every second as it goes by, where the replay works everything out from its connections.
-import ./clauses { Clause }
-import ./people { Agent }
+// It must call none of the rules' functions, or a slip there would be made here too.
+import ./clauses { Clause, Need }
+import ./people { Agent, Training }
 import ./shift { Call, Shift }
 
 pub data ModelCall {
@@ -9,6 +10,7 @@ pub data ModelCall {
   work_left: Int,
   has_hung_up: Bool = false,
   agents: List<Int> = [],
+  answered_at: List<Int> = [],
 }
 
 pub data ModelAgent {
@@ -41,7 +43,7 @@ pub fn Model.new(shift: Shift, clauses: [Clause], seconds: Int) -> Model {
     }
 
     model.queue.sort()
-    for index in copy model.queue { model.offer(shift, clauses, offline, index) }
+    for index in copy model.queue { model.offer(shift, clauses, offline, index, now) }
     for index, is_offline in offline { model.agents[index].count_second(is_offline) }
   }
 
@@ -73,7 +75,7 @@ fn Model.end_calls(edit self, shift: Shift, offline: [Bool]) {
     agent.rest += 1
     call = agent.call else continue
     agent.talked += 1
-    done = agent.talked * 100 / seat.agent.skills.of(shift.calls[call].topic).pace
+    done = agent.talked * 100 / (100 + percent_slower(training(seat.agent, shift.calls[call])))
     if done < @calls[call].work_left {
       if not offline[index] { continue }
       @calls[call].work_left -= done
@@ -85,7 +87,7 @@ fn Model.end_calls(edit self, shift: Shift, offline: [Bool]) {
   }
 }
 
-fn Model.offer(edit self, shift: Shift, clauses: [Clause], offline: [Bool], call: Int) {
+fn Model.offer(edit self, shift: Shift, clauses: [Clause], offline: [Bool], call: Int, now: Int) {
   var pool = List<(Int, Int)>()
   for index, agent in @agents {
     if offline[index] or agent.call is not none { continue }
@@ -105,6 +107,7 @@ fn Model.offer(edit self, shift: Shift, clauses: [Clause], offline: [Bool], call
   @agents[chosen].calls_taken += 1
   if @agents[chosen].rest >= 60 { @agents[chosen].run = 0 }
   @calls[call].agents.push(chosen)
+  @calls[call].answered_at.push(now)
   @queue.retain(other => other != call)
 }
 
@@ -113,8 +116,37 @@ fn may_take(clauses: [Clause], call: Call, waited: Int, agent: Agent, rest: Int)
     if (clause.language else call.language) != call.language { continue }
     if (clause.topic else call.topic) != call.topic { continue }
     if not clause.is_essential and waited >= clause.hold { continue }
-    if not clause.need.is_met(call.caller(), agent, rest) { return false }
+    if lacks(agent, call, rest).has(clause.need) { return false }
   }
 
   true
+}
+
+fn lacks(agent: Agent, call: Call, rest: Int) -> List<Need> {
+  var found = List<Need>()
+  other_languages = agent.languages.filter(language => language != call.language)
+  if other_languages == agent.languages { found.push(:language) }
+  if other_languages.has(:french) { found.push(:spare_french) }
+  if other_languages.has(:cree) { found.push(:spare_cree) }
+  if training(agent, call) == :basic { found.push(:specialist) }
+  if training(agent, call) == :untrained { found.extend([:specialist, :trained]) }
+  if agent.line == :tower { found.push(:fibre) }
+  if agent.line == :satellite { found.extend([:fibre, :no_satellite]) }
+  if agent.home.region != call.town.region { found.push(:local) }
+  if rest < 60 { found.push(:rested) }
+  found
+}
+
+fn training(agent: Agent, call: Call) -> Training {
+  match call.topic {
+    :billing => agent.skills.billing
+    :claims => agent.skills.claims
+    :roadside => agent.skills.roadside
+  }
+}
+
+table percent_slower(level: Training) -> Int {
+  :specialist => 0
+  :basic      => 30
+  :untrained  => 80
 }

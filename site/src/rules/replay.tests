@@ -1,3 +1,6 @@
+import ./clauses { Need }
+import ./drawn { Drawn }
+import ./load { Load }
 import ./model { Model }
 import ./mornings { Morning }
 import ./people { Language, Training }
@@ -72,12 +75,22 @@ test "a shift can have no agents, or no calls" {
 fn expect_same_as_model(shift: Shift, clauses: [Clause]) {
   model = Model(shift, clauses, shift.length)
   end = shift.length - 1
-  for index, ticket in Replay(shift, clauses).tickets {
+  replay = Replay(shift, clauses)
+  for index, ticket in replay.tickets {
+    expect ticket.connections.map(made => Int(made.span.from)) == model.calls[index].answered_at
     expect ticket.connections.map(made => Int(made.agent)) == model.calls[index].agents
     expect ticket.waited_by(end) == model.calls[index].waited
     expect (ticket.status_at(end) == :abandoned) == model.calls[index].has_hung_up
     expect (ticket.status_at(end) == :waiting) == model.queue.has(index)
   }
+
+  expect load.loads(replay) == model.agents.map(agent => Load {
+    calls: agent.calls_taken,
+    cut_offs: agent.cut_offs,
+    busy: agent.busy_seconds,
+    online: shift.length - agent.offline_seconds,
+    longest_run: agent.longest_run,
+  })
 }
 
 // Short times make events fall on the same second.
@@ -96,6 +109,34 @@ test "a crowded little shift plays as the model does" (
     Shift { length: 60, seats, calls: calls.sorted_by(call => call.arrives) },
     clauses,
   )
+}
+
+test "a varied little shift plays as the model does" (seed: u32) {
+  it = Drawn(seed)
+  expect_same_as_model(it.shift, it.clauses)
+}
+
+// If the drawn shifts stopped having these cases, agreeing with the model would say much less.
+test "the varied shifts have the rare cases, and play them as the model does" {
+  var replays = List<Replay>()
+  for seed in 0..300 {
+    it = Drawn(seed)
+    expect_same_as_model(it.shift, it.clauses)
+    replays.push(Replay(it.shift, it.clauses))
+  }
+
+  tickets = replays.flat_map(replay => replay.tickets)
+  expect tickets.any(ticket => ticket.connections.size >= 3)
+  expect tickets.any(ticket => ticket.connections.size > 0 and ticket.status_at(60) == :abandoned)
+  expect replays.any(replay => replay.desks.any(desk => {
+    desk.connections.any(made => made.is_cut_off() and made.span.to == replay.shift.length)
+  }))
+
+  for need in Need.all {
+    expect replays.any(replay => {
+      talks(Replay(replay.shift, replay.clauses.filter(it => it.need != need))) != talks(replay)
+    })
+  }
 }
 
 test "a whole ice storm plays as the model does" {
