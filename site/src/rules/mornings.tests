@@ -20,3 +20,17 @@ test "a better line drops less often, and changes nothing else" {
   expect after.seats[0].outages.size < before.seats[0].outages.size
   expect after.calls == before.calls and after.seats[1..] == before.seats[1..]
 }
+
+// The warnings only look at these towns, so a call from any other could be stranded without one.
+test "callers only ring from the towns of their language" {
+  calls = Morning.all[each(0..Morning.all.size)].shift(1, usual_team).calls
+  expect calls.all(call => towns_of(call.language).has(call.town))
+}
+
+test "lines drop at least twice as often in an ice storm" {
+  drops = [Morning.ordinary, :storm].map(morning => {
+    [1, 2, 3].sum(seed => morning.shift(seed, usual_team).seats.sum(seat => seat.outages.size))
+  })
+
+  expect drops[1] >= 2 * drops[0] > 0
+}

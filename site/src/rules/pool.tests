@@ -1,3 +1,4 @@
+import ./drawn { Drawn }
 import ./team { usual_team }
 
 const own_language = Clause { need: :language, is_essential: true }
@@ -33,4 +34,46 @@ test "a language is at risk unless an essential clause covers all of its calls" 
     == [:english, :cree]
   expect languages_at_risk([Clause { ..own_language, topic: :claims }], usual_team) == Language.all
   expect languages_at_risk([Clause { need: :language, hold: 300 }], usual_team) == Language.all
+}
+
+test "a preference with no hold relaxes in the first step" {
+  caller = Caller { language: :french, topic: :claims, region: :central }
+  found = steps([Clause { need: :fibre, hold: 0 }], caller, usual_team)
+  expect found.map(it => (it.wait, it.relaxing.size, it.size)) == [(0, 1, 12)]
+}
+
+test "at any wait, the ladder so far has just the agents who are allowed" (
+  seed: u32,
+  caller: Caller,
+) {
+  clauses = Drawn(seed).clauses
+  ladder = steps(clauses, caller, usual_team)
+  for waited in 0..=41 {
+    climbed = ladder.filter(step => step.wait <= waited)
+    allowed = usual_team.filter(agent => allow(clauses, caller, waited, agent, 60))
+    expect climbed.flat_map(step => step.newcomers).map(it => it.name).sorted()
+      == allowed.map(it => it.name).sorted()
+    expect climbed.last()?.size == allowed.size
+  }
+}
+
+test "the warnings name just the callers who can be stranded or misunderstood" (seed: u32) {
+  it = Drawn(seed)
+  team = it.shift.seats.map(seat => seat.agent)
+  warned = gaps(it.clauses, team)
+  for language in Language.all {
+    var is_at_risk = false
+    for topic in Topic.all {
+      gap = warned.first_where(one => one.language == language and one.topic == topic)
+      for town in towns_of(language) {
+        caller = Caller { language, topic, region: town.region }
+        widest = team.filter(agent => allow(it.clauses, caller, 1000, agent, 60))
+        expect widest.is_empty()
+          == (gap is some(named) and (named.regions?.has(town.region) else true))
+        if widest.any(agent => not agent.languages.has(language)) { is_at_risk = true }
+      }
+    }
+
+    expect languages_at_risk(it.clauses, team).has(language) == is_at_risk
+  }
 }

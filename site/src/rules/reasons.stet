@@ -192,6 +192,25 @@ pub fn first_holdup(replay: Replay, call: Size) -> Holdup? {
 }
 
 pub fn next_holdup(replay: Replay, after: Int) -> Holdup? {
+  claim if result is some(next) {
+    next.time > after and first_holdup(replay, next.call) == next
+  }
+
+  // It skips no call's first holdup.
+  claim every call in 0..replay.tickets.size {
+    if first_holdup(replay, call) returns some(first) and first.time > after {
+      result is some(next) and next.time <= first.time
+    }
+  }
+
+  prove every ticket in replay.tickets {
+    every later in 0..replay.shift.length {
+      if later > after and ticket.is_over(after) { ticket.is_over(later) }
+    }
+  } by {
+    an_ended_call_stays_ended(ticket, after, later)
+  }
+
   holdups = places_where(replay.tickets, ticket => not ticket.is_over(after))
     .filter_map(call => first_holdup(replay, call))
   holdups.filter(it => it.time > after).min_by(it => it.time)

@@ -11,3 +11,15 @@ test "a draft that strands callers, or lets language relax, gets a warning" with
     "A caller in French or Cree may get an agent who doesn't speak it. Make language essential for all calls to prevent that.",
   ]
 }
+
+test "a warning names the regions, if only some of the callers are stranded" with test_tabs {
+  tab = open_tab("/")
+  tab.click("Draft B: Hold out for the best")
+  tab.type("Requirement of clause 3", "live in the caller's region")
+  tab.type("Callers of clause 3", "French calls")
+  tab.type("Topic of clause 3", "claims")
+  tab.click("Clause 3 is essential")
+  expect tab.texts(css(".alert")) == [
+    "The essential clauses leave nobody to take French claims calls (Prairies, Atlantic); Cree roadside calls.",
+  ]
+}
