@@ -46,11 +46,22 @@ pub data Agent { name: Text, home: Town, languages: List<Language>, skills: Skil
 pub fn Agent.speaks(self, language: Language) -> Bool { @languages.has(language) }
 
 pub fn Agent.with_language(self, language: Language, is_spoken: Bool) -> Agent {
+  claim result.speaks(language) == is_spoken
+  claim every other: Language { other == language or result.speaks(other) == @speaks(other) }
+  claim Agent { ..result, languages: @languages } == self
+
   languages = Language.all.filter(it => if it == language { is_spoken } else { @speaks(it) })
   Agent { ..self, languages }
 }
 
 pub fn Agent.with_training(self, topic: Topic, training: Training) -> Agent {
+  claim result.skills.of(topic) == training
+  claim every other: Topic {
+    other == topic or result.skills.of(other) == @skills.of(other)
+  }
+
+  claim Agent { ..result, skills: @skills } == self
+
   var trained = self
   edit level = trained.skills.of(topic)
   level = training

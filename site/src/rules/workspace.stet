@@ -26,6 +26,9 @@ pub fn Workspace.choose(edit self, place: Size) {
 
 pub fn Workspace.copy_draft(edit self) {
   claim @drafts[..old @drafts.size] == old @drafts
+  claim if old @drafts.size < most_drafts {
+    @chosen == old @drafts.size and @drafts[@chosen].clauses == (old @drafts)[old @chosen].clauses
+  }
 
   if @drafts.size == most_drafts { return }
   twin = Draft { ..@draft(), name: "{@draft().name} (copy)" }
@@ -46,6 +49,9 @@ pub fn Workspace.delete_draft(edit self) {
 
 // Goes to another version, and chooses the draft that this changes so that the change can be seen.
 pub fn Workspace.restore(edit self, version: Workspace) {
+  claim @drafts == version.drafts and @team == version.team
+  claim @morning == version.morning and @seed == version.seed
+
   var shown = @chosen
   for place, draft in reverse version.drafts {
     if @drafts.get(place) != draft { shown = place }

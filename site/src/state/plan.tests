@@ -30,6 +30,52 @@ test "undo goes back to the draft that was changed, and redo goes forward" {
   expect tab.count(css(".clause")) == 3
 }
 
+test "undoing a deletion shows that draft, and undoing new calls stays on the one that's shown" {
+  tab = open_tab("/")
+  tab.click("New calls")
+  tab.click("Delete draft")
+  tab.click("Undo")
+  expect tab.texts(css("[aria-pressed=true] .draft-name")) == ["Widen in steps"]
+  tab.click("Draft C: Anyone who's free")
+  tab.click("Undo")
+  expect tab.texts(css("[aria-pressed=true] .draft-name")) == ["Anyone who's free"]
+}
+
+type Edit = morning | calls | team | essential | duplicate | rename
+
+test "each kind of edit is one step to undo and redo" {
+  tab = open_tab("/")
+  tab.click("Team")
+  shown = css(".figure, .figure-note, .draft-name")
+  before = tab.texts(shown)
+  match Edit.all[each(0..Edit.all.size)] {
+    :morning => tab.type("Morning", "Quiet Sunday")
+    :calls => tab.click("New calls")
+    :team => tab.click("Dale speaks French")
+    :essential => tab.click("Clause 2 is essential")
+    :duplicate => tab.click("Duplicate")
+    :rename => {
+      tab.click("Rename draft")
+      tab.type("Name of the draft", "Hiver")
+      tab.press("enter")
+    }
+  }
+
+  after = tab.texts(shown)
+  expect after != before
+  tab.click("Undo")
+  expect tab.texts(shown) == before and tab.is_disabled("Undo")
+  tab.click("Redo")
+  expect tab.texts(shown) == after
+}
+
+test "an edit that changes nothing isn't a step to undo" {
+  tab = open_tab("/")
+  tab.click("Rename draft")
+  tab.click("Rename")
+  expect tab.is_disabled("Undo")
+}
+
 test "each drag of a slider is one step to undo" {
   tab = open_tab("/")
   tab.type(slider, "45")
