@@ -70,3 +70,5 @@ pub fn Measure.best(self, scores: [Int]) -> Int? {
 
 expect Measure.answered.best([3, 9, 5]) == 9 and Measure.median.best([3, 9, 5]) == 3
 expect Measure.answered.best([4, 4]) is none and Measure.waiting.best([0, 1]) is none
+expect Measure.all.filter(it => it.best([1, 2]) == 2) == [:answered, :specialist]
+expect Measure.all.filter(it => it.best([1, 2]) is none) == [:waiting]

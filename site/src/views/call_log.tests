@@ -1,6 +1,8 @@
 import test_tabs { css, open_tab }
 import ../expected { as_time, first_clauses, first_shift }
 import ../rules/model { Model }
+import ../rules/samples { call_at, seat }
+import ../rules/shift { Shift, Span }
 
 with test_tabs
 
@@ -28,4 +30,15 @@ test "watching a call that never waited says who took it" {
   tab.click("Watch call 1")
   agent = Model(first_shift(), first_clauses(), 600).calls[0].agents[0]
   expect tab.is_visible("{first_shift().seats[agent].agent.name} answered call 1 at once.")
+}
+
+test "a call that's under way at the close is answered, even if the line is about to drop" {
+  rows = [59, 60].map(drop => {
+    seats = [seat("Ada", outages: [Span { from: drop, to: 90 }])]
+    played = Replay(Shift { length: 60, seats, calls: [call_at(0)] }, [])
+    row_of(waits.results(played)[0], played)
+  })
+
+  expect rows.map(row => (row.outcome, row.agents))
+    == [(:waiting, "Ada (cut off)"), (:answered, "Ada")]
 }

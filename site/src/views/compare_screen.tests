@@ -3,13 +3,15 @@ import ../expected { covering, first_shift }
 import ../rules/clauses { Clause }
 import ../rules/drafts
 import ../rules/model { Model }
+import ../rules/mornings { Morning }
 import ../rules/people { Language }
 import ../rules/replay { places_where }
+import ../rules/shift { Shift }
+import ../rules/team { usual_team }
 
 with test_tabs
 
-fn expected_column(clauses: [Clause]) -> List<Text> {
-  shift = first_shift()
+fn expected_column(shift: Shift, clauses: [Clause]) -> List<Text> {
   model = Model(shift, clauses, 10_800)
   long_waits = Language.all.map(language => {
     places = places_where(shift.calls, call => call.language == language)
@@ -38,12 +40,29 @@ test "each column has its own draft's figures, and follows an edit" {
   tab.click("Compare drafts")
   tab.click("Draft B: Hold out for the best")
   for place, draft in drafts.examples {
-    expect tab.texts(css("td:nth-child({place + 2}) .amount")) == expected_column(draft.clauses)
+    expect tab.texts(css("td:nth-child({place + 2}) .amount"))
+      == expected_column(first_shift(), draft.clauses)
   }
 
   tab.click("Remove clause 1")
   expect tab.texts(css("td:nth-child(3) .amount"))
-    == expected_column(drafts.examples[1].clauses[1..])
+    == expected_column(first_shift(), drafts.examples[1].clauses[1..])
+}
+
+test "every column follows a change of morning, calls and team" {
+  tab = open_tab("/")
+  tab.click("Team")
+  tab.type("Tom's line", "Fibre")
+  tab.click("Compare drafts")
+  tab.type("Morning", "Ice storm")
+  tab.click("New calls")
+
+  var changed = copy usual_team
+  changed[2].line = :fibre
+  for place, draft in drafts.examples {
+    expect tab.texts(css("td:nth-child({place + 2}) .amount"))
+      == expected_column(Morning.storm.shift(2, changed), draft.clauses)
+  }
 }
 
 test "the best of each row is marked, unless there's nothing to compare it with" {
