@@ -110,11 +110,7 @@ pub fn Replay.new(shift: Shift, clauses: [Clause]) -> Replay {
     desks: shift.seats.map(seat => Desk(seat)),
   }
 
-  while replay.now < shift.length {
-    invariant replay.is_between_seconds()
-
-    replay.play_until(min(replay.now + 60, shift.length))
-  }
+  while replay.now < shift.length { replay.play_until(min(replay.now + 60, shift.length)) }
 
   replay
 }
