@@ -30,6 +30,9 @@ pub data Call {
 } where patience > 0
 
 pub fn Call.caller(self) -> Caller {
+  // The replay and the promises both see a call through this, so they'd agree on a slip in it.
+  claim result.language == @language and result.topic == @topic and result.region == @town.region
+
   Caller { language: @language, topic: @topic, region: @town.region }
 }
 
