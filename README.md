@@ -28,20 +28,29 @@ These are proved for any clauses, team and shift, of each replay that runs to it
 
 | Proved | Only tested |
 |-|-|
-| **An essential clause never relaxes.** No call that it covers goes to an agent who fails it. If language is essential for all calls, nobody gets an agent who doesn't speak theirs. | What the other requirements mean, and which calls a narrower clause covers. |
-| **A preference holds until its wait is up,** and no longer. A longer wait never shrinks the pool. | |
-| **An agent holds one call at a time,** and none while offline. A caller has one agent at a time. | How long a call takes. |
-| **Every call ends up answered, abandoned or still waiting,** and the three counts add up to the calls. One that has ended is never answered afterward. | The wait of a caller who is still in the queue, and so the moment that they hang up. |
-| **Nobody waits while an agent who may take the call is idle.** So there's a reason for every idle agent, and each reason is a requirement that they fail and that hasn't relaxed. | Telling who is idle or waiting at a given second, that no reason is left out, and who goes first. |
-| **The clauses can't change the morning's calls or outages.** | Making up the morning, and giving the same one to each draft. |
+| **An essential clause never relaxes.** No call that it covers goes to an agent who fails it. If language is essential for all calls, nobody gets an agent who doesn't speak theirs, and if rest is, agents get a full minute between calls. What each requirement means and which calls a clause covers are proved too. | |
+| **A preference holds until its wait is up,** and no longer, whatever else is in the draft. A longer wait never shrinks the pool. | |
+| **An agent holds one call at a time,** and none while offline. A caller has one agent at a time, and is only cut off when that agent's line drops. | How long a call takes, and how much of it is left after a drop. |
+| **Every call ends up answered, abandoned or still waiting,** and each is counted as what it is. A wait is the seconds spent in the queue, and a caller hangs up just when it reaches their patience. A call that has ended stays ended. | |
+| **Nobody waits while an agent who may take the call is idle,** which means neither talking nor offline. | |
+| **Nobody jumps the queue.** An agent never takes a call while an earlier one that they may take is left waiting. A call goes to the free agent in its pool who has rested longest. | |
+| **Every idle agent has a reason, and none is left out.** Each is a clause that covers the caller, that the agent fails and that hasn't relaxed, with the exact time until it does. The agents who will be let in soonest come first. *Next holdup* goes to the next second at which a call first waits while an agent is idle. | The story of the call, and the list of its pool. |
+| **A median or "9 in 10" wait** is the shortest that covers that share of the callers, and a group has just its own callers. | Which groups and shares the page asks for. |
+| **A load is the seconds on calls out of the seconds online,** and overwork is 85% or more. | The counts of calls and cut-offs, and the longest run. |
+| **The clauses can't change the morning's calls or outages.** A made-up morning's calls are in order of arrival, and no two of an agent's outages overlap. | The rest of making up a morning, and giving the same one to each draft. |
 | **The wait at which a rested agent is said to join a pool** is just when the clauses begin to allow them. | The ladder and the warnings that are built on that. |
+| **Duplicating or deleting a draft leaves the others alone.** Changing an agent's language or training changes nothing else about them. | The other edits, saving, undo and redo. |
 
-The medians, the loads, the comparison, saving, undo and all that the page draws are only tested. The replay and most of the page's figures are compared with a separate, plain switchboard in rules/model.tests, and small cases are worked by hand.
+**Where the proofs stop.** They don't show that the code never panics or overflows, and they take the table of towns and regions as given. The comparison and all that the page draws are only tested.
+
+**Checked as it runs.** Whatever makes a shift, it's refused if its calls are out of order or after the close, if a caller has no patience, or if an agent's outages overlap. A saved workspace that makes no sense is set aside for the examples.
+
+**How it's tested.** The replay, the loads and most of the page's figures are compared with a plain switchboard in rules/model.tests, which calls none of the rules' functions. It plays whole mornings, and the little shifts of rules/drawn.tests, whose topics, towns, lines, languages and outages all vary. Small cases are worked by hand.
 
 ## What the brief left open
 
 - A shift runs from 8:00 to 11:00. Every rate and every person in it is made up, so it shows trade-offs and forecasts nothing.
-- The caller who rang first is served first, by the agent in their pool who has gone longest without a call.
+- The caller who rang first is served first, by the agent in their pool who has gone longest without a call. If agents tie, it's the one who is listed first.
 - A call takes 30% longer with basic training than with a specialist, and 80% longer with none.
 - If a line drops, the caller goes back to their place in the queue, and their wait goes on from where it stopped. They only count as answered if they get through again. A call that's under way at the close is answered.
 - The waits include callers who hung up or were still waiting.
