@@ -215,6 +215,13 @@ fn Replay.connect(edit self, call: Size, agent: Size) {
   claim every made in @desks[agent].connections { made.span.from < @now or made.call == call }
 
   made = @connection(call, agent, @now)
+
+  // The new connection passes over nobody, and starts now, so it leaves the past as it was.
+  prove made.call == call and made.agent == agent and made.span.from == @now
+  prove every earlier in 0..call {
+    not passes_over(@clauses, made, @desks[agent].agent, @tickets[earlier])
+  }
+
   @tickets[call].connect(made)
   @desks[agent].connect(made)
 }
