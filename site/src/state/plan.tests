@@ -99,6 +99,22 @@ test "two tabs keep each other's edits, and neither can undo the other's" {
   expect first.is_disabled("Undo")
 }
 
+test "a tab that missed another's choice of draft doesn't relax that draft's essential clause" {
+  tab = open_tab("/")
+  tab.store(:local, "workspace", `{"chosen":1}`, is_heard: false)
+  tab.type(slider, "45")
+  expect tab.texts(css("[aria-pressed=true] .draft-name")) == ["Hold out for the best"]
+  expect tab.texts(css(".when")) == ["Never relaxes", "Never relaxes", "Relaxes at 2:00"]
+}
+
+test "a tab that missed another's edit can't undo it" {
+  tab = open_tab("/")
+  tab.click("New calls")
+  tab.store(:local, "workspace", `{"seed":2,"morning":"storm"}`, is_heard: false)
+  tab.click("Undo")
+  expect tab.value("Morning") == "storm" and tab.is_disabled("Redo")
+}
+
 test "a saved workspace that makes no sense is set aside for the examples" {
   tab = open_tab("/")
   tab.store(:local, "workspace", each("[", `{"drafts":[]}`, `{"chosen":7}`, `{"team":[]}`))
