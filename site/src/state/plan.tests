@@ -1,4 +1,5 @@
-import test_tabs { css, open_tab }
+import json
+import test_tabs { BrowserTab, css, open_tab }
 
 with test_tabs
 
@@ -113,6 +114,50 @@ test "a tab that missed another's edit can't undo it" {
   tab.store(:local, "workspace", `{"seed":2,"morning":"storm"}`, is_heard: false)
   tab.click("Undo")
   expect tab.value("Morning") == "storm" and tab.is_disabled("Redo")
+}
+
+type Control = slide | essential | remove | add | duplicate | delete | choose | team | undo | redo
+
+fn use(tab: BrowserTab, control: Control) {
+  match control {
+    :slide => tab.press_in(slider, "right")
+    :essential => tab.click("Clause 1 is essential")
+    :remove => tab.click("Remove clause 2")
+    :add => {
+      tab.click("Add clause")
+      tab.click("Must be on fibre")
+    }
+    :duplicate => tab.click("Duplicate")
+    :delete => tab.click("Delete draft")
+    :choose => tab.click("Draft B: Hold out for the best")
+    :team => tab.click("Hazel speaks French")
+    :undo => tab.click("Undo")
+    :redo => tab.click("Redo")
+  }
+}
+
+type Elsewhere = chose | deleted | removed | upgraded
+
+test "no control saves over a version that its tab hasn't shown" {
+  set_time_limit(120s)
+  tab = open_tab("/")
+  tab.click("Team")
+  tab.type("Morning", "Quiet Sunday")
+  tab.click("New calls")
+  tab.click("Undo")
+
+  var newer = Workspace { morning: :quiet }
+  match Elsewhere.all[each(0..Elsewhere.all.size)] {
+    :chose => newer.choose(2)
+    :deleted => newer.delete_draft()
+    :removed => newer.draft().remove_clause(0)
+    :upgraded => newer.team[0].line = :fibre
+  }
+
+  tab.store(:local, "workspace", json.encode(newer), is_heard: false)
+  use(tab, Control.all[each(0..Control.all.size)])
+  expect tab.stored(:local, "workspace") == json.encode(newer)
+  expect tab.texts(css("[aria-pressed=true] .draft-name")) == [newer.draft().name]
 }
 
 test "a saved workspace that makes no sense is set aside for the examples" {
