@@ -1,6 +1,7 @@
 // The workspace, which is saved in the browser, and the replay of its chosen draft.
 import storage
 import extra/undo
+import widgets/toasts
 import ../rules/clauses { Clause, Need }
 import ../rules/load
 import ../rules/mornings { Morning }
@@ -41,28 +42,44 @@ fn forget_history() {
   end_slide()
 }
 
+// Every save goes through here. A tab that was frozen may have missed another's save, and then what
+// the person picked could be another draft or clause. So it catches up instead, and returns false.
+fn save(make_change: pure fn(edit Workspace)) -> ignorable Bool {
+  shown = @current
+  was_up_to_date = @saved.change(newest => {
+    if newest != shown { return false }
+    make_change(edit newest)
+    true
+  })
+
+  if not was_up_to_date {
+    toasts.show("Another tab has changed the workspace. Please try that again.", kind: :warning)
+  }
+
+  was_up_to_date
+}
+
 fn change(make_change: pure fn(edit Workspace)) {
   before = @current
-  @saved.change(make_change)
-  if @current != before { @history.record(before) }
+  if save(make_change) and @current != before { @history.record(before) }
   end_slide()
 }
 
 pub fn undo_change() {
   var restored = copy @current
-  if @history.undo(edit restored) { @saved.change(it => it.restore(restored)) }
+  if @history.undo(edit restored) { save(it => it.restore(restored)) }
   end_slide()
 }
 
 pub fn redo_change() {
   var restored = copy @current
-  if @history.redo(edit restored) { @saved.change(it => it.restore(restored)) }
+  if @history.redo(edit restored) { save(it => it.restore(restored)) }
   end_slide()
 }
 
 // Looking at another draft isn't a step to undo.
 pub fn choose(place: Size) {
-  @saved.change(it => it.choose(place))
+  save(it => it.choose(place))
   end_slide()
 }
 
@@ -79,7 +96,7 @@ pub fn set_clause(place: Size, clause: Clause) {
 pub fn slide_clause(place: Size, clause: Clause) {
   if @sliding != place { @history.record(@current) }
   @sliding = place
-  @saved.change(it => it.draft().set_clause(place, clause))
+  save(it => it.draft().set_clause(place, clause))
 }
 
 pub fn end_slide() { @sliding = none }

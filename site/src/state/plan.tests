@@ -1,5 +1,5 @@
 import json
-import test_tabs { BrowserTab, css, open_tab }
+import test_tabs { BrowserTab, css, open_blank_tab, open_tab }
 
 with test_tabs
 
@@ -140,13 +140,16 @@ type Elsewhere = chose | deleted | removed | upgraded
 
 test "no control saves over a version that its tab hasn't shown" {
   set_time_limit(120s)
-  tab = open_tab("/")
+
+  // One agent on a quiet morning is quick to replay.
+  var newer = Workspace { morning: :quiet, team: usual_team[..1] }
+  tab = open_blank_tab()
+  tab.store(:local, "workspace", json.encode(newer))
+  tab.visit("/")
   tab.click("Team")
-  tab.type("Morning", "Quiet Sunday")
-  tab.click("New calls")
+  for _ in 0..2 { tab.click("Duplicate") }
   tab.click("Undo")
 
-  var newer = Workspace { morning: :quiet }
   match Elsewhere.all[each(0..Elsewhere.all.size)] {
     :chose => newer.choose(2)
     :deleted => newer.delete_draft()
@@ -158,6 +161,19 @@ test "no control saves over a version that its tab hasn't shown" {
   use(tab, Control.all[each(0..Control.all.size)])
   expect tab.stored(:local, "workspace") == json.encode(newer)
   expect tab.texts(css("[aria-pressed=true] .draft-name")) == [newer.draft().name]
+  expect tab.is_visible("Another tab has changed the workspace. Please try that again.")
+}
+
+test "edits that a full device can't save are kept, and saved once there's room" {
+  tab = open_tab("/")
+  tab.set_storage_full(true)
+  tab.click("Duplicate")
+  tab.click("Remove clause 4")
+  expect tab.has_text(css("[role=alert]"), "couldn't be saved")
+  tab.set_storage_full(false)
+  tab.click("Remove clause 3")
+  tab.reload()
+  expect tab.texts(css(".draft small")) == ["4 clauses", "3 clauses", "1 clause", "2 clauses"]
 }
 
 test "a saved workspace that makes no sense is set aside for the examples" {
