@@ -28,6 +28,15 @@ test "a name can't be blank, and one that's abandoned is forgotten" {
   expect tab.is_visible("Draft A: Hiver")
 }
 
+test "a new name goes to the draft that it was typed for, though another tab has chosen another" {
+  first = open_tab("/")
+  first.click("Rename draft")
+  first.type("Name of the draft", "Hiver")
+  open_tab("/").click("Draft B: Hold out for the best")
+  first.click("Rename")
+  expect first.texts(css(".draft-name")) == ["Hiver", "Hold out for the best", "Anyone who's free"]
+}
+
 test "deleting a draft chooses its neighbor, until one is left" {
   tab = open_tab("/")
   tab.click("Draft B: Hold out for the best")
