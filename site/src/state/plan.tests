@@ -4,6 +4,7 @@ import test_tabs { BrowserTab, css, open_blank_tab, open_tab }
 with test_tabs
 
 const slider = "Wait before clause 2 relaxes"
+const try_again = "Another tab has changed the workspace. Please try that again."
 
 test "the drafts and the morning outlast a reload" {
   tab = open_tab("/")
@@ -118,6 +119,20 @@ test "a tab that missed another's edit can't undo it" {
 
 type Control = slide | essential | remove | add | duplicate | delete | choose | team | undo | redo
 
+// One agent on a quiet morning is quick to replay.
+const small = Workspace { morning: :quiet, team: usual_team[..1] }
+
+// It shows draft A of three, with a step to undo and one to redo.
+fn open_with_every_control() -> BrowserTab {
+  tab = open_blank_tab()
+  tab.store(:local, "workspace", json.encode(small))
+  tab.visit("/")
+  tab.click("Team")
+  for _ in 0..2 { tab.click("New calls") }
+  tab.click("Undo")
+  tab
+}
+
 fn use(tab: BrowserTab, control: Control) {
   match control {
     :slide => tab.press_in(slider, "right")
@@ -140,16 +155,8 @@ type Elsewhere = chose | deleted | removed | upgraded
 
 test "no control saves over a version that its tab hasn't shown" {
   set_time_limit(120s)
-
-  // One agent on a quiet morning is quick to replay.
-  var newer = Workspace { morning: :quiet, team: usual_team[..1] }
-  tab = open_blank_tab()
-  tab.store(:local, "workspace", json.encode(newer))
-  tab.visit("/")
-  tab.click("Team")
-  for _ in 0..2 { tab.click("Duplicate") }
-  tab.click("Undo")
-
+  tab = open_with_every_control()
+  var newer = small
   match Elsewhere.all[each(0..Elsewhere.all.size)] {
     :chose => newer.choose(2)
     :deleted => newer.delete_draft()
@@ -161,7 +168,24 @@ test "no control saves over a version that its tab hasn't shown" {
   use(tab, Control.all[each(0..Control.all.size)])
   expect tab.stored(:local, "workspace") == json.encode(newer)
   expect tab.texts(css("[aria-pressed=true] .draft-name")) == [newer.draft().name]
-  expect tab.is_visible("Another tab has changed the workspace. Please try that again.")
+  expect tab.is_visible(try_again)
+}
+
+test "whatever another tab does meanwhile, a rename changes its own draft or says why not" {
+  set_time_limit(120s)
+  other = open_with_every_control()
+  tab = open_tab("/")
+  tab.click("Rename draft")
+  tab.type("Name of the draft", "Hiver")
+  control = Control.all[each(0..Control.all.size)]
+  use(other, control)
+  names = other.texts(css(".draft-name"))
+  tab.click("Rename")
+
+  was_deleted = control == :delete
+  expect tab.texts(css(".draft-name"))[1..] == names[1..]
+  expect tab.texts(css(".draft-name"))[0] == if was_deleted { names[0] } else { "Hiver" }
+  expect tab.is_visible(try_again) == was_deleted
 }
 
 test "edits that a full device can't save are kept, and saved once there's room" {
