@@ -52,11 +52,12 @@ fn save(make_change: pure fn(edit Workspace)) -> ignorable Bool {
     true
   })
 
-  if not was_up_to_date {
-    toasts.show("Another tab has changed the workspace. Please try that again.", kind: :warning)
-  }
-
+  if not was_up_to_date { ask_to_try_again() }
   was_up_to_date
+}
+
+fn ask_to_try_again() {
+  toasts.show("Another tab has changed the workspace. Please try that again.", kind: :warning)
 }
 
 fn change(make_change: pure fn(edit Workspace)) {
@@ -105,7 +106,14 @@ pub fn remove_clause(place: Size) { change(it => it.draft().remove_clause(place)
 
 pub fn copy_draft() { change(it => it.copy_draft()) }
 
-pub fn rename_draft(new_name: Str) { change(it => it.draft().name = new_name) }
+// While the name was being typed, another tab may have chosen another draft, or deleted one.
+pub fn rename_draft(place: Size, old_name: Str, new_name: Str) {
+  if @drafts.get(place)?.name == old_name {
+    change(it => it.drafts[place].name = new_name)
+  } else {
+    ask_to_try_again()
+  }
+}
 
 pub fn delete_draft() { change(it => it.delete_draft()) }
 

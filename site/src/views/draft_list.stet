@@ -59,11 +59,13 @@ view DraftButtons() {
 }
 
 view RenameDialog(on.close) {
+  var place = plan.chosen
+  var old_name = plan.name
   var typed = plan.name
   live name = unicode.trim(@typed)
 
   fn rename() {
-    plan.rename_draft(@name)
+    plan.rename_draft(@place, @old_name, @name)
     on.close()
   }
 
