@@ -101,6 +101,15 @@ test "two tabs keep each other's edits, and neither can undo the other's" {
   expect first.is_disabled("Undo")
 }
 
+test "a deleted draft can still be brought back after a look at another in a second tab" {
+  first = open_tab("/")
+  first.click("Delete draft")
+  open_tab("/").click("Draft B: Anyone who's free")
+  expect first.is_enabled("Undo")
+  first.click("Undo")
+  expect first.texts(css("[aria-pressed=true] .draft-name")) == ["Widen in steps"]
+}
+
 test "a tab that missed another's choice of draft doesn't relax that draft's essential clause" {
   tab = open_tab("/")
   tab.store(:local, "workspace", `{"chosen":1}`, is_heard: false)
