@@ -180,6 +180,27 @@ test "no control saves over a version that its tab hasn't shown" {
   expect tab.is_visible(try_again)
 }
 
+test "a step stays there to undo just as long as no other tab edits anything" {
+  set_time_limit(120s)
+  tab = open_with_every_control()
+  other = open_tab("/")
+  other.click("Team")
+  control = each(Control.slide, :essential, :remove, :add, :duplicate, :delete, :choose, :team)
+  use(other, control)
+  expect tab.is_enabled("Undo") == (control == :choose)
+  expect tab.is_enabled("Redo") == (control == :choose)
+}
+
+test "an undo that's refused over a missed choice of draft can be tried again" {
+  tab = open_tab("/")
+  tab.type("Morning", "Quiet Sunday")
+  tab.store(:local, "workspace", `{"morning":"quiet","chosen":1}`, is_heard: false)
+  tab.click("Undo")
+  expect tab.value("Morning") == "quiet" and tab.is_enabled("Undo")
+  tab.click("Undo")
+  expect tab.value("Morning") == "ordinary"
+}
+
 test "whatever another tab does meanwhile, a rename changes its own draft or says why not" {
   set_time_limit(120s)
   other = open_with_every_control()
