@@ -24,6 +24,11 @@ pub fn Workspace.choose(edit self, place: Size) {
   if place < @drafts.size { @chosen = place }
 }
 
+// Whether they differ in nothing but which draft is chosen.
+pub fn Workspace.has_same_work(self, other: Workspace) -> Bool {
+  Workspace { ..self, chosen: 0 } == Workspace { ..other, chosen: 0 }
+}
+
 pub fn Workspace.copy_draft(edit self) {
   claim @drafts[..old @drafts.size] == old @drafts
   claim if old @drafts.size < most_drafts {

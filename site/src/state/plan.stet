@@ -11,11 +11,13 @@ import ../rules/team { usual_team }
 import ../rules/waits { Tally }
 import ../rules/workspace { Workspace }
 
-// Undo would erase another tab's work, so its change clears the history.
-live saved = storage.slot("workspace", Workspace {}, on.outside_change: forget_history())
+live saved = storage.slot("workspace", Workspace {}, on.outside_change: hear_other_tab())
 live current = @saved.value
 
 var history = undo.History<Workspace>.new()
+
+// The version that the history leads up to.
+var last_saved_here = Workspace {}
 
 // The clause whose slider is being dragged. A whole drag is one step to undo.
 var sliding: Size? = none
@@ -37,7 +39,9 @@ pub live results = waits.results(@played)
 pub live tally = Tally(@results)
 pub live loads = load.loads(@played)
 
-fn forget_history() {
+// Undo would erase another tab's work, so its edit clears the history. Choosing a draft isn't one.
+fn hear_other_tab() {
+  if @current.has_same_work(@last_saved_here) { return }
   @history.clear()
   end_slide()
 }
@@ -52,7 +56,7 @@ fn save(make_change: pure fn(edit Workspace)) -> ignorable Bool {
     true
   })
 
-  if not was_up_to_date { ask_to_try_again() }
+  if was_up_to_date { @last_saved_here = @current } else { ask_to_try_again() }
   was_up_to_date
 }
 
@@ -66,15 +70,14 @@ fn change(make_change: pure fn(edit Workspace)) {
   end_slide()
 }
 
-pub fn undo_change() {
-  var restored = copy @current
-  if @history.undo(edit restored) { save(it => it.restore(restored)) }
-  end_slide()
-}
+pub fn undo_change() { travel((steps, version) => steps.undo(edit version)) }
 
-pub fn redo_change() {
-  var restored = copy @current
-  if @history.redo(edit restored) { save(it => it.restore(restored)) }
+pub fn redo_change() { travel((steps, version) => steps.redo(edit version)) }
+
+// The step is only used up if it's saved.
+fn travel(take_step: pure fn(edit undo.History<Workspace>, edit Workspace) -> Bool) {
+  var steps = copy @history, restored = copy @current
+  if take_step(edit steps, edit restored) and save(it => it.restore(restored)) { @history = steps }
   end_slide()
 }
 
