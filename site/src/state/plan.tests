@@ -78,18 +78,32 @@ test "an edit that changes nothing isn't a step to undo" {
   expect tab.is_disabled("Undo")
 }
 
+fn drag_slider(tab: BrowserTab, path: [F64]) {
+  tab.point_at(slider, path[0], 8)
+  tab.pointer_down()
+  for x in path[1..] { tab.point_at(slider, x, 8) }
+  tab.pointer_up()
+}
+
 test "each drag of a slider is one step to undo" {
   tab = open_tab("/")
   tab.type(slider, "45")
-  tab.point_at(slider, 20, 8)
-  tab.pointer_down()
-  for x in [40.0, 60.0, 80.0] { tab.point_at(slider, x, 8) }
-  tab.pointer_up()
+  drag_slider(tab, [20.0, 40.0, 60.0, 80.0])
   expect tab.value(slider) != "45"
   tab.click("Undo")
   expect tab.value(slider) == "45"
   tab.click("Undo")
   expect tab.value(slider) == "30"
+}
+
+test "a drag that ends where it began isn't a step, and leaves what there was to redo" {
+  tab = open_tab("/")
+  drag_slider(tab, [60.0])
+  tab.reload()
+  tab.click("Duplicate")
+  tab.click("Undo")
+  drag_slider(tab, [60.0, 90.0, 60.0])
+  expect tab.is_disabled("Undo") and tab.is_enabled("Redo")
 }
 
 test "two tabs keep each other's edits, and neither can undo the other's" {
