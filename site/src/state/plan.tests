@@ -106,6 +106,23 @@ test "a drag that ends where it began isn't a step, and leaves what there was to
   expect tab.is_disabled("Undo") and tab.is_enabled("Redo")
 }
 
+test "undo goes back through just the waits that a slider's drags changed it from" {
+  set_time_limit(120s)
+  tab = open_tab("/")
+  var waits: List<Text> = [tab.value(slider)]
+  for end in [30.0, each(30.0, 60.0), each(30.0, 60.0)] {
+    drag_slider(tab, [90.0, end])
+    if waits.last() != tab.value(slider) { waits.push(tab.value(slider)) }
+  }
+
+  for wait in waits.reversed()[1..] {
+    tab.click("Undo")
+    expect tab.value(slider) == wait
+  }
+
+  expect tab.is_disabled("Undo")
+}
+
 test "two tabs keep each other's edits, and neither can undo the other's" {
   first = open_tab("/")
   second = open_tab("/")
