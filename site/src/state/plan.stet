@@ -19,8 +19,8 @@ var history = undo.History<Workspace>.new()
 // The version that the history leads up to.
 var last_saved_here = Workspace {}
 
-// The clause whose slider is being dragged. A whole drag is one step to undo.
-var sliding: Size? = none
+// The version before the step that's under way. A whole drag of a slider is one step to undo.
+var step_start: Workspace? = none
 
 pub live can_undo = @history.can_undo()
 pub live can_redo = @history.can_redo()
@@ -43,7 +43,7 @@ pub live loads = load.loads(@played)
 fn hear_other_tab() {
   if @current.has_same_work(@last_saved_here) { return }
   @history.clear()
-  end_slide()
+  @step_start = none
 }
 
 // Every save goes through here. A tab that was frozen may have missed another's save, and then what
@@ -64,10 +64,21 @@ fn ask_to_try_again() {
   toasts.show("Another tab has changed the workspace. Please try that again.", kind: :warning)
 }
 
-fn change(make_change: pure fn(edit Workspace)) {
+fn add_to_step(make_change: pure fn(edit Workspace)) {
   before = @current
-  if save(make_change) and @current != before { @history.record(before) }
-  end_slide()
+  if save(make_change) and @step_start is none { @step_start = before }
+}
+
+// A step that has changed nothing isn't kept.
+pub fn end_step() {
+  start = @step_start.take() else return
+  if not @current.has_same_work(start) { @history.record(start) }
+}
+
+fn change(make_change: pure fn(edit Workspace)) {
+  end_step()
+  add_to_step(make_change)
+  end_step()
 }
 
 pub fn undo_change() { travel((steps, version) => steps.undo(edit version)) }
@@ -76,15 +87,15 @@ pub fn redo_change() { travel((steps, version) => steps.redo(edit version)) }
 
 // The step is only used up if it's saved.
 fn travel(take_step: pure fn(edit undo.History<Workspace>, edit Workspace) -> Bool) {
+  end_step()
   var steps = copy @history, restored = copy @current
   if take_step(edit steps, edit restored) and save(it => it.restore(restored)) { @history = steps }
-  end_slide()
 }
 
 // Looking at another draft isn't a step to undo.
 pub fn choose(place: Size) {
+  end_step()
   save(it => it.choose(place))
-  end_slide()
 }
 
 pub fn set_morning(kind: Morning) { change(it => it.morning = kind) }
@@ -98,12 +109,8 @@ pub fn set_clause(place: Size, clause: Clause) {
 }
 
 pub fn slide_clause(place: Size, clause: Clause) {
-  if @sliding != place { @history.record(@current) }
-  @sliding = place
-  save(it => it.draft().set_clause(place, clause))
+  add_to_step(it => it.draft().set_clause(place, clause))
 }
-
-pub fn end_slide() { @sliding = none }
 
 pub fn remove_clause(place: Size) { change(it => it.draft().remove_clause(place)) }
 

@@ -115,7 +115,7 @@ view Strength(place: Size, clause: Clause) {
         aria-valuetext="{clause.hold} seconds"
         value={clause.hold}
         on.input={plan.slide_clause(place, Clause { ..clause, hold: value })}
-        on.change={plan.end_slide()}
+        on.change={plan.end_step()}
       />
       <span class="when">
         if clause.hold == 0 { "Has no effect" } else { "Relaxes at {words.minutes(clause.hold)}" }
