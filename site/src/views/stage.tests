@@ -87,6 +87,22 @@ test "each holdup has an idle agent, and the page says when they've run out" {
   expect tab.is_visible("There are no more holdups in this shift.")
 }
 
+test "Next holdup visits each of the callers who are held up in the same second" {
+  tab = open_tab("/")
+  tab.type("Time in the shift", "2477")
+  for number in [71, 73, 74, 75, 76] {
+    tab.click("Next holdup")
+    expect tab.texts(css(".clock, .explanation h3")) == ["8:41:18", "Why is call {number} waiting?"]
+  }
+}
+
+test "Next holdup visits a caller who is held up again after being cut off" {
+  tab = open_tab("/")
+  tab.type("Time in the shift", "2130")
+  tab.click("Next holdup")
+  expect tab.texts(css(".clock, .explanation h3")) == ["8:35:31", "Why is call 49 waiting?"]
+}
+
 test "the replay goes on through a change to a morning with far fewer calls" {
   tab = open_tab("/")
   tab.set_frame_rate(4)
