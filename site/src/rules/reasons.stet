@@ -155,12 +155,21 @@ proof fn barred_until_let_in(replay: Replay, call: Size, it: Bystander, time: In
   }
 }
 
-// The first moment at which a call is waiting although some agent is idle.
+// A moment at which a call is waiting although some agent is idle.
 pub data Holdup { time: Int, call: Size }
 
 pub spec fn is_held_up(replay: Replay, call: Size, time: Int) -> Bool {
   replay.tickets[call].status_at(time) == :waiting
     and any desk in replay.desks { desk.status_at(time) == :idle }
+}
+
+pub spec fn holdup_begins(replay: Replay, call: Size, time: Int) -> Bool {
+  is_held_up(replay, call, time) and not is_held_up(replay, call, time - 1)
+}
+
+// Those that share a second are in the order of their calls.
+pub spec fn Holdup.is_before(self, time: Int, call: Int) -> Bool {
+  @time < time or (@time == time and @call < call)
 }
 
 pub fn first_holdup(replay: Replay, call: Size) -> Holdup? {
@@ -191,18 +200,25 @@ pub fn first_holdup(replay: Replay, call: Size) -> Holdup? {
   none
 }
 
-pub fn next_holdup(replay: Replay, after: Int) -> Holdup? {
+pub fn next_holdup(replay: Replay, shown: Holdup) -> Holdup? {
+  require 0 <= shown.time < replay.shift.length
   claim if result is some(next) {
-    next.time > after and first_holdup(replay, next.call) == next
+    next.call < replay.tickets.size
+      and next.time < replay.shift.length
+      and shown.is_before(next.time, next.call)
+      and holdup_begins(replay, next.call, next.time)
   }
 
-  // It skips no call's first holdup.
+  // It skips no holdup of any call.
   claim every call in 0..replay.tickets.size {
-    if first_holdup(replay, call) returns some(first) and first.time > after {
-      result is some(next) and next.time <= first.time
+    every time in 0..replay.shift.length {
+      if shown.is_before(time, call) and holdup_begins(replay, call, time) {
+        result is some(next) and next.is_before(time, call + 1)
+      }
     }
   }
 
+  after = shown.time
   prove every ticket in replay.tickets {
     every later in 0..replay.shift.length {
       if later > after and ticket.is_over(after) { ticket.is_over(later) }

@@ -1,7 +1,7 @@
 // What the keyboard can do.
 import widgets/shortcuts { Command, Keys }
 import widgets/toasts
-import ../rules/reasons
+import ../rules/reasons { Holdup }
 import ./plan
 import ./playback
 import ./screen
@@ -31,7 +31,9 @@ pub fn perform(wanted: Action) {
 }
 
 fn skip_to_holdup() {
-  match reasons.next_holdup(plan.played, playback.time) {
+  // If no call is explained then none is waiting, so there's none to skip in this second.
+  shown = Holdup { time: playback.time, call: playback.explained else 0 }
+  match reasons.next_holdup(plan.played, shown) {
     some(holdup) => playback.inspect(holdup.call, holdup.time)
     none => toasts.show("There are no more holdups in this shift.")
   }
