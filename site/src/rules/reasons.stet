@@ -158,32 +158,37 @@ proof fn barred_until_let_in(replay: Replay, call: Size, it: Bystander, time: In
 // A moment at which a call is waiting although some agent is idle.
 pub data Holdup { time: Int, call: Size }
 
-pub spec fn is_held_up(replay: Replay, call: Size, time: Int) -> Bool {
-  replay.tickets[call].status_at(time) == :waiting
-    and any desk in replay.desks { desk.status_at(time) == :idle }
+fn is_held_up(replay: Replay, call: Size, time: Int) -> Bool {
+  spec is_anyone_idle = any desk in replay.desks { desk.status_at(time) == :idle }
+  claim result == (replay.tickets[call].status_at(time) == :waiting and is_anyone_idle)
+
+  replay.tickets[call].status_at(time) == :waiting and not idle_at(replay, time).is_empty()
 }
 
-pub spec fn holdup_begins(replay: Replay, call: Size, time: Int) -> Bool {
+spec fn holdup_begins(replay: Replay, call: Size, time: Int) -> Bool {
   is_held_up(replay, call, time) and not is_held_up(replay, call, time - 1)
 }
 
 // Those that share a second are in the order of their calls.
-pub spec fn Holdup.is_before(self, time: Int, call: Int) -> Bool {
+spec fn Holdup.is_before(self, time: Int, call: Int) -> Bool {
   @time < time or (@time == time and @call < call)
 }
 
-pub fn first_holdup(replay: Replay, call: Size) -> Holdup? {
+// The first of the call's holdups that begins at `from` or later.
+pub fn first_holdup(replay: Replay, call: Size, from: Int = 0) -> Holdup? {
   require call < replay.tickets.size
   claim if result is some(it) {
-    it.call == call and it.time < replay.shift.length and is_held_up(replay, call, it.time)
+    it.call == call
+      and from <= it.time < replay.shift.length
+      and holdup_begins(replay, call, it.time)
   }
 
-  claim every time in 0..(result?.time else replay.shift.length) {
-    not is_held_up(replay, call, time)
+  claim every time in from..(result?.time else replay.shift.length) {
+    not holdup_begins(replay, call, time)
   }
 
   ticket = replay.tickets[call]
-  for time in ticket.call.arrives..replay.shift.length {
+  for time in max(from, ticket.call.arrives)..replay.shift.length {
     if ticket.is_over(time) {
       prove every later in time..replay.shift.length { ticket.is_over(later) } by {
         an_ended_call_stays_ended(ticket, time, later)
@@ -192,7 +197,7 @@ pub fn first_holdup(replay: Replay, call: Size) -> Holdup? {
       break
     }
 
-    if ticket.status_at(time) == :waiting and not idle_at(replay, time).is_empty() {
+    if is_held_up(replay, call, time) and not is_held_up(replay, call, time - 1) {
       return Holdup { time, call }
     }
   }
@@ -218,16 +223,15 @@ pub fn next_holdup(replay: Replay, shown: Holdup) -> Holdup? {
     }
   }
 
-  after = shown.time
   prove every ticket in replay.tickets {
-    every later in 0..replay.shift.length {
-      if later > after and ticket.is_over(after) { ticket.is_over(later) }
+    every later in shown.time..replay.shift.length {
+      if ticket.is_over(shown.time) { ticket.is_over(later) }
     }
   } by {
-    an_ended_call_stays_ended(ticket, after, later)
+    an_ended_call_stays_ended(ticket, shown.time, later)
   }
 
-  holdups = places_where(replay.tickets, ticket => not ticket.is_over(after))
-    .filter_map(call => first_holdup(replay, call))
-  holdups.filter(it => it.time > after).min_by(it => it.time)
+  holdups = places_where(replay.tickets, ticket => not ticket.is_over(shown.time))
+    .filter_map(call => first_holdup(replay, call, from: shown.time + Int(call <= shown.call)))
+  holdups.min_by(it => (it.time, it.call))
 }
