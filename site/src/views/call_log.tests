@@ -32,6 +32,15 @@ test "watching a call that never waited says who took it" {
   expect tab.is_visible("{first_shift().seats[agent].agent.name} answered call 1 at once.")
 }
 
+test "watching a call that only waited after it was cut off shows that wait" {
+  tab = open_tab("/")
+  tab.click("Draft C: Anyone who's free")
+  tab.click("Who waits")
+  tab.click(css(".dot[data-tip='Call 301: Answered after 0:44']"))
+  expect not tab.screen().contains("at once")
+  expect tab.is_visible("Why is call 301 waiting?") and tab.is_visible("No agent is idle.")
+}
+
 test "a call that's under way at the close is answered, even if the line is about to drop" {
   rows = [59, 60].map(drop => {
     seats = [seat("Ada", outages: [Span { from: drop, to: 90 }])]
