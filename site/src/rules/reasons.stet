@@ -235,3 +235,22 @@ pub fn next_holdup(replay: Replay, shown: Holdup) -> Holdup? {
     .filter_map(call => first_holdup(replay, call, from: shown.time + Int(call <= shown.call)))
   holdups.min_by(it => (it.time, it.call))
 }
+
+// The second that best explains a call.
+pub fn moment_to_watch(replay: Replay, call: Size) -> Int {
+  require call < replay.tickets.size
+  claim replay.tickets[call].call.arrives <= result < replay.shift.length
+
+  // If the caller was ever held up, or ever waited at all, it shows that.
+  claim every time in 0..replay.shift.length {
+    if holdup_begins(replay, call, time) { is_held_up(replay, call, result) }
+  }
+
+  claim every time in 0..replay.shift.length {
+    if replay.tickets[call].status_at(time) == :waiting {
+      replay.tickets[call].status_at(result) == :waiting
+    }
+  }
+
+  first_holdup(replay, call)?.time else replay.tickets[call].call.arrives
+}

@@ -20,10 +20,10 @@ pub fn show(wanted: Screen) {
   @shown = wanted
 }
 
-// Opens the replay where this call was first held up, or else where it arrived.
+// Opens the replay at this call.
 pub fn watch(call: Size) {
   ticket = plan.played.tickets[call]
-  playback.inspect(call, reasons.first_holdup(plan.played, call)?.time else ticket.call.arrives)
+  playback.inspect(call, reasons.moment_to_watch(plan.played, call))
   @shown = :replay
   Window.focus("play")
 
