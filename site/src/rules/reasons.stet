@@ -252,5 +252,11 @@ pub fn moment_to_watch(replay: Replay, call: Size) -> Int {
     }
   }
 
-  first_holdup(replay, call)?.time else replay.tickets[call].call.arrives
+  if first_holdup(replay, call) is some(holdup) { return holdup.time }
+  ticket = replay.tickets[call]
+  for time in ticket.call.arrives..replay.shift.length {
+    if ticket.status_at(time) == :waiting { return time }
+  }
+
+  ticket.call.arrives
 }
