@@ -267,3 +267,10 @@ test "a saved workspace that makes no sense is set aside for the examples" {
   tab.reload()
   expect tab.count(css(".draft")) == 3 and tab.count(css(".home")) == 12
 }
+
+test "the page says so if it can't read the saved drafts" {
+  tab = open_blank_tab()
+  tab.store(:local, "workspace", `{"drafts":[{"name":"Hiver","clauses":[{"need":"senior"}]}]}`)
+  tab.visit("/")
+  expect tab.screen().contains("Your saved drafts couldn't be read")
+}
