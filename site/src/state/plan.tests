@@ -261,11 +261,15 @@ test "edits that a full device can't save are kept, and saved once there's room"
   expect tab.texts(css(".draft small")) == ["4 clauses", "3 clauses", "1 clause", "2 clauses"]
 }
 
-test "a saved workspace that makes no sense is set aside for the examples" {
+test "a saved workspace that makes no sense is set aside for the examples, with a warning" {
   tab = open_tab("/")
-  tab.store(:local, "workspace", each("[", `{"drafts":[]}`, `{"chosen":7}`, `{"team":[]}`))
-  tab.reload()
+  text = each("[", `{"drafts":[]}`, `{"chosen":7}`, `{"team":[]}`, `{"morning":"flood"}`)
+  tab.store(:local, "workspace", text)
+  if each(true, false) { tab.reload() }
   expect tab.count(css(".draft")) == 3 and tab.count(css(".home")) == 12
+  expect tab.count(css(".rules .alert")) == 1 and tab.stored(:local, "workspace") == text
+  tab.click("Duplicate")
+  expect tab.count(css(".rules .alert")) == 0 and tab.stored(:local, "workspace.unread") == text
 }
 
 test "the page says so if it can't read the saved drafts" {
