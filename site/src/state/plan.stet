@@ -22,6 +22,7 @@ var last_saved_here = Workspace {}
 // The version before the step that's under way. A whole drag of a slider is one step to undo.
 var step_start: Workspace? = none
 
+pub live is_unreadable = @saved.is_unreadable
 pub live can_undo = @history.can_undo()
 pub live can_redo = @history.can_redo()
 

@@ -8,6 +8,12 @@ import ./words
 pub view DraftList() {
   <section class="stack" aria-label="Drafts">
     <header class="row"><h2>"Drafts"</h2><DraftButtons/></header>
+    if plan.is_unreadable {
+      <p class="alert warning" role="status">
+        "Your saved drafts couldn't be read, so these are the examples. "
+        "Choosing or changing one saves them in place of yours."
+      </p>
+    }
     <div class="drafts">
       for place, draft in plan.drafts key place {
         <button
