@@ -23,6 +23,13 @@ test "a call that was cut off names both agents, and can be watched" {
   expect tab.is_visible("Why is call 199 waiting?") and tab.is_focused("Play")
 }
 
+test "a call is found by the name that the page gives it" {
+  tab = open_tab("/")
+  tab.click("Who waits")
+  tab.type("Search", "Call 199")
+  expect tab.texts(css("#calls td:first-child")) == ["Call 199"]
+}
+
 test "watching a call that never waited says who took it" {
   tab = open_tab("/")
   tab.click("Who waits")
