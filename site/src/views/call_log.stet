@@ -9,6 +9,7 @@ import ./words
 
 data CallRow {
   number: Int,
+  title: Text,
   arrives: Int,
   language: Text,
   topic: Text,
@@ -28,6 +29,7 @@ fn row_of(ended: Result, replay: Replay) -> CallRow {
 
   CallRow {
     number: ended.place + 1,
+    title: "Call {ended.place + 1}",
     arrives: ended.call.arrives,
     language: ended.call.language.label,
     topic: ended.call.topic.label,
@@ -39,7 +41,7 @@ fn row_of(ended: Result, replay: Replay) -> CallRow {
 }
 
 const columns = [
-  column("number", "Call"),
+  column("number", "Call", also_shows: ["title"]),
   column("arrives", "Rang at", searchable: false),
   column("language", "Language", filter: true),
   column("topic", "Topic", filter: true),
@@ -72,7 +74,7 @@ pub view CallLog() {
             aria-label="Watch call {row.number}"
             on.click={screen.watch(row.number - 1)}
           >
-            "Call {row.number}"
+            {row.title}
           </button>
           "arrives" => "{words.exact_clock(row.arrives)}"
           "waited" => "{words.minutes(row.waited)}"
