@@ -278,3 +278,11 @@ test "the page says so if it can't read the saved drafts" {
   tab.visit("/")
   expect tab.screen().contains("Your saved drafts couldn't be read")
 }
+
+test "there are new calls after the largest seed" {
+  tab = open_tab("/")
+  tab.store(:local, "workspace", json.encode(Workspace { ..small, seed: Int.max_value() }))
+  figures = tab.texts(css(".figure"))
+  tab.click("New calls")
+  expect tab.texts(css(".figure")) != figures
+}
