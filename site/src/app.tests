@@ -1,9 +1,11 @@
-import test_tabs { css, open_tab }
+import json
+import test_tabs { css, open_blank_tab, open_tab }
 import ./expected { first_clauses, first_shift }
 import ./rules/drafts
 import ./rules/model { Model }
 import ./rules/mornings { Morning }
 import ./rules/team { usual_team }
+import ./rules/workspace { Workspace }
 
 with test_tabs
 
@@ -58,4 +60,16 @@ test "random use of each screen breaks nothing" {
   tab = open_tab("/")
   tab.click(Screen.all[each(0..Screen.all.size)].label)
   tab.run_random_steps(25)
+}
+
+test "any workspace that can be read shows on every screen, and gets new calls" (
+  workspace: Workspace,
+) {
+  set_time_limit(120s)
+  tab = open_blank_tab()
+  tab.store(:local, "workspace", json.encode(workspace))
+  tab.visit("/")
+  tab.click("New calls")
+  expect tab.is_enabled("Undo") and tab.count(css(".draft")) == workspace.drafts.size
+  for shown in Screen.all { tab.click(shown.label) }
 }
