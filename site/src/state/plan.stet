@@ -101,7 +101,7 @@ pub fn choose(place: Size) {
 
 pub fn set_morning(kind: Morning) { change(it => it.morning = kind) }
 
-pub fn deal_new_calls() { change(it => it.seed += 1) }
+pub fn deal_new_calls() { change(it => it.seed = it.seed +% 1) }
 
 pub fn add_clause(need: Need) { change(it => it.draft().add_clause(need)) }
 
