@@ -73,3 +73,13 @@ test "any workspace that can be read shows on every screen, and gets new calls" 
   expect tab.is_enabled("Undo") and tab.count(css(".draft")) == workspace.drafts.size
   for shown in Screen.all { tab.click(shown.label) }
 }
+
+test "every agent of a large saved team can be reached" {
+  tab = open_blank_tab()
+  tab.store(:local, "workspace", json.encode(Workspace { team: List.filled(26, usual_team[0]) }))
+  tab.visit("/")
+  tab.click(each("Team", "Who's overworked"))
+  expect tab.count(css("tbody tr")) == 25 and tab.is_visible("Next page")
+  tab.click("Next page")
+  expect tab.count(css("tbody tr")) == 1
+}
