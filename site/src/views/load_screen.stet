@@ -47,6 +47,7 @@ pub view LoadScreen() {
       }
     }
   </data_table.Table>
+  if @table.page.size < @rows.size { <data_table.Footer table={@table}/> }
   <p class="hint">
     "Load is the share of an agent's time online that went on calls, and {overwork_percent}% or more is overwork. "
     "A run is a string of calls without a full minute's rest."

@@ -40,6 +40,7 @@ pub view TeamScreen() {
       }
     }
   </data_table.Table>
+  if @table.page.size < @rows.size { <data_table.Footer table={@table}/> }
 }
 
 view Who(agent: Agent) {
