@@ -233,6 +233,19 @@ fn Replay.connection(self, call: Size, agent: Size, now: Int) -> Connection {
     any outage in @desks[agent].outages { outage.has(result.span.to) }
   }
 
+  // It lasts just as long as the agent needs, or else it's marked as cut off. So a dropped call is
+  // never taken for a finished one.
+  spec percent = match @desks[agent].agent.skills.of(@tickets[call].call.topic) {
+    :specialist => 100
+    :basic => 130
+    :untrained => 180
+  }
+
+  spec needed = @tickets[call].work_left() * percent
+  spec talked = (result.span.to - now) * 100
+  claim result.is_cut_off() == (talked < needed)
+  claim if needed > 0 { talked < needed + 100 }
+
   ticket = @tickets[call]
   desk = @desks[agent]
   work = ticket.work_left()
