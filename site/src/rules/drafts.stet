@@ -29,14 +29,22 @@ pub const examples: List<Draft> = [
 
 // A language clause begins as essential, and any other as a preference.
 pub fn Draft.add_clause(edit self, need: Need) {
+  claim @clauses.size == old @clauses.size + 1 and @clauses[..old @clauses.size] == old @clauses
+
   @clauses.push(Clause { need, is_essential: need == :language })
 }
 
 // A place that's out of range is ignored, since another tab may have just removed the clause.
 pub fn Draft.set_clause(edit self, place: Size, clause: Clause) {
+  claim @clauses.size == old @clauses.size
+  claim every at, was in old @clauses { @clauses[at] == if at == place { clause } else { was } }
+
   if place < @clauses.size { @clauses[place] = clause }
 }
 
 pub fn Draft.remove_clause(edit self, place: Size) {
+  spec before = old @clauses
+  claim @clauses == if place < before.size { before[..place] + before[place + 1..] } else { before }
+
   if place < @clauses.size { @clauses.remove(place) }
 }

@@ -30,6 +30,8 @@ pub fn Workspace.has_same_work(self, other: Workspace) -> Bool {
 }
 
 pub fn Workspace.copy_draft(edit self) {
+  claim @team == old @team and @morning == old @morning and @seed == old @seed
+  claim @drafts.size == min(old @drafts.size + 1, most_drafts)
   claim @drafts[..old @drafts.size] == old @drafts
   claim if old @drafts.size < most_drafts {
     @chosen == old @drafts.size and @drafts[@chosen].clauses == (old @drafts)[old @chosen].clauses
@@ -43,6 +45,8 @@ pub fn Workspace.copy_draft(edit self) {
 
 // The last draft can't be deleted.
 pub fn Workspace.delete_draft(edit self) {
+  claim @team == old @team and @morning == old @morning and @seed == old @seed
+  claim if old @drafts.size == 1 { @drafts == old @drafts }
   claim if old @drafts.size > 1 {
     @drafts == (old @drafts)[..old @chosen] + (old @drafts)[old @chosen + 1..]
   }
