@@ -9,11 +9,18 @@ It's written in Stet, whose pages are experimental, and has only been tried in C
     stet prove
     stet release        # writes the site to site/dist
 
+## Questions for the owner
+
+1. **Should language always be essential?** Now it can be removed or made a preference, and a preference that's changed to language stays one. The page warns, but a call in the wrong language counts as answered. So draft A with language relaxed wins the Answered row, by 376 to 373, with 62 such calls. Language could be locked instead, or those calls could have their own outcome.
+2. **Should Delete ask first?** Now it doesn't, and a double click deletes two drafts. Undo brings them back, but not after a reload or an edit in another tab.
+3. **Should each tab choose its own draft?** Now they share the choice, so two windows can't show two drafts' replays.
+4. **Do drafts need a safer home?** They're only in the browser's storage, where a crash can lose the last minute, and two tabs that save within a few milliseconds can lose one edit. There's no export.
+
 ## Using it
 
-Pick a draft, or duplicate one. Each clause is a sentence, and is either essential or relaxes after a wait that you set. Every edit is replayed at once, and can be undone.
+Pick a draft, or duplicate one. Each clause is a sentence, and is either essential or relaxes after a wait that you set. Every edit is replayed at once, and can be undone until you reload or edit in another tab.
 
-- **Replay** plays the shift on a map. Pick a waiting call to see why each idle agent isn't offered it. *Next holdup* skips to the next such call.
+- **Replay** plays the shift on a map. Pick a waiting call to see why each idle agent isn't offered it. A holdup is a stretch in which a call waits while an agent is idle, and *Next holdup* visits the start of each in turn.
 - **Who may answer** shows how one kind of caller's pool widens.
 - **Who waits** has the waits by language, topic or region, and a list of every call.
 - **Who's overworked** has each agent's calls, outages and load.
@@ -30,22 +37,23 @@ These are proved for any clauses, team and shift, of each replay that runs to it
 |-|-|
 | **An essential clause never relaxes.** No call that it covers goes to an agent who fails it. If language is essential for all calls, nobody gets an agent who doesn't speak theirs, and if rest is, agents get a full minute between calls. What each requirement means and which calls a clause covers are proved too. | |
 | **A preference holds until its wait is up,** and no longer, whatever else is in the draft. A longer wait never shrinks the pool. | |
-| **An agent holds one call at a time,** and none while offline. A caller has one agent at a time, and is only cut off when that agent's line drops. | How long a call takes, and how much of it is left after a drop. |
+| **An agent holds one call at a time,** and none while offline. A caller has one agent at a time, and is only cut off when that agent's line drops. The talk that's planned for a call lasts as long as that agent needs, or else is marked as cut off. | That the replay records it as planned, and how much work is left after a drop. |
 | **Every call ends up answered, abandoned or still waiting,** and each is counted as what it is. A wait is the seconds spent in the queue, and a caller hangs up just when it reaches their patience. A call that has ended stays ended. | |
 | **Nobody waits while an agent who may take the call is idle,** which means neither talking nor offline. | |
 | **Nobody jumps the queue.** An agent never takes a call while an earlier one that they may take is left waiting. A call goes to the free agent in its pool who has rested longest. | |
-| **Every idle agent has a reason, and none is left out.** Each is a clause that covers the caller, that the agent fails and that hasn't relaxed, with the exact time until it does. The agents who will be let in soonest come first. *Next holdup* goes to the next second at which a call first waits while an agent is idle. | The story of the call, and the list of its pool. |
+| **Every idle agent has a reason, and none is left out.** Each is a clause that covers the caller, that the agent fails and that hasn't relaxed, with the exact time until it does. The agents who will be let in soonest come first. | The story of the call, and the list of its pool. |
+| **The next holdup skips none,** even if several begin in one second. The moment at which to watch a call is in a holdup if it had one, and otherwise in its wait if it had one. | That the page starts from the call on show, and goes to that moment. |
 | **A median or "9 in 10" wait** is the shortest that covers that share of the callers, and a group has just its own callers. | Which groups and shares the page asks for. |
 | **A load is the seconds on calls out of the seconds online,** and overwork is 85% or more. | The counts of calls and cut-offs, and the longest run. |
 | **The clauses can't change the morning's calls or outages.** A made-up morning's calls are in order of arrival, and no two of an agent's outages overlap. | The rest of making up a morning, and giving the same one to each draft. |
 | **The wait at which a rested agent is said to join a pool** is just when the clauses begin to allow them. | The ladder and the warnings that are built on that. |
-| **Duplicating or deleting a draft leaves the others alone.** Changing an agent's language or training changes nothing else about them. | The other edits, saving, undo and redo. |
+| **Duplicating or deleting a draft leaves the others alone,** and the team and the morning too. Adding, changing or removing a clause leaves the draft's other clauses alone. Changing an agent's language or training changes nothing else about them. | The other edits, which draft an edit goes to, saving, undo and redo. |
 
 **Where the proofs stop.** They don't show that the code never panics or overflows, and they take the table of towns and regions as given. The comparison and all that the page draws are only tested.
 
-**Checked as it runs.** Whatever makes a shift, it's refused if its calls are out of order or after the close, if a caller has no patience, or if an agent's outages overlap. A saved workspace that makes no sense is set aside for the examples.
+**Checked as it runs.** Whatever makes a shift, it's refused if its calls are out of order or after the close, if a caller has no patience, or if an agent's outages overlap. A saved workspace that makes no sense is set aside for the examples, with a warning. At the next save, its text moves to `workspace.unread` in the browser's storage.
 
-**How it's tested.** The replay, the loads and most of the page's figures are compared with a plain switchboard in rules/model.tests, which calls none of the rules' functions. It plays whole mornings, and the little shifts of rules/drawn.tests, whose topics, towns, lines, languages and outages all vary. Small cases are worked by hand.
+**How it's tested.** The replay, the loads and most of the page's figures are compared with a plain switchboard in rules/model.tests, which calls none of the rules' functions. It plays whole mornings, and the little shifts of rules/drawn.tests, whose topics, towns, lines, languages and outages all vary. Small cases are worked by hand. The page is also opened on generated workspaces, and its controls are tried against a second tab's saves, both heard and missed.
 
 ## What the brief left open
 
@@ -53,10 +61,10 @@ These are proved for any clauses, team and shift, of each replay that runs to it
 - The caller who rang first is served first, by the agent in their pool who has gone longest without a call. If agents tie, it's the one who is listed first.
 - A call takes 30% longer with basic training than with a specialist, and 80% longer with none.
 - If a line drops, the caller goes back to their place in the queue, and their wait goes on from where it stopped. They only count as answered if they get through again. A call that's under way at the close is answered.
-- The waits include callers who hung up or were still waiting.
+- The waits include callers who hung up or were still waiting, as they stood at 10:59:59.
 - An agent is overworked if calls take 85% or more of their time online.
 - Language starts out essential, but you may make it a preference. The page then warns you, and counts the calls that were taken in the wrong language.
-- Tabs of one browser share a workspace, including which draft is chosen.
+- Tabs of one browser share a workspace, including which draft is chosen. A tab that has missed a save, as a frozen one can, refuses its next edit, catches up and says so.
 
 ## The code
 
