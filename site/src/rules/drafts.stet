@@ -37,7 +37,9 @@ pub fn Draft.add_clause(edit self, need: Need) {
 // A place that's out of range is ignored, since another tab may have just removed the clause.
 pub fn Draft.set_clause(edit self, place: Size, clause: Clause) {
   claim @clauses.size == old @clauses.size
-  claim every at, was in old @clauses { @clauses[at] == if at == place { clause } else { was } }
+  claim every at, was in old @clauses {
+    @clauses[at] == if at == place { clause } else { was }
+  }
 
   if place < @clauses.size { @clauses[place] = clause }
 }
