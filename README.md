@@ -9,12 +9,16 @@ It's written in Stet, whose pages are experimental, and has only been tried in C
     stet prove
     stet release        # writes the site to site/dist
 
-## Questions for the owner
+## What the owner has decided
 
-1. **Should language always be essential?** Now it can be removed or made a preference, and a preference that's changed to language stays one. The page warns, but a call in the wrong language counts as answered. So draft A with language relaxed wins the Answered row, by 376 to 373, with 62 such calls. Language could be locked instead, or those calls could have their own outcome.
-2. **Should Delete ask first?** Now it doesn't, and a double click deletes two drafts. Undo brings them back, but not after a reload or an edit in another tab.
-3. **Should each tab choose its own draft?** Now they share the choice, so two windows can't show two drafts' replays.
-4. **Do drafts need a safer home?** They're only in the browser's storage, where a crash can lose the last minute, and two tabs that save within a few milliseconds can lose one edit. There's no export.
+- **Whether language is essential is the supervisor's choice.** A call in the wrong language still counts as answered.
+- **Tabs share the chosen draft,** so two windows can't show two drafts' replays.
+- **Next holdup visits every holdup,** so the clock may stay put between presses.
+- **Drafts stay in the browser, with no export.** That storage has its limits:
+  - It belongs to one browser on one device. Clearing the site's data erases it, and so does closing a private window.
+  - A crash can lose the last minute's edits.
+  - Two tabs that save within a few milliseconds can lose one edit.
+  - It holds about 5 MB. If it's full, the page says so, and edits last only while the tab is open, until a later one can be saved.
 
 ## Using it
 
