@@ -1,4 +1,4 @@
-import test_tabs { css, open_tab }
+import test_tabs { BrowserTab, css, open_tab }
 import ../expected { covering, first_shift }
 import ../rules/clauses { Clause }
 import ../rules/drafts
@@ -83,4 +83,25 @@ test "the bars of a row are in proportion" {
     expect tab.count(css("tr:nth-child(2) td:nth-child({place + 2}) [style*='width: {width}%']"))
       == 1
   }
+}
+
+// The figures that are marked Best in a draft's column.
+fn marks_of(tab: BrowserTab, place: Int) -> List<Text> {
+  tab.texts(css("td:nth-child({place + 2}) .best:has([aria-label=Best]) .amount"))
+}
+
+test "a draft with calls in the wrong language gets no mark, and the rest are marked without it" {
+  tab = open_tab("/")
+  tab.click("Clause 1 is essential")
+  tab.click("Draft C: Anyone who's free")
+  tab.click("Compare drafts")
+  expect tab.texts(css("tr:nth-child(1) .amount"))[0] == "376"
+  expect tab.texts(css("tr:nth-child(9) .amount")) == ["62", "0", "0"]
+  expect marks_of(tab, 0) == []
+  expect marks_of(tab, 1) == ["313", "6"]
+  expect marks_of(tab, 2) == ["372", "15", "0:37", "3:05", "3:14", "4:39", "1", "87%"]
+
+  // Its bar still sets the scale.
+  expect tab.count(css("tr:nth-child(1) td:nth-child(2) [style*='width: 100%']")) == 1
+  expect tab.count(css("tr:nth-child(1) td:nth-child(4) [style*='width: 99%']")) == 1
 }
