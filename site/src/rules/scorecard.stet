@@ -24,7 +24,7 @@ pub table Measure | label: Str                     | unit: Unit | better: Better
 }
 
 // A wait is none if there were no such callers.
-pub fn Measure.score(self, replay: Replay) -> Int? {
+fn Measure.score(self, replay: Replay) -> Int? {
   results = waits.results(replay)
   loads = load.loads(replay)
   match self {
@@ -36,7 +36,7 @@ pub fn Measure.score(self, replay: Replay) -> Int? {
     :french => long_wait(results, :french)
     :cree => long_wait(results, :cree)
     :specialist => results.count(ended => reached_specialist(replay, ended))
-    :misunderstood => replay.tickets.count(ticket => was_misunderstood(replay, ticket))
+    :misunderstood => count_misunderstood(replay)
     :cut_off => loads.sum(it => it.cut_offs)
     :overworked => loads.count(it => it.is_overworked())
     :heaviest => loads.map(it => it.percent()).max()
@@ -54,12 +54,57 @@ fn reached_specialist(replay: Replay, ended: Result) -> Bool {
   ended.outcome == :answered and training == :specialist
 }
 
+fn count_misunderstood(replay: Replay) -> Size {
+  replay.tickets.count(ticket => was_misunderstood(replay, ticket))
+}
+
 fn was_misunderstood(replay: Replay, ticket: Ticket) -> Bool {
   ticket.connections.any(made => not replay.desks[made.agent].agent.speaks(ticket.call.language))
 }
 
+// One draft's column of the comparison. `misunderstood` counts its calls in the wrong language.
+pub data Scorecard { scores: List<Int?>, misunderstood: Size } where scores.size == Measure.all.size
+
+pub fn Scorecard.new(replay: Replay) -> Scorecard {
+  claim (result.misunderstood == 0) == every ticket in replay.tickets {
+    every made in ticket.connections {
+      replay.desks[made.agent].agent.languages.has(ticket.call.language)
+    }
+  }
+
+  Scorecard {
+    scores: Measure.all.map(measure => measure.score(replay)),
+    misunderstood: count_misunderstood(replay),
+  }
+}
+
+pub fn Scorecard.score(self, measure: Measure) -> Int? { @scores[Int(measure)] }
+
+// Whether the draft in this place gets the measure's Best mark.
+pub fn Measure.marks(self, cards: [Scorecard], place: Size) -> Bool {
+  require place < cards.size
+
+  // A draft with a call in the wrong language never does.
+  claim if cards[place].misunderstood > 0 { not result }
+
+  // Any other does just when it beats one of the drafts that have no such call, and none beats it.
+  claim if cards[place].misunderstood == 0 {
+    wins = any other in cards { other.misunderstood == 0 and @prefers(cards[place], other) }
+    loses = any other in cards { other.misunderstood == 0 and @prefers(other, cards[place]) }
+    result == (wins and not loses)
+  }
+
+  score = cards[place].score(self) else return false
+  @best(cards.filter_map(card => card.score(self))) == score
+}
+
+spec fn Measure.prefers(self, card: Scorecard, other: Scorecard) -> Bool {
+  (some(score), some(others)) = (card.score(self), other.score(self)) else return false
+  (@better == :more and score > others) or (@better == :less and score < others)
+}
+
 // There's no best if they all tie.
-pub fn Measure.best(self, scores: [Int]) -> Int? {
+fn Measure.best(self, scores: [Int]) -> Int? {
   if scores.min() == scores.max() { return none }
   match @better {
     :more => scores.max()

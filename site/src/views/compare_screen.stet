@@ -3,7 +3,7 @@ import fields
 import icons { Icon }
 import extra/data_table { column }
 import ../rules/replay { Replay }
-import ../rules/scorecard { Measure, Unit }
+import ../rules/scorecard { Measure, Scorecard, Unit }
 import ../state/plan
 import ./words
 
@@ -15,8 +15,8 @@ MeasureRow is fields.Fields
 live other_drafts = plan.drafts[..plan.chosen] + plan.drafts[plan.chosen + 1..]
 
 pub view CompareScreen() {
-  live others = @other_drafts.map(draft => scores_of(Replay(plan.shift, draft.clauses)))
-  live cards = @others[..plan.chosen] + [scores_of(plan.played)] + @others[plan.chosen..]
+  live others = @other_drafts.map(draft => Scorecard(Replay(plan.shift, draft.clauses)))
+  live cards = @others[..plan.chosen] + [Scorecard(plan.played)] + @others[plan.chosen..]
   live draft_columns = List.filled_by(plan.drafts.size, place => {
     column("{place}", "{words.letter(place)}: {plan.drafts[place].name}", has_data: false)
   })
@@ -42,11 +42,7 @@ pub view CompareScreen() {
   >
     view cell(row, field) {
       if field.to_int() is some(place) {
-        <Score
-          measure={row.measure}
-          scores={@cards.map(card => card[Int(row.measure)])}
-          place={place}
-        />
+        <Score measure={row.measure} cards={@cards} place={place}/>
       } else {
         {row.measure.label}
       }
@@ -54,17 +50,15 @@ pub view CompareScreen() {
   </data_table.Table>
 }
 
-fn scores_of(replay: Replay) -> List<Int?> { Measure.all.map(measure => measure.score(replay)) }
-
-view Score(measure: Measure, scores: [Int?], place: Int) {
-  some(some(score)) = scores.get(place) else return
-  known = scores.filter_map(it => it)
-  is_best = measure.best(known) == score
+view Score(measure: Measure, cards: [Scorecard], place: Int) {
+  score = cards.get(place)?.score(measure) else return
+  known = cards.filter_map(card => card.score(measure))
+  is_best = measure.marks(cards, place)
 
   <div class="score" class.best={is_best}>
     <span class="amount">{written(score, measure.unit)}</span>
     // Every bar gets the same room, however wide its column is.
-    <span class="bar" style.width="calc({72 / scores.size}cqw - 5.2rem)">
+    <span class="bar" style.width="calc({72 / cards.size}cqw - 5.2rem)">
       <span style.width="{words.percent(score, max(1, known.max() else 1)).round()}%"></span>
     </span>
     if is_best {
