@@ -28,7 +28,7 @@ Pick a draft, or duplicate one. Each clause is a sentence, and is either essenti
 - **Who may answer** shows how one kind of caller's pool widens.
 - **Who waits** has the waits by language, topic or region, and a list of every call.
 - **Who's overworked** has each agent's calls, outages and load.
-- **Compare drafts** puts up to six drafts side by side.
+- **Compare drafts** puts up to six drafts side by side, and marks the best in each row. A draft with any call in the wrong language on that morning gets no mark, and the rest are marked as if it weren't there.
 - **Team** lets you change an agent's languages, training or line.
 
 Something to try: in draft A, French callers hang up far more often than the rest. See if a clause can help them.
@@ -49,11 +49,12 @@ These are proved for any clauses, team and shift, of each replay that runs to it
 | **The next holdup skips none,** even if several begin in one second. The moment at which to watch a call is in a holdup if it had one, and otherwise in its wait if it had one. | That the page starts from the call on show, and goes to that moment. |
 | **A median or "9 in 10" wait** is the shortest that covers that share of the callers, and a group has just its own callers. | Which groups and shares the page asks for. |
 | **A load is the seconds on calls out of the seconds online,** and overwork is 85% or more. | The counts of calls and cut-offs, and the longest run. |
+| **A draft with a call in the wrong language never gets a Best mark, and never changes another's.** That's any call that was ever with an agent who doesn't speak its language. Any other draft is marked just when it beats one of the drafts with no such call, and none of them beats it. | The figures that are compared, whether more or less is better in each row, and that each column has its own draft's replay. |
 | **The clauses can't change the morning's calls or outages.** A made-up morning's calls are in order of arrival, and no two of an agent's outages overlap. | The rest of making up a morning, and giving the same one to each draft. |
 | **The wait at which a rested agent is said to join a pool** is just when the clauses begin to allow them. | The ladder and the warnings that are built on that. |
 | **Duplicating or deleting a draft leaves the others alone,** and the team and the morning too. Adding, changing or removing a clause leaves the draft's other clauses alone. Changing an agent's language or training changes nothing else about them. | The other edits, which draft an edit goes to, saving, undo and redo. |
 
-**Where the proofs stop.** They don't show that the code never panics or overflows, and they take the table of towns and regions as given. The comparison and all that the page draws are only tested.
+**Where the proofs stop.** They don't show that the code never panics or overflows, and they take the table of towns and regions as given. All that the page draws is only tested.
 
 **Checked as it runs.** Whatever makes a shift, it's refused if its calls are out of order or after the close, if a caller has no patience, or if an agent's outages overlap. A saved workspace that makes no sense is set aside for the examples, with a warning. At the next save, its text moves to `workspace.unread` in the browser's storage.
 

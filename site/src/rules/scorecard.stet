@@ -80,6 +80,9 @@ pub fn Scorecard.new(replay: Replay) -> Scorecard {
 
 pub fn Scorecard.score(self, measure: Measure) -> Int? { @scores[Int(measure)] }
 
+// Its figures may only look good because callers got agents who couldn't understand them.
+pub fn Scorecard.is_left_out(self) -> Bool { @misunderstood > 0 }
+
 // Whether the draft in this place gets the measure's Best mark.
 pub fn Measure.marks(self, cards: [Scorecard], place: Size) -> Bool {
   require place < cards.size
@@ -95,7 +98,8 @@ pub fn Measure.marks(self, cards: [Scorecard], place: Size) -> Bool {
   }
 
   score = cards[place].score(self) else return false
-  @best(cards.filter_map(card => card.score(self))) == score
+  rivals = cards.filter(card => not card.is_left_out())
+  not cards[place].is_left_out() and @best(rivals.filter_map(card => card.score(self))) == score
 }
 
 spec fn Measure.prefers(self, card: Scorecard, other: Scorecard) -> Bool {
