@@ -28,7 +28,7 @@ Pick a draft, or duplicate one. Each clause is a sentence, and is either essenti
 - **Who may answer** shows how one kind of caller's pool widens.
 - **Who waits** has the waits by language, topic or region, and a list of every call.
 - **Who's overworked** has each agent's calls, outages and load.
-- **Compare drafts** puts up to six drafts side by side, and marks the best in each row. A draft with any call in the wrong language on that morning gets no mark, and the rest are marked as if it weren't there.
+- **Compare drafts** puts up to six drafts side by side, and marks the best in each row. A draft with any call in the wrong language on that morning gets no mark, and the rest are marked as if it weren't there. A notice above the figures names it, and counts those calls.
 - **Team** lets you change an agent's languages, training or line.
 
 Something to try: in draft A, French callers hang up far more often than the rest. See if a clause can help them.

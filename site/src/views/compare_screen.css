@@ -1,3 +1,6 @@
+.left-out { display: block; }
+.left-out p { margin: 0; }
+
 .score { display: grid; grid-template-columns: 2.1rem 1rem auto; align-items: center; gap: 0.2rem; }
 .amount { font-variant-numeric: tabular-nums; }
 .bar { grid-area: 1 / 3; }

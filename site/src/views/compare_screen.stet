@@ -33,6 +33,7 @@ pub view CompareScreen() {
     "The waits include callers who hung up. "
     "A small lead may be luck, so try New calls and the other mornings too."
   </p>
+  <LeftOut cards={@cards}/>
   <data_table.Table
     id="scores"
     class="pin-first"
@@ -48,6 +49,19 @@ pub view CompareScreen() {
       }
     }
   </data_table.Table>
+}
+
+view LeftOut(cards: [Scorecard]) {
+  if not cards.any(card => card.is_left_out()) { return }
+
+  <div class="alert warning left-out" role="status">
+    for place, card in cards if card.is_left_out() key place {
+      <p>
+        "Draft {words.letter(place)} is left out of the Best marks, since it had "
+        "{card.misunderstood.with_noun("call", "calls")} taken in the wrong language."
+      </p>
+    }
+  </div>
 }
 
 view Score(measure: Measure, cards: [Scorecard], place: Int) {

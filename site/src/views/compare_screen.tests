@@ -90,6 +90,10 @@ fn marks_of(tab: BrowserTab, place: Int) -> List<Text> {
   tab.texts(css("td:nth-child({place + 2}) .best:has([aria-label=Best]) .amount"))
 }
 
+fn left_out(letter: Str, calls: Int) -> Text {
+  "Draft {letter} is left out of the Best marks, since it had {calls} calls taken in the wrong language."
+}
+
 test "a draft with calls in the wrong language gets no mark, and the rest are marked without it" {
   tab = open_tab("/")
   tab.click("Clause 1 is essential")
@@ -100,8 +104,41 @@ test "a draft with calls in the wrong language gets no mark, and the rest are ma
   expect marks_of(tab, 0) == []
   expect marks_of(tab, 1) == ["313", "6"]
   expect marks_of(tab, 2) == ["372", "15", "0:37", "3:05", "3:14", "4:39", "1", "87%"]
+  expect tab.texts(css(".left-out p")) == [left_out("A", 62)]
 
   // Its bar still sets the scale.
   expect tab.count(css("tr:nth-child(1) td:nth-child(2) [style*='width: 100%']")) == 1
   expect tab.count(css("tr:nth-child(1) td:nth-child(4) [style*='width: 99%']")) == 1
+}
+
+test "each draft that's left out is named, and the one that remains has nothing to beat" {
+  tab = open_tab("/")
+  tab.click("Clause 1 is essential")
+  tab.click("Draft C: Anyone who's free")
+  tab.click("Compare drafts")
+  tab.click("Clause 1 is essential")
+  for number in 1..=3 {
+    tab.click(css(".draft:nth-child({number})"))
+    expect tab.texts(css(".left-out p")) == [left_out("A", 62), left_out("C", 56)]
+    expect tab.count(css(".best, [aria-label=Best]")) == 0
+  }
+
+  for _ in 0..2 { tab.click("Undo") }
+  expect tab.count(css(".left-out")) == 0 and marks_of(tab, 0)[0] == "373"
+}
+
+test "one call in the wrong language leaves a draft out, but only on the morning that it's taken" {
+  var clauses = copy drafts.examples[0].clauses
+  clauses[0] = Clause { need: :language, hold: 300 }
+  expect [1, 2].map(seed => expected_column(Morning.quiet.shift(seed, usual_team), clauses)[8])
+    == ["1", "0"]
+
+  tab = open_tab("/")
+  tab.type("Morning", "Quiet Sunday")
+  tab.click("Compare drafts")
+  tab.click("Clause 1 is essential")
+  tab.type("Wait before clause 1 relaxes", "300")
+  expect tab.has_text(css(".left-out"), "it had 1 call taken") and marks_of(tab, 0).is_empty()
+  tab.click("New calls")
+  expect tab.count(css(".left-out")) == 0 and not marks_of(tab, 0).is_empty()
 }
