@@ -51,3 +51,14 @@ test "removing a clause leaves the others, and the other drafts" {
   tab.click("Must speak the caller's language")
   expect tab.is_checked("Clause 1 is essential")
 }
+
+test "a double click on Remove takes just that clause" {
+  tab = open_tab("/")
+  tab.click("Draft B: Hold out for the best")
+  tab.double_click("Remove clause 1")
+  expect tab.texts(css(".when")) == ["Never relaxes", "Relaxes at 2:00"]
+  expect tab.value("Requirement of clause 1") == "specialist"
+  expect tab.value("Requirement of clause 2") == "no_satellite"
+  tab.click("Undo")
+  expect tab.value("Requirement of clause 1") == "language" and tab.is_disabled("Undo")
+}
