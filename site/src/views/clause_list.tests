@@ -1,5 +1,8 @@
-import test_tabs { css, open_tab }
+import json
+import test_tabs { css, open_blank_tab, open_tab }
 import ../expected { first_clauses, first_shift }
+import ../rules/team { usual_team }
+import ../rules/workspace { Workspace }
 
 with test_tabs
 
@@ -61,4 +64,33 @@ test "a double click on Remove takes just that clause" {
   expect tab.value("Requirement of clause 2") == "no_satellite"
   tab.click("Undo")
   expect tab.value("Requirement of clause 1") == "language" and tab.is_disabled("Undo")
+}
+
+// The list is long enough to scroll, so at its end the cards above move down under the pointer.
+test "a double click on any Remove saves just what one click would, whatever moves into its place" {
+  set_time_limit(120s)
+  var workspace = Workspace { morning: :quiet, team: usual_team[..1] }
+  workspace.draft().clauses = (Need.all[..] + [Need.fibre]).map(need => Clause { need })
+  tab = open_blank_tab()
+  tab.store(:local, "workspace", json.encode(workspace))
+  tab.resize(1280, 720)
+  tab.visit("/")
+  expect tab.bounding_box("Remove clause 10").y > 720
+
+  place = each(0..10)
+  tab.double_click("Remove clause {place + 1}")
+  workspace.draft().clauses.remove(place)
+  expect tab.stored(:local, "workspace") == json.encode(workspace)
+}
+
+test "two separate presses of Remove take two clauses" {
+  tab = open_tab("/")
+  if each(true, false) {
+    for _ in 0..2 { tab.click("Remove clause 1") }
+  } else {
+    tab.focus("Remove clause 1")
+    for _ in 0..2 { tab.press("enter") }
+  }
+
+  expect tab.texts(css(".when")) == ["Relaxes at 1:30", "Relaxes at 2:30"]
 }
