@@ -81,10 +81,11 @@ view Audience(place: Size, clause: Clause) {
       <option value="">"anything"</option>
       for topic in Topic.all { <option value={topic.name}>{topic.name}</option> }
     </select>
+    // By the second half of a double click, the next clause has moved up into this card.
     <button
       class="ghost icon small remove"
       aria-label="Remove clause {place + 1}"
-      on.click={plan.remove_clause(place)}
+      on.click={if event.click_count <= 1 { plan.remove_clause(place) }}
     >
       <Icon name={icons.x}/>
     </button>
