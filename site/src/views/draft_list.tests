@@ -1,4 +1,4 @@
-import test_tabs { css, open_tab }
+import test_tabs { BrowserTab, css, open_tab }
 
 with test_tabs
 
@@ -44,4 +44,27 @@ test "deleting a draft chooses its neighbor, until one is left" {
   expect tab.texts(css("[aria-pressed=true] .draft-name")) == ["Anyone who's free"]
   tab.click("Delete draft")
   expect tab.texts(css(".draft-name")) == ["Widen in steps"] and tab.is_disabled("Delete draft")
+}
+
+// D and E have the same name, and D is chosen. Only E has three clauses.
+fn open_with_twins() -> BrowserTab {
+  tab = open_tab("/")
+  tab.click("Duplicate")
+  tab.click("Draft A: Widen in steps")
+  tab.click("Duplicate")
+  tab.click("Remove clause 4")
+  tab.click("Draft D: Widen in steps (copy)")
+  tab
+}
+
+fn copies(tab: BrowserTab) -> List<Text> { tab.texts(css(".draft-name, .draft small"))[6..] }
+
+test "a new name doesn't go to the twin of a draft that another tab has deleted" {
+  tab = open_with_twins()
+  tab.click("Rename draft")
+  tab.type("Name of the draft", "Hiver")
+  open_tab("/").click("Delete draft")
+  tab.click("Rename")
+  expect copies(tab) == ["Widen in steps (copy)", "3 clauses"]
+  expect tab.screen().contains("Please try that again.")
 }
