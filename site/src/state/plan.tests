@@ -1,5 +1,5 @@
 import json
-import test_tabs { BrowserTab, css, open_blank_tab, open_tab }
+import test_tabs { BrowserTab, becomes_true, css, open_blank_tab, open_tab }
 
 with test_tabs
 
@@ -193,17 +193,22 @@ fn use(tab: BrowserTab, control: Control) {
 
 type Elsewhere = chose | deleted | removed | upgraded
 
-test "no control saves over a version that its tab hasn't shown" {
-  set_time_limit(120s)
-  tab = open_with_every_control()
+fn version_after(elsewhere: Elsewhere) -> Workspace {
   var newer = small
-  match Elsewhere.all[each(0..Elsewhere.all.size)] {
+  match elsewhere {
     :chose => newer.choose(2)
     :deleted => newer.delete_draft()
     :removed => newer.draft().remove_clause(0)
     :upgraded => newer.team[0].line = :fibre
   }
 
+  newer
+}
+
+test "no control saves over a version that its tab hasn't shown" {
+  set_time_limit(120s)
+  tab = open_with_every_control()
+  newer = version_after(Elsewhere.all[each(0..Elsewhere.all.size)])
   tab.store(:local, "workspace", json.encode(newer), is_heard: false)
   use(tab, Control.all[each(0..Control.all.size)])
   expect tab.stored(:local, "workspace") == json.encode(newer)
@@ -232,21 +237,68 @@ test "an undo that's refused over a missed choice of draft can be tried again" {
   expect tab.value("Morning") == "ordinary"
 }
 
-test "whatever another tab does meanwhile, a rename changes its own draft or says why not" {
+fn stored(tab: BrowserTab) -> Workspace {
+  json.try_decode<Workspace>(tab.stored(:local, "workspace") else "") else panic("nothing is saved")
+}
+
+fn ask(tab: BrowserTab) {
+  tab.click("Rename draft")
+  tab.type("Name of the draft", "Hiver")
+}
+
+// Confirms what was asked about draft A, which has to change just that draft, or nothing.
+fn confirm(tab: BrowserTab, is_refused: Bool) {
+  var wanted = stored(tab)
+  if not is_refused { wanted.drafts[0].name = "Hiver" }
+  tab.click("Rename")
+  expect stored(tab) == wanted
+  expect tab.texts(css(".draft-name")) == wanted.drafts.map(draft => draft.name)
+  expect tab.is_visible(try_again) == is_refused
+  expect becomes_true(1m, () => not tab.is_visible(try_again))
+}
+
+test "whatever another tab does meanwhile, a dialog is refused just if that changed the drafts" {
   set_time_limit(120s)
   other = open_with_every_control()
   tab = open_tab("/")
-  tab.click("Rename draft")
-  tab.type("Name of the draft", "Hiver")
+  ask(tab)
   control = Control.all[each(0..Control.all.size)]
   use(other, control)
-  names = other.texts(css(".draft-name"))
-  tab.click("Rename")
 
-  was_deleted = control == :delete
-  expect tab.texts(css(".draft-name"))[1..] == names[1..]
-  expect tab.texts(css(".draft-name"))[0] == if was_deleted { names[0] } else { "Hiver" }
-  expect tab.is_visible(try_again) == was_deleted
+  // The steps to undo and redo are new calls.
+  confirm(tab, is_refused: control is not :choose | :team | :undo | :redo)
+}
+
+test "a dialog goes by the same rule if its tab missed the save, and can then be tried again" {
+  set_time_limit(120s)
+  tab = open_with_every_control()
+  ask(tab)
+  elsewhere = Elsewhere.all[each(0..Elsewhere.all.size)]
+  tab.store(:local, "workspace", json.encode(version_after(elsewhere)), is_heard: false)
+  if elsewhere is :deleted | :removed {
+    confirm(tab, is_refused: true)
+    ask(tab)
+  }
+
+  confirm(tab, is_refused: false)
+
+  // Undo stops at the other tab's version.
+  tab.click("Undo")
+  expect stored(tab).has_same_work(version_after(elsewhere)) and tab.is_disabled("Undo")
+}
+
+test "a dialog is refused after a change that was undone, but not one from before it opened" {
+  other = open_with_every_control()
+  tab = open_tab("/")
+  ask(tab)
+  use(other, :delete)
+  use(other, :undo)
+  confirm(tab, is_refused: true)
+
+  use(other, :remove)
+  ask(tab)
+  use(other, :choose)
+  confirm(tab, is_refused: false)
 }
 
 test "edits that a full device can't save are kept, and saved once there's room" {
@@ -254,11 +306,14 @@ test "edits that a full device can't save are kept, and saved once there's room"
   tab.set_storage_full(true)
   tab.click("Duplicate")
   tab.click("Remove clause 4")
+  ask(tab)
+  tab.click("Rename")
   expect tab.has_text(css("[role=alert]"), "couldn't be saved")
   tab.set_storage_full(false)
   tab.click("Remove clause 3")
   tab.reload()
   expect tab.texts(css(".draft small")) == ["4 clauses", "3 clauses", "1 clause", "2 clauses"]
+  expect tab.is_visible("Draft D: Hiver")
 }
 
 test "a saved workspace that makes no sense is set aside for the examples, with a warning" {
