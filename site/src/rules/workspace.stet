@@ -43,6 +43,17 @@ pub fn Workspace.copy_draft(edit self) {
   @chosen = @drafts.size - 1
 }
 
+pub fn Workspace.rename_draft(edit self, place: Size, name: Str) {
+  require place < @drafts.size
+  claim @team == old @team and @morning == old @morning and @seed == old @seed
+  claim @chosen == old @chosen and @drafts.size == old @drafts.size
+  claim every at, was in old @drafts {
+    @drafts[at].clauses == was.clauses and @drafts[at].name == if at == place { name } else { was.name }
+  }
+
+  @drafts[place].name = name
+}
+
 // The last draft can't be deleted.
 pub fn Workspace.delete_draft(edit self) {
   claim @team == old @team and @morning == old @morning and @seed == old @seed

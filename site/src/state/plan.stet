@@ -3,6 +3,7 @@ import storage
 import extra/undo
 import widgets/toasts
 import ../rules/clauses { Clause, Need }
+import ../rules/drafts { Draft }
 import ../rules/load
 import ../rules/mornings { Morning }
 import ../rules/people { Agent }
@@ -21,6 +22,12 @@ var last_saved_here = Workspace {}
 
 // The version before the step that's under way. A whole drag of a slider is one step to undo.
 var step_start: Workspace? = none
+
+// A place only stands for a draft while the drafts are as they were when it was picked.
+data Pick { place: Size, drafts: List<Draft> }
+
+// The draft that a dialog is asking about.
+var picked: Pick? = none
 
 pub live is_unreadable = @saved.is_unreadable
 pub live can_undo = @history.can_undo()
@@ -42,6 +49,7 @@ pub live loads = load.loads(@played)
 
 // Undo would erase another tab's work, so its edit clears the history. Choosing a draft isn't one.
 fn hear_other_tab() {
+  drop_stale_pick()
   if @current.has_same_work(@last_saved_here) { return }
   @history.clear()
   @step_start = none
@@ -117,13 +125,25 @@ pub fn remove_clause(place: Size) { change(it => it.draft().remove_clause(place)
 
 pub fn copy_draft() { change(it => it.copy_draft()) }
 
-// While the name was being typed, another tab may have chosen another draft, or deleted one.
-pub fn rename_draft(place: Size, old_name: Str, new_name: Str) {
-  if @drafts.get(place)?.name == old_name {
-    change(it => it.drafts[place].name = new_name)
-  } else {
-    ask_to_try_again()
+// Call this as a dialog about the chosen draft opens.
+pub fn pick_draft() { @picked = Pick { place: @chosen, drafts: @drafts } }
+
+fn drop_stale_pick() {
+  if @picked?.drafts != @drafts { @picked = none }
+}
+
+// Only a change to the drafts stops this, so it first catches up with any save that it has missed.
+fn change_picked(make_change: pure fn(edit Workspace, Size)) {
+  @saved.read_again()
+  drop_stale_pick()
+  match @picked.take() {
+    some(pick) => change(it => make_change(edit it, pick.place))
+    none => ask_to_try_again()
   }
+}
+
+pub fn rename_picked(new_name: Str) {
+  change_picked((it, place) => it.rename_draft(place, new_name))
 }
 
 pub fn delete_draft() { change(it => it.delete_draft()) }

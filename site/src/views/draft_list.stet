@@ -34,6 +34,11 @@ pub view DraftList() {
 view DraftButtons() {
   var is_renaming = false
 
+  fn ask_for_name() {
+    plan.pick_draft()
+    @is_renaming = true
+  }
+
   <div class="row end buttons">
     <button
       class="ghost small"
@@ -47,7 +52,7 @@ view DraftButtons() {
       class="ghost small icon"
       aria-label="Rename draft"
       data-tip="Rename"
-      on.click={@is_renaming = true}
+      on.click={ask_for_name()}
     >
       <Icon name={icons.pencil}/>
     </button>
@@ -65,13 +70,11 @@ view DraftButtons() {
 }
 
 view RenameDialog(on.close) {
-  var place = plan.chosen
-  var old_name = plan.name
   var typed = plan.name
   live name = unicode.trim(@typed)
 
   fn rename() {
-    plan.rename_draft(@place, @old_name, @name)
+    plan.rename_picked(@name)
     on.close()
   }
 
