@@ -68,3 +68,19 @@ test "a new name doesn't go to the twin of a draft that another tab has deleted"
   expect copies(tab) == ["Widen in steps (copy)", "3 clauses"]
   expect tab.screen().contains("Please try that again.")
 }
+
+test "a double click on Delete only asks, and a deletion that's confirmed is one step to undo" {
+  tab = open_tab("/")
+  names = tab.texts(css(".draft-name"))
+  tab.double_click("Delete draft")
+  expect tab.count(css(".draft")) == 3
+  expect tab.has_text(css("dialog"), "Widen in steps")
+  tab.click("Cancel")
+  expect tab.texts(css(".draft-name")) == names and tab.is_disabled("Undo")
+
+  tab.click("Delete draft")
+  tab.click("Delete")
+  expect tab.texts(css(".draft-name")) == ["Hold out for the best", "Anyone who's free"]
+  tab.click("Undo")
+  expect tab.texts(css(".draft-name")) == names and tab.is_disabled("Undo")
+}
