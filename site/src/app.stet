@@ -1,8 +1,10 @@
 // A page for drafting call overflow rules, and trying them on a made-up shift.
+import widgets/dialog
 import widgets/shortcuts
 import widgets/tabs
 import widgets/toasts
 import widgets/tooltips
+import ./rules/workspace { Workspace }
 import ./state/commands
 import ./state/screen { Screen }
 import ./views/clause_list { ClauseList }
@@ -16,6 +18,9 @@ import ./views/stage { Stage }
 import ./views/team_screen { TeamScreen }
 import ./views/waits_screen { WaitsScreen }
 import ./views/warnings { Warnings }
+
+// No control deletes a draft without asking.
+claim before Workspace.delete_draft { dialog.confirm returned true }
 
 view Page() {
   var listener = shortcuts.Listener()
