@@ -22,7 +22,7 @@ It's written in Stet, whose pages are experimental, and has only been tried in C
 
 ## Using it
 
-Pick a draft, or duplicate one. Each clause is a sentence, and is either essential or relaxes after a wait that you set. Every edit is replayed at once, and can be undone until you reload or edit in another tab.
+Pick a draft, or duplicate one. Each clause is a sentence, and is either essential or relaxes after a wait that you set. Every edit is replayed at once, and can be undone until you reload or edit in another tab. Delete asks first. Remove clause doesn't, and a double click on it removes just one.
 
 - **Replay** plays the shift on a map. Pick a waiting call to see why each idle agent isn't offered it. A holdup is a stretch in which a call waits while an agent is idle, and *Next holdup* visits the start of each in turn.
 - **Who may answer** shows how one kind of caller's pool widens.
@@ -52,7 +52,7 @@ These are proved for any clauses, team and shift, of each replay that runs to it
 | **A draft with a call in the wrong language never gets a Best mark, and never changes another's.** That's any call that was ever with an agent who doesn't speak its language. Any other draft is marked just when it beats one of the drafts with no such call, and none of them beats it. | The figures that are compared, whether more or less is better in each row, and that each column has its own draft's replay. |
 | **The clauses can't change the morning's calls or outages.** A made-up morning's calls are in order of arrival, and no two of an agent's outages overlap. | The rest of making up a morning, and giving the same one to each draft. |
 | **The wait at which a rested agent is said to join a pool** is just when the clauses begin to allow them. | The ladder and the warnings that are built on that. |
-| **Duplicating, renaming or deleting a draft leaves the others alone,** and the team and the morning too. Adding, changing or removing a clause leaves the draft's other clauses alone. Changing an agent's language or training changes nothing else about them. | The other edits, which draft an edit goes to, saving, undo and redo. |
+| **Duplicating, renaming or deleting a draft leaves the others alone,** and the team and the morning too. No control deletes a draft without a yes, though Undo and Redo can take one away. Adding, changing or removing a clause leaves the draft's other clauses alone. Changing an agent's language or training changes nothing else about them. | The other edits, which draft or clause an edit goes to, double clicks, refusing a dialog after another tab's change, saving, undo and redo. |
 
 **Where the proofs stop.** They don't show that the code never panics or overflows, and they take the table of towns and regions as given. All that the page draws is only tested.
 
@@ -70,7 +70,7 @@ These are proved for any clauses, team and shift, of each replay that runs to it
 - An agent is overworked if calls take 85% or more of their time online.
 - Language starts out essential, but you may make it a preference. The page then warns you, and counts the calls that were taken in the wrong language.
 - Tabs of one browser share a workspace, including which draft is chosen. A tab that has missed a save, as a frozen one can, refuses its next edit, catches up and says so.
-- Rename has a rule of its own. If another tab has changed any draft since the dialog opened, it changes nothing and asks you to try again. A change that was undone still counts, unless this tab missed it altogether. Choosing a draft doesn't count, and nor does changing the team, the morning or its calls.
+- Rename and Delete have a rule of their own. If another tab has changed any draft since the dialog opened, they change nothing and ask you to try again. A change that was undone still counts, unless this tab missed it altogether. Choosing a draft doesn't count, and nor does changing the team, the morning or its calls.
 
 ## The code
 

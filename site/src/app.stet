@@ -41,6 +41,7 @@ view Page() {
         <Screens/>
       </div>
     </main>
+    <dialog.ConfirmDialog/>
     <toasts.ToastList/>
     <tooltips.Tooltips/>
   </div>

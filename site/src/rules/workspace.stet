@@ -48,23 +48,28 @@ pub fn Workspace.rename_draft(edit self, place: Size, name: Str) {
   claim @team == old @team and @morning == old @morning and @seed == old @seed
   claim @chosen == old @chosen and @drafts.size == old @drafts.size
   claim every at, was in old @drafts {
-    @drafts[at].clauses == was.clauses and @drafts[at].name == if at == place { name } else { was.name }
+    @drafts[at].clauses == was.clauses
+      and @drafts[at].name == if at == place { name } else { was.name }
   }
 
   @drafts[place].name = name
 }
 
 // The last draft can't be deleted.
-pub fn Workspace.delete_draft(edit self) {
+pub fn Workspace.delete_draft(edit self, place: Size) {
+  require place < @drafts.size
   claim @team == old @team and @morning == old @morning and @seed == old @seed
   claim if old @drafts.size == 1 { @drafts == old @drafts }
   claim if old @drafts.size > 1 {
-    @drafts == (old @drafts)[..old @chosen] + (old @drafts)[old @chosen + 1..]
+    @drafts == (old @drafts)[..place] + (old @drafts)[place + 1..]
   }
 
+  // If another draft was chosen, it still is.
+  claim if place != old @chosen { @drafts[@chosen] == (old @drafts)[old @chosen] }
+
   if @drafts.size == 1 { return }
-  deleted = replace(edit @chosen, min(@chosen, @drafts.size - 2))
-  @drafts.remove(deleted)
+  if @chosen > place or @chosen == @drafts.size - 1 { @chosen -= 1 }
+  @drafts.remove(place)
 }
 
 // Goes to another version, and chooses the draft that this changes so that the change can be seen.

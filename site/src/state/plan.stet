@@ -146,7 +146,7 @@ pub fn rename_picked(new_name: Str) {
   change_picked((it, place) => it.rename_draft(place, new_name))
 }
 
-pub fn delete_draft() { change(it => it.delete_draft()) }
+pub fn delete_picked() { change_picked((it, place) => it.delete_draft(place)) }
 
 pub fn set_agent(place: Size, agent: Agent) { change(it => it.team[place] = agent) }
 

@@ -23,7 +23,7 @@ test "undo goes back to the draft that was changed, and redo goes forward" {
   expect tab.is_disabled("Undo")
   tab.click("Remove clause 2")
   tab.click("Draft C: Anyone who's free")
-  tab.click("Delete draft")
+  use(tab, :delete)
   tab.click("Undo")
   expect tab.texts(css("[aria-pressed=true] .draft-name")) == ["Anyone who's free"]
   tab.click("Undo")
@@ -35,7 +35,7 @@ test "undo goes back to the draft that was changed, and redo goes forward" {
 test "undoing a deletion shows that draft, and undoing new calls stays on the one that's shown" {
   tab = open_tab("/")
   tab.click("New calls")
-  tab.click("Delete draft")
+  use(tab, :delete)
   tab.click("Undo")
   expect tab.texts(css("[aria-pressed=true] .draft-name")) == ["Widen in steps"]
   tab.click("Draft C: Anyone who's free")
@@ -134,7 +134,7 @@ test "two tabs keep each other's edits, and neither can undo the other's" {
 
 test "a deleted draft can still be brought back after a look at another in a second tab" {
   first = open_tab("/")
-  first.click("Delete draft")
+  use(first, :delete)
   open_tab("/").click("Draft B: Anyone who's free")
   expect first.is_enabled("Undo")
   first.click("Undo")
@@ -183,7 +183,10 @@ fn use(tab: BrowserTab, control: Control) {
       tab.click("Must be on fibre")
     }
     :duplicate => tab.click("Duplicate")
-    :delete => tab.click("Delete draft")
+    :delete => {
+      tab.click("Delete draft")
+      tab.click("Delete")
+    }
     :choose => tab.click("Draft B: Hold out for the best")
     :team => tab.click("Hazel speaks French")
     :undo => tab.click("Undo")
@@ -197,7 +200,7 @@ fn version_after(elsewhere: Elsewhere) -> Workspace {
   var newer = small
   match elsewhere {
     :chose => newer.choose(2)
-    :deleted => newer.delete_draft()
+    :deleted => newer.delete_draft(0)
     :removed => newer.draft().remove_clause(0)
     :upgraded => newer.team[0].line = :fibre
   }
@@ -210,7 +213,10 @@ test "no control saves over a version that its tab hasn't shown" {
   tab = open_with_every_control()
   newer = version_after(Elsewhere.all[each(0..Elsewhere.all.size)])
   tab.store(:local, "workspace", json.encode(newer), is_heard: false)
-  use(tab, Control.all[each(0..Control.all.size)])
+
+  // Delete has a dialog, and those are tried below.
+  controls = Control.all.filter(control => control != :delete)
+  use(tab, controls[each(0..controls.size)])
   expect tab.stored(:local, "workspace") == json.encode(newer)
   expect tab.texts(css("[aria-pressed=true] .draft-name")) == [newer.draft().name]
   expect tab.is_visible(try_again)
@@ -241,16 +247,29 @@ fn stored(tab: BrowserTab) -> Workspace {
   json.try_decode<Workspace>(tab.stored(:local, "workspace") else "") else panic("nothing is saved")
 }
 
-fn ask(tab: BrowserTab) {
-  tab.click("Rename draft")
-  tab.type("Name of the draft", "Hiver")
+table Question | button: Str {
+  rename       | "Rename"
+  delete       | "Delete"
+}
+
+fn ask(tab: BrowserTab, question: Question) {
+  tab.click("{question.button} draft")
+  if question == :rename { tab.type("Name of the draft", "Hiver") }
 }
 
 // Confirms what was asked about draft A, which has to change just that draft, or nothing.
-fn confirm(tab: BrowserTab, is_refused: Bool) {
+fn confirm(tab: BrowserTab, question: Question, is_refused: Bool) {
   var wanted = stored(tab)
-  if not is_refused { wanted.drafts[0].name = "Hiver" }
-  tab.click("Rename")
+  match question {
+    _ if is_refused => {}
+    :rename => wanted.drafts[0].name = "Hiver"
+    :delete => {
+      wanted.chosen = max(0, wanted.chosen - 1)
+      wanted.drafts.remove(0)
+    }
+  }
+
+  tab.click(question.button)
   expect stored(tab) == wanted
   expect tab.texts(css(".draft-name")) == wanted.drafts.map(draft => draft.name)
   expect tab.is_visible(try_again) == is_refused
@@ -261,26 +280,28 @@ test "whatever another tab does meanwhile, a dialog is refused just if that chan
   set_time_limit(120s)
   other = open_with_every_control()
   tab = open_tab("/")
-  ask(tab)
+  question = each(Question.rename, :delete)
+  ask(tab, question)
   control = Control.all[each(0..Control.all.size)]
   use(other, control)
 
   // The steps to undo and redo are new calls.
-  confirm(tab, is_refused: control is not :choose | :team | :undo | :redo)
+  confirm(tab, question, is_refused: control is not :choose | :team | :undo | :redo)
 }
 
 test "a dialog goes by the same rule if its tab missed the save, and can then be tried again" {
   set_time_limit(120s)
   tab = open_with_every_control()
-  ask(tab)
+  question = each(Question.rename, :delete)
+  ask(tab, question)
   elsewhere = Elsewhere.all[each(0..Elsewhere.all.size)]
   tab.store(:local, "workspace", json.encode(version_after(elsewhere)), is_heard: false)
   if elsewhere is :deleted | :removed {
-    confirm(tab, is_refused: true)
-    ask(tab)
+    confirm(tab, question, is_refused: true)
+    ask(tab, question)
   }
 
-  confirm(tab, is_refused: false)
+  confirm(tab, question, is_refused: false)
 
   // Undo stops at the other tab's version.
   tab.click("Undo")
@@ -290,15 +311,16 @@ test "a dialog goes by the same rule if its tab missed the save, and can then be
 test "a dialog is refused after a change that was undone, but not one from before it opened" {
   other = open_with_every_control()
   tab = open_tab("/")
-  ask(tab)
+  question = each(Question.rename, :delete)
+  ask(tab, question)
   use(other, :delete)
   use(other, :undo)
-  confirm(tab, is_refused: true)
+  confirm(tab, question, is_refused: true)
 
   use(other, :remove)
-  ask(tab)
+  ask(tab, question)
   use(other, :choose)
-  confirm(tab, is_refused: false)
+  confirm(tab, question, is_refused: false)
 }
 
 test "edits that a full device can't save are kept, and saved once there's room" {
@@ -306,7 +328,7 @@ test "edits that a full device can't save are kept, and saved once there's room"
   tab.set_storage_full(true)
   tab.click("Duplicate")
   tab.click("Remove clause 4")
-  ask(tab)
+  ask(tab, :rename)
   tab.click("Rename")
   expect tab.has_text(css("[role=alert]"), "couldn't be saved")
   tab.set_storage_full(false)

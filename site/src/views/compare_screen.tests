@@ -70,7 +70,11 @@ test "the best of each row is marked, unless there's nothing to compare it with"
   tab.click("Compare drafts")
   abandoned = tab.texts(css("tr:nth-child(2) .amount")).filter_map(text => text.to_int())
   expect tab.texts(css("tr:nth-child(2) .best .amount")) == ["{abandoned.min() else -1}"]
-  for _ in 0..2 { tab.click("Delete draft") }
+  for _ in 0..2 {
+    tab.click("Delete draft")
+    tab.click("Delete")
+  }
+
   expect tab.texts(css("th")) == ["Measure", "A: Anyone who's free"]
   expect tab.count(css(".best")) == 0
 }

@@ -61,12 +61,20 @@ view DraftButtons() {
       aria-label="Delete draft"
       data-tip="Delete"
       disabled={plan.drafts.size == 1}
-      on.click={plan.delete_draft()}
+      on.click={ask_to_delete()}
     >
       <Icon name={icons.trash}/>
     </button>
   </div>
   if @is_renaming { <RenameDialog on.close={@is_renaming = false}/> }
+}
+
+action ask_to_delete() {
+  skip if running
+
+  plan.pick_draft()
+  question = "Delete draft {words.letter(plan.chosen)}, “{plan.name}”?"
+  if await dialog.confirm(question, accept: "Delete", is_destructive: true) { plan.delete_picked() }
 }
 
 view RenameDialog(on.close) {

@@ -37,12 +37,17 @@ test "a new name goes to the draft that it was typed for, though another tab has
   expect first.texts(css(".draft-name")) == ["Hiver", "Hold out for the best", "Anyone who's free"]
 }
 
+fn delete_chosen(tab: BrowserTab) {
+  tab.click("Delete draft")
+  tab.click("Delete")
+}
+
 test "deleting a draft chooses its neighbor, until one is left" {
   tab = open_tab("/")
   tab.click("Draft B: Hold out for the best")
-  tab.click("Delete draft")
+  delete_chosen(tab)
   expect tab.texts(css("[aria-pressed=true] .draft-name")) == ["Anyone who's free"]
-  tab.click("Delete draft")
+  delete_chosen(tab)
   expect tab.texts(css(".draft-name")) == ["Widen in steps"] and tab.is_disabled("Delete draft")
 }
 
@@ -63,7 +68,7 @@ test "a new name doesn't go to the twin of a draft that another tab has deleted"
   tab = open_with_twins()
   tab.click("Rename draft")
   tab.type("Name of the draft", "Hiver")
-  open_tab("/").click("Delete draft")
+  delete_chosen(open_tab("/"))
   tab.click("Rename")
   expect copies(tab) == ["Widen in steps (copy)", "3 clauses"]
   expect tab.screen().contains("Please try that again.")
@@ -78,9 +83,39 @@ test "a double click on Delete only asks, and a deletion that's confirmed is one
   tab.click("Cancel")
   expect tab.texts(css(".draft-name")) == names and tab.is_disabled("Undo")
 
-  tab.click("Delete draft")
-  tab.click("Delete")
+  delete_chosen(tab)
   expect tab.texts(css(".draft-name")) == ["Hold out for the best", "Anyone who's free"]
   tab.click("Undo")
   expect tab.texts(css(".draft-name")) == names and tab.is_disabled("Undo")
+}
+
+test "Cancel, Escape or a second Enter deletes nothing, and leaves Undo and Redo as they were" {
+  tab = open_tab("/")
+  tab.click("Duplicate")
+  tab.click("Undo")
+  saved = tab.stored(:local, "workspace")
+  tab.press_in("Delete draft", "enter")
+  expect tab.is_visible("Delete draft A, “Widen in steps”?")
+  if each(true, false) { tab.click("Cancel") } else { tab.press(each("escape", "enter")) }
+  expect tab.count(css("dialog")) == 0 and tab.stored(:local, "workspace") == saved
+  expect tab.is_disabled("Undo") and tab.is_enabled("Redo")
+}
+
+test "Delete doesn't take the twin of a draft that another tab has deleted" {
+  tab = open_with_twins()
+  tab.click("Delete draft")
+  delete_chosen(open_tab("/"))
+  tab.click("Delete")
+  expect copies(tab) == ["Widen in steps (copy)", "3 clauses"]
+  expect tab.screen().contains("Please try that again.")
+}
+
+test "Delete takes the draft that it asked about, and leaves another tab's choice alone" {
+  tab = open_with_twins()
+  tab.click("Delete draft")
+  open_tab("/").click("Draft B: Hold out for the best")
+  expect tab.is_visible("Delete draft D, “Widen in steps (copy)”?")
+  tab.click("Delete")
+  expect copies(tab) == ["Widen in steps (copy)", "3 clauses"]
+  expect tab.texts(css("[aria-pressed=true] .draft-name")) == ["Hold out for the best"]
 }
