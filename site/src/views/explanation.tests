@@ -1,4 +1,4 @@
-import test_tabs { css, open_tab }
+import test_tabs { BrowserTab, css, in_row, open_tab }
 import ../expected { first_shift }
 import ../rules/drafts
 import ../rules/model { Model }
@@ -41,4 +41,35 @@ test "an agent who only lacks their rest is shown as resting" {
   expect tab.texts(css(".reason .token + span"))[0] == "Hasn't had a minute's rest essential"
   tab.click(css(".caller:first-child"))
   expect tab.has_text(css(".story"), "Mary will answer")
+}
+
+fn open_with_rest() -> BrowserTab {
+  tab = open_tab("/")
+  tab.click("Draft C: Anyone who's free")
+  tab.click("Add clause")
+  tab.click("Must have had a minute's rest")
+  tab
+}
+
+fn notes_on(tab: BrowserTab, agent: Str) -> List<Text> { tab.texts(in_row(agent, css("small"))) }
+
+test "a resting agent's reason counts down to the end of their rest, or of the clause if sooner" {
+  tab = open_with_rest()
+  tab.type("Time in the shift", "661")
+  expect tab.is_visible("Why is call 15 waiting?")
+  expect notes_on(tab, "Renée") == ["rested in 0:33"]
+  expect tab.has_text(css(".story"), "Renée will answer at 8:11:34.")
+
+  tab.type("Wait before clause 2 relaxes", "20")
+  expect notes_on(tab, "Renée") == ["relaxes in 0:20"]
+  expect tab.has_text(css(".story"), "Renée will answer at 8:11:21.")
+}
+
+test "an essential rest counts down, but an essential language doesn't" {
+  tab = open_with_rest()
+  tab.click("Clause 2 is essential")
+  tab.type("Time in the shift", "1020")
+  expect tab.is_visible("Why is call 22 waiting?")
+  expect notes_on(tab, "Renée") == ["essential, rested in 0:14"]
+  expect notes_on(tab, "Gurpreet")[0] == "essential"
 }
