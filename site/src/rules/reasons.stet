@@ -51,6 +51,14 @@ pub fn why_not(replay: Replay, call: Size, agent: Size, time: Int) -> List<Reaso
     }
   }
 
+  // If both stay free, a reason keeps the agent from the call for just as long as its countdown.
+  claim every reason in result {
+    every delay: u32 {
+      replay.clauses[reason.clause].bars(asker, wait + delay, candidate, rest + delay)
+        == not (reason.relaxes_in is some(seconds) and delay >= seconds)
+    }
+  }
+
   // None is left out, and none is given twice.
   claim every place, clause in replay.clauses {
     is_failed = clause.covers(asker) and not clause.need.is_met(asker, candidate, rest)
