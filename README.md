@@ -45,7 +45,7 @@ These are proved for any clauses, team and shift, of each replay that runs to it
 | **Every call ends up answered, abandoned or still waiting,** and each is counted as what it is. A wait is the seconds spent in the queue, and a caller hangs up just when it reaches their patience. A call that has ended stays ended. | |
 | **Nobody waits while an agent who may take the call is idle,** which means neither talking nor offline. | |
 | **Nobody jumps the queue.** An agent never takes a call while an earlier one that they may take is left waiting. A call goes to the free agent in its pool who has rested longest. | |
-| **Every idle agent has a reason, and none is left out.** Each is a clause that covers the caller, that the agent fails and that hasn't relaxed, with the exact time until it does. The agents who will be let in soonest come first. | The story of the call, and the list of its pool. |
+| **Every idle agent has a reason, and none is left out.** Each is a clause that covers the caller, that the agent fails and that hasn't relaxed. Its countdown is exactly how long it will go on keeping the agent from the call, if both stay free. For a lack of rest, that's until they're rested or the clause relaxes, whichever comes first, and a tie counts as rested. The agents who will be let in soonest come first. | The story of the call, and the list of its pool. |
 | **The next holdup skips none,** even if several begin in one second. The moment at which to watch a call is in a holdup if it had one, and otherwise in its wait if it had one. | That the page starts from the call on show, and goes to that moment. |
 | **A median or "9 in 10" wait** is the shortest that covers that share of the callers, and a group has just its own callers. | Which groups and shares the page asks for. |
 | **A load is the seconds on calls out of the seconds online,** and overwork is 85% or more. | The counts of calls and cut-offs, and the longest run. |

@@ -1,5 +1,5 @@
 // Who is waiting at a moment of the shift, and why the idle agents aren't offered their calls.
-import ./clauses { Need, allow, rest_needed }
+import ./clauses { Clause, Need, allow, rest_needed }
 import ./replay { Replay, is_ascending, places_where }
 import ./ticket { an_ended_call_stays_ended }
 
@@ -18,8 +18,12 @@ pub fn idle_at(replay: Replay, time: Int) -> List<Size> {
   places_where(replay.desks, desk => desk.status_at(time) == :idle)
 }
 
-// A clause that keeps an agent from a call. `relaxes_in` is none if it's essential.
-pub data Reason { key clause: Size, need: Need, relaxes_in: Int? }
+// A reason ends when its clause relaxes, or when the agent has had their rest.
+pub type Ending = relaxed | rested
+pub data Countdown { seconds: Int, until: Ending }
+
+// A clause that keeps an agent from a call. `countdown` is none if it always will.
+pub data Reason { key clause: Size, need: Need, is_essential: Bool, countdown: Countdown? }
 
 pub fn why_not(replay: Replay, call: Size, agent: Size, time: Int) -> List<Reason> {
   require call < replay.tickets.size and agent < replay.desks.size and 0 <= time < replay.now
@@ -42,11 +46,17 @@ pub fn why_not(replay: Replay, call: Size, agent: Size, time: Int) -> List<Reaso
       and not reason.need.is_met(asker, candidate, rest)
   }
 
-  // It's called essential just when its clause is, and otherwise counts down to the clause's hold.
+  // It's called essential just when its clause is, and any other has a countdown. That names what
+  // happens as it runs out, which is the end of the rest if there's a tie.
   claim every reason in result {
     clause = replay.clauses[reason.clause]
-    match reason.relaxes_in {
-      some(seconds) => not clause.is_essential and seconds > 0 and wait + seconds == clause.hold
+    reason.is_essential == clause.is_essential and match reason.countdown {
+      some(left) if reason.need == :rested and rest + left.seconds == 60 =>
+        left.seconds > 0 and left.until == :rested
+      some(left) => left.seconds > 0
+        and left.until == :relaxed
+        and not clause.is_essential
+        and wait + left.seconds == clause.hold
       none => clause.is_essential
     }
   }
@@ -55,7 +65,7 @@ pub fn why_not(replay: Replay, call: Size, agent: Size, time: Int) -> List<Reaso
   claim every reason in result {
     every delay: u32 {
       replay.clauses[reason.clause].bars(asker, wait + delay, candidate, rest + delay)
-        == not (reason.relaxes_in is some(seconds) and delay >= seconds)
+        == not (reason.countdown is some(left) and delay >= left.seconds)
     }
   }
 
@@ -78,12 +88,27 @@ pub fn why_not(replay: Replay, call: Size, agent: Size, time: Int) -> List<Reaso
       == allow(replay.clauses[..place], caller, waited, desk.agent, desk.rest_at(time))
 
     if clause.bars(caller, waited, desk.agent, desk.rest_at(time)) {
-      relaxes_in: Int? = if clause.is_essential { none } else { clause.hold - waited }
-      found.push(Reason { clause: place, need: clause.need, relaxes_in })
+      found.push(Reason {
+        clause: place,
+        need: clause.need,
+        is_essential: clause.is_essential,
+        countdown: countdown(clause, waited, desk.rest_at(time)),
+      })
     }
   }
 
   found
+}
+
+// A lack of rest mends itself, even if its clause never relaxes.
+fn countdown(clause: Clause, waited: Int, rest: Int) -> Countdown? {
+  rested = Countdown { seconds: rest_needed - rest, until: :rested }
+  relaxed = Countdown { seconds: clause.hold - waited, until: :relaxed }
+  if clause.need == :rested and (clause.is_essential or rested.seconds <= relaxed.seconds) {
+    return rested
+  }
+
+  if clause.is_essential { none } else { relaxed }
 }
 
 // An idle agent, and all that keeps them from a call.
@@ -113,14 +138,13 @@ pub fn bystanders(replay: Replay, call: Size, time: Int) -> List<Bystander> {
     .map(agent => Bystander { agent, reasons: why_not(replay, call, agent, time) })
   prove every it in found {
     every delay: u32 {
-      is_let_in(replay, call, it.agent, time, delay)
-        == (delay >= it.barred_for(replay.desks[it.agent].rest_at(time)))
+      is_let_in(replay, call, it.agent, time, delay) == (delay >= it.barred_for())
     }
   } by {
     barred_until_let_in(replay, call, it, time)
   }
 
-  found.sorted_by(it => it.barred_for(replay.desks[it.agent].rest_at(time)))
+  found.sorted_by(it => it.barred_for())
 }
 
 // Whether the agent will be in the call's pool, if both are still free after this delay.
@@ -136,30 +160,22 @@ pub spec fn is_let_in(replay: Replay, call: Size, agent: Size, time: Int, delay:
   )
 }
 
-fn Bystander.barred_for(self, rest: Int) -> Int {
-  require rest >= 0
+fn Bystander.barred_for(self) -> Int {
   claim every delay: u32 {
-    (delay >= result) == every reason in @reasons { delay >= reason.lasts_for(rest) }
+    (delay >= result) == every reason in @reasons { delay >= reason.lasts_for() }
   }
 
-  @reasons.map(reason => reason.lasts_for(rest)).max() else 0
+  @reasons.map(reason => reason.lasts_for()).max() else 0
 }
 
-// A lack of rest mends itself, even if its clause never relaxes.
-fn Reason.lasts_for(self, rest: Int) -> Int {
-  require rest >= 0
-
-  in_force_for = @relaxes_in else Int.max_value()
-  if @need == :rested { min(in_force_for, rest_needed - rest) } else { in_force_for }
-}
+fn Reason.lasts_for(self) -> Int { @countdown?.seconds else Int.max_value() }
 
 proof fn barred_until_let_in(replay: Replay, call: Size, it: Bystander, time: Int) {
   require call < replay.tickets.size and it.agent < replay.desks.size and 0 <= time < replay.now
   require it.reasons == why_not(replay, call, it.agent, time)
 
-  spec rest = replay.desks[it.agent].rest_at(time)
   claim every delay: u32 {
-    is_let_in(replay, call, it.agent, time, delay) == (delay >= it.barred_for(rest))
+    is_let_in(replay, call, it.agent, time, delay) == (delay >= it.barred_for())
   }
 }
 

@@ -16,8 +16,14 @@ fn sample() -> Replay {
 }
 
 test "each idle agent has every reason, and the nearest to being let in is first" {
-  not_yet = Reason { clause: 1, need: :specialist, relaxes_in: 18 }
-  not_ever = Reason { clause: 0, need: :language, relaxes_in: none }
+  not_yet = Reason {
+    clause: 1,
+    need: :specialist,
+    is_essential: false,
+    countdown: Countdown { seconds: 18, until: :relaxed },
+  }
+
+  not_ever = Reason { clause: 0, need: :language, is_essential: true, countdown: none }
   expect queue_at(sample(), 22) == [1]
   expect bystanders(sample(), 1, 22) == [
     Bystander { agent: 2, reasons: [not_yet] },
@@ -32,6 +38,17 @@ test "an agent whose rest is nearly over comes before one who waits for a prefer
   replay = Replay(shift, [rested, Clause { need: :specialist, hold: 30 }])
   expect replay.tickets[1].connections.map(made => (made.agent, made.span.from)) == [(1, 160)]
   expect bystanders(replay, 1, 150).map(it => it.agent) == [1, 0]
+}
+
+// Ada's rest runs from 100 to 160, and the second call rings at 130.
+test "a rest that ends as its clause relaxes is what's counted down to" {
+  shift = Shift { length: 300, seats: [seat("Ada")], calls: [call_at(0), call_at(130)] }
+  countdowns = [29, 30, 31].filter_map(hold => {
+    why_not(Replay(shift, [Clause { need: :rested, hold }]), 1, 0, 140)[0].countdown
+  })
+
+  expect countdowns.map(it => (it.seconds, it.until))
+    == [(19, :relaxed), (20, :rested), (20, :rested)]
 }
 
 test "the holdups come one after another, and then run out" {

@@ -45,22 +45,24 @@ view IdleAgent(bystander: Bystander) {
 
 view ReasonLine(reason: Reason) {
   <p class="reason">
-    <span
-      class="token"
-      class.locked={reason.relaxes_in is none}
-      data-tip="Clause {reason.clause + 1}"
-    >
+    <span class="token" class.locked={reason.is_essential} data-tip="Clause {reason.clause + 1}">
       "{reason.clause + 1}"
     </span>
     <span>
       "{reason.need.lack} "
-      if reason.relaxes_in is some(seconds) {
-        <small class="soon">"relaxes in {words.minutes(seconds)}"</small>
-      } else {
-        <small>"essential"</small>
-      }
+      <small class.soon={reason.countdown is not none}>{outlook(reason)}</small>
     </span>
   </p>
+}
+
+fn outlook(reason: Reason) -> Text {
+  left = reason.countdown else return "essential"
+  time = words.minutes(left.seconds)
+  match left.until {
+    :relaxed => "relaxes in {time}"
+    :rested if reason.is_essential => "essential, rested in {time}"
+    :rested => "rested in {time}"
+  }
 }
 
 fn past(ticket: Ticket) -> Text {

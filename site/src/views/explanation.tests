@@ -38,9 +38,10 @@ test "an agent who only lacks their rest is shown as resting" {
   tab.click("Next holdup")
   expect tab.has_text(css(".pool"), "Resting: Odile, Wâpan, Mary.")
   expect tab.texts(css(".bystander")) == ["Mary", "Odile", "Wâpan"]
-  expect tab.texts(css(".reason .token + span"))[0] == "Hasn't had a minute's rest essential"
+  expect tab.texts(css(".reason .token + span"))[0]
+    == "Hasn't had a minute's rest essential, rested in 0:18"
   tab.click(css(".caller:first-child"))
-  expect tab.has_text(css(".story"), "Mary will answer")
+  expect tab.is_visible("8:50:00") and tab.has_text(css(".story"), "Mary will answer at 8:50:18.")
 }
 
 fn open_with_rest() -> BrowserTab {
