@@ -54,9 +54,18 @@ view ClauseCard(place: Size, clause: Clause) {
           for need in Need.all { <option value={need.name}>{need.demand}</option> }
         </select>
       </div>
+      if kept_for(clause.need)?.label is some(language) {
+        <p class="hint">"Keeps agents who speak {language} free for {language} callers."</p>
+      }
     </div>
     <Strength place={place} clause={clause}/>
   </div>
+}
+
+table kept_for(need: Need) -> Language? {
+  :spare_french => :french
+  :spare_cree   => :cree
+  else          => none
 }
 
 view Audience(place: Size, clause: Clause) {

@@ -14,6 +14,16 @@ test "each clause says when it relaxes" {
   expect tab.texts(css(".when"))[1] == "Has no effect"
 }
 
+test "a clause that keeps agents for Cree or French callers says what it does" {
+  tab = open_tab("/")
+  notes = css(".clause .hint")
+  expect tab.texts(notes) == ["Keeps agents who speak Cree free for Cree callers."]
+  tab.type("Requirement of clause 3", "not be kept for French callers")
+  expect tab.texts(notes) == ["Keeps agents who speak French free for French callers."]
+  tab.type("Requirement of clause 3", "be on fibre")
+  expect tab.count(notes) == 0
+}
+
 test "a clause that's built on the page is the one that's replayed" {
   tab = open_tab("/")
   tab.click("Add clause")
