@@ -1,13 +1,15 @@
-import test_tabs { BrowserTab, css, open_tab }
+import json
+import test_tabs { BrowserTab, css, open_blank_tab, open_tab, role, wait }
 import ../expected { covering, first_shift }
 import ../rules/clauses { Clause }
-import ../rules/drafts
+import ../rules/drafts { Draft }
 import ../rules/model { Model }
 import ../rules/mornings { Morning }
 import ../rules/people { Language }
 import ../rules/replay { places_where }
 import ../rules/shift { Shift }
 import ../rules/team { usual_team }
+import ../rules/workspace { Workspace }
 
 with test_tabs
 
@@ -145,4 +147,29 @@ test "one call in the wrong language leaves a draft out, but only on the morning
   expect tab.has_text(css(".left-out"), "it had 1 call taken") and marks_of(tab, 0).is_empty()
   tab.click("New calls")
   expect tab.count(css(".left-out")) == 0 and not marks_of(tab, 0).is_empty()
+}
+
+fn compare_six(name: Str, width: Int) -> BrowserTab {
+  six = List.filled(6, Draft { name, clauses: [] })
+  tab = open_blank_tab()
+  tab.store(:local, "workspace", json.encode(Workspace { drafts: six, morning: :quiet }))
+  tab.resize(width, 900)
+  tab.visit("/")
+  tab.click("Compare drafts")
+  tab
+}
+
+// The height of the tallest heading, in lines. "Measure" takes one.
+fn heading_lines(tab: BrowserTab) -> F64 {
+  heights = tab.bounding_boxes(css("#scores th > span")).map(box => box.height)
+  ((heights.max() else 0.0) / heights[0]).round()
+}
+
+test "a long name takes three lines of its heading, and shows whole on hover" {
+  name = "Widen in slow steps ".repeat(5) + "for the winter storm"
+  tab = compare_six(name, 1440)
+  expect heading_lines(tab) == 3
+  tab.hover(css("th:nth-child(3)"))
+  wait(1s)
+  expect tab.texts(role(:tooltip)) == ["B: {name}"]
 }
