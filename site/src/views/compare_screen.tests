@@ -173,3 +173,17 @@ test "a long name takes three lines of its heading, and shows whole on hover" {
   wait(1s)
   expect tab.texts(role(:tooltip)) == ["B: {name}"]
 }
+
+test "any long name fits its heading, its tooltip and Delete's question, on a laptop or a phone" {
+  set_time_limit(120s)
+  width = each(1440, 360)
+  tab = compare_six(each("Hiver ", "WWWWWW").repeat(40), width)
+  expect heading_lines(tab) == 3 and not tab.overflows_horizontally(css("html"))
+  tab.hover(css("th:nth-child(2)"))
+  wait(1s)
+  tip = tab.bounding_box(role(:tooltip))
+  expect tip.x >= 0 and tip.x + tip.width <= F64(width)
+  expect not tab.overflows_horizontally(role(:tooltip))
+  tab.click("Delete draft")
+  expect not tab.overflows_horizontally(css("dialog"))
+}
