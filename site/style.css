@@ -42,6 +42,9 @@ h3 { font-size: 1.15rem; }
 .alert { margin: 0; }
 .hint { margin: 0; color: var(--muted-foreground); font-size: 0.82rem; }
 
+/* These show a draft's whole name, which may have no spaces to break at. */
+[role="tooltip"], [role="alertdialog"] { overflow-wrap: anywhere; }
+
 @media screen and (min-width: 62rem) {
   .app { height: 100dvh; }
   .workbench { grid-template: minmax(0, 1fr) / 24.5rem minmax(0, 1fr); }
@@ -103,6 +106,13 @@ h3 { font-size: 1.15rem; }
 #scores td { padding-block: 0.45rem; }
 #scores th { white-space: normal; overflow-wrap: anywhere; }
 #scores th + th { width: 15rem; }
+
+#scores th > span {
+  display: -webkit-box;
+  -webkit-box-orient: vertical;
+  -webkit-line-clamp: 3;
+  overflow: hidden;
+}
 
 @container (max-width: 36rem) {
   #scores th + th { width: 22%; }

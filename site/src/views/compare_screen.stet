@@ -41,6 +41,14 @@ pub view CompareScreen() {
     table={@table}
     label="Drafts compared"
   >
+    // The table's own header can only have a tooltip if it sorts.
+    view header(index, heading) {
+      if heading.has_data {
+        <data_table.Header table={@table} index={index} column={heading}/>
+      } else {
+        <th scope="col" data-tip={heading.label}><span>{heading.label}</span></th>
+      }
+    }
     view cell(row, field) {
       if field.to_int() is some(place) {
         <Score measure={row.measure} cards={@cards} place={place}/>
