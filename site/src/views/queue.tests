@@ -24,3 +24,32 @@ test "the ninth chip is in view when Next holdup picks it" {
   expect tab.texts(css(".clock, h3")) == ["8:50:01", "9 waiting", "Why is call 100 waiting?"]
   expect is_picked_chip_whole(tab)
 }
+
+// On the phone and in the short window, some of the queue's box is below the window's edge.
+test "each chip that's picked is whole in its box, and nothing else has moved" {
+  set_time_limit(120s)
+  (width, height) = each((1440, 900), (1280, 450), (360, 740))
+  tab = open_in_rush(width, height)
+  tab.click("Replay")
+  places = tab.bounding_boxes(css("h1, .clock, .callers"))
+  for _ in 0..8 {
+    tab.press("n")
+    expect is_picked_chip_whole(tab)
+    expect tab.bounding_boxes(css("h1, .clock, .callers")) == places
+  }
+
+  // The box now has to scroll back up, to the first chip of all.
+  tab.type("Time in the shift", "3001")
+  tab.click(css(".caller:last-child"))
+  tab.fire_event(css(".caller:first-child"), "click")
+  expect tab.is_visible("Why is call 92 waiting?") and is_picked_chip_whole(tab)
+}
+
+test "a chip that's picked from another screen is whole too" {
+  set_time_limit(120s)
+  tab = open_in_rush(1440, 900)
+  tab.click("Next holdup")
+  tab.click("Who waits")
+  if each(true, false) { tab.press("n") } else { tab.click(css(".dot[aria-label='Call 100']")) }
+  expect tab.is_visible("Why is call 100 waiting?") and is_picked_chip_whole(tab)
+}
