@@ -24,7 +24,7 @@ It's written in Stet, whose pages are experimental, and has only been tried in C
 
 Pick a draft, or duplicate one. Each clause is a sentence, and is either essential or relaxes after a wait that you set. Every edit is replayed at once, and can be undone until you reload or edit in another tab. Delete asks first. Remove clause doesn't, and a double click on it removes just one.
 
-- **Replay** plays the shift on a map. Pick a waiting call to see why each idle agent isn't offered it. A holdup is a stretch in which a call waits while an agent is idle, and *Next holdup* visits the start of each in turn.
+- **Replay** plays the shift on a map. Pick a waiting call to see why each idle agent isn't offered it. A holdup is a stretch in which a call waits while an agent is idle, and *Next holdup* visits the start of each in turn. The queue scrolls to the call that's picked, and the page stays put.
 - **Who may answer** shows how one kind of caller's pool widens.
 - **Who waits** has the waits by language, topic or region, and a list of every call.
 - **Who's overworked** has each agent's calls, outages and load.

@@ -18,6 +18,9 @@ pub var is_playing = false
 pub var speed = Speed.slow
 var picked: Size? = none
 
+// How often a call has been picked, so that picking the same one again can be noticed.
+pub var picks = 0
+
 pub live queue = reasons.queue_at(plan.played, @time)
 
 // The call that's explained is the one that was picked, for as long as it's waiting.
@@ -59,4 +62,5 @@ pub fn seek(wanted: Int) {
 pub fn inspect(call: Size, moment: Int) {
   seek(moment)
   @picked = call
+  @picks += 1
 }

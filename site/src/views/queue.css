@@ -8,6 +8,7 @@ h3 { margin: 0; }
   grid-auto-rows: max-content;
   gap: 0.25rem;
   height: 6.3rem;
+  padding-bottom: 1px; /* It scrolls by whole pixels, which could stop short of the last chip's edge. */
   overflow-y: auto;
   scrollbar-width: thin;
 }

@@ -1,14 +1,32 @@
+import browser
 import ../state/plan
 import ../state/playback
 import ./words
 
 pub view Queue() {
+  task reveal_pick {
+    run while playback.picks > 0
+    restart on playback.picks
+
+    await next_draw()
+    scroll_to_explained()
+  }
+
   <section aria-label="Queue" tabindex="-1">
     <h3>"{playback.queue.size} waiting"</h3>
     <div class="callers">
       for call in playback.queue { <WaitingCall call={call}/> }
     </div>
   </section>
+}
+
+// Window.scroll_into_view would scroll the page too, if the box wasn't all in the window.
+fn scroll_to_explained() {
+  chip = document.query_selector(".caller[aria-pressed=true]") else return
+  box = document.element(".callers")
+  (wanted, shown) = (chip.get_bounding_client_rect(), box.get_bounding_client_rect())
+  if wanted.top < shown.top { box.scroll_by(top: (wanted.top - shown.top).floor()) }
+  if wanted.bottom > shown.bottom { box.scroll_by(top: (wanted.bottom - shown.bottom).ceil()) }
 }
 
 view WaitingCall(call: Size) {
