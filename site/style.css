@@ -104,7 +104,7 @@ h3 { font-size: 1.15rem; }
 #agents .strip-cell { width: 100%; }
 #calls :is(th, td) { padding-inline: 0.6rem; }
 #scores td { padding-block: 0.45rem; }
-#scores th { white-space: normal; overflow-wrap: anywhere; }
+#scores th { padding-block: 0.3rem; white-space: normal; overflow-wrap: anywhere; }
 #scores th + th { width: 15rem; }
 
 #scores th > span {
