@@ -74,6 +74,15 @@ test "a new name doesn't go to the twin of a draft that another tab has deleted"
   expect tab.screen().contains("Please try that again.")
 }
 
+test "a new name goes to the twin that it was typed for, if another tab only chooses a draft" {
+  tab = open_with_twins()
+  tab.click("Rename draft")
+  tab.type("Name of the draft", "Hiver")
+  open_tab("/").click("Draft B: Hold out for the best")
+  tab.click("Rename")
+  expect copies(tab) == ["Hiver", "4 clauses", "Widen in steps (copy)", "3 clauses"]
+}
+
 test "a double click on Delete only asks, and a deletion that's confirmed is one step to undo" {
   tab = open_tab("/")
   names = tab.texts(css(".draft-name"))
