@@ -22,9 +22,9 @@ It's written in Stet, whose pages are experimental, and has only been tried in C
 
 ## Using it
 
-Pick a draft, or duplicate one. Each clause is a sentence, and is either essential or relaxes after a wait that you set. Every edit is replayed at once, and can be undone until you reload or edit in another tab. Delete asks first. Remove clause doesn't, and a double click on it removes just one.
+Pick a draft, or duplicate one. Each clause is a sentence, and is either essential or relaxes after a wait that you set. Every edit is replayed at once, and can be undone until you reload or edit in another tab. Delete asks first. Remove clause doesn't, and a double click on it removes just one. Delete, Remove clause and Rename change just the thing that you picked, or nothing.
 
-- **Replay** plays the shift on a map. Pick a waiting call to see why each idle agent isn't offered it. A holdup is a stretch in which a call waits while an agent is idle, and *Next holdup* visits the start of each in turn. The queue scrolls to the call that's picked, and the page stays put.
+- **Replay** plays the shift on a map. Pick a waiting call to see why each idle agent isn't offered it. A holdup is a stretch in which a call waits while an agent is idle, and *Next holdup* visits the start of each in turn. The queue scrolls to the call that's picked, and the page stays put, so on a small screen you may still have to scroll down to the queue.
 - **Who may answer** shows how one kind of caller's pool widens.
 - **Who waits** has the waits by language, topic or region, and a list of every call.
 - **Who's overworked** has each agent's calls, outages and load.
@@ -52,7 +52,7 @@ These are proved for any clauses, team and shift, of each replay that runs to it
 | **A draft with a call in the wrong language never gets a Best mark, and never changes another's.** That's any call that was ever with an agent who doesn't speak its language. Any other draft is marked just when it beats one of the drafts with no such call, and none of them beats it. | The figures that are compared, whether more or less is better in each row, and that each column has its own draft's replay. |
 | **The clauses can't change the morning's calls or outages.** A made-up morning's calls are in order of arrival, and no two of an agent's outages overlap. | The rest of making up a morning, and giving the same one to each draft. |
 | **The wait at which a rested agent is said to join a pool** is just when the clauses begin to allow them. | The ladder and the warnings that are built on that. |
-| **Duplicating, renaming or deleting a draft leaves the others alone,** and the team and the morning too. No control deletes a draft without a yes, though Undo and Redo can take one away. Adding, changing or removing a clause leaves the draft's other clauses alone. Changing an agent's language or training changes nothing else about them. | The other edits, which draft or clause an edit goes to, double clicks, refusing a dialog after another tab's change, saving, undo and redo. |
+| **Duplicating, renaming or deleting a draft leaves the others alone,** and the team and the morning too. Delete never goes ahead without a yes. Adding, changing or removing a clause leaves the draft's other clauses alone. Changing an agent's language or training changes nothing else about them. | The other edits, which draft or clause an edit goes to, double clicks, refusing a dialog after another tab's change, saving, undo and redo. |
 
 **Where the proofs stop.** They don't show that the code never panics or overflows, and they take the table of towns and regions as given. All that the page draws is only tested.
 
