@@ -24,14 +24,36 @@ It's written in Stet, whose pages are experimental, and has only been tried in C
 
 Pick a draft, or duplicate one. Each clause is a sentence, and is either essential or relaxes after a wait that you set. Every edit is replayed at once, and can be undone until you reload or edit in another tab. Delete asks first. Remove clause doesn't, and a double click on it removes just one. Delete, Remove clause and Rename change just the thing that you picked, or nothing.
 
-- **Replay** plays the shift on a map. Pick a waiting call to see why each idle agent isn't offered it. A holdup is a stretch in which a call waits while an agent is idle, and *Next holdup* visits the start of each in turn. The queue scrolls to the call that's picked, and the page stays put, so on a small screen you may still have to scroll down to the queue.
-- **Who may answer** shows how one kind of caller's pool widens.
+Mornings are numbered. A first visit shows morning 1, and *New calls* goes on to the next.
+
+- **Replay** plays the shift on a map. Each chip in the queue has its call's number. Pick a waiting call to see why each idle agent isn't offered it. A holdup is a stretch in which a call waits while an agent is idle, and *Next holdup* visits the start of each in turn. The queue scrolls to the call that's picked, and the page stays put, so on a small screen you may still have to scroll down to the queue.
+- **Who may answer** shows how one kind of caller's pool widens, and which essential clauses keep out each agent who never joins it.
 - **Who waits** has the waits by language, topic or region, and a list of every call.
 - **Who's overworked** has each agent's calls, outages and load.
 - **Compare drafts** puts up to six drafts side by side, and marks the best in each row. A draft with any call in the wrong language on that morning gets no mark, and the rest are marked as if it weren't there. A notice above the figures names it, and counts those calls.
+- **Targets** judges every draft against your service targets, over twenty mornings.
 - **Team** lets you change an agent's languages, training or line.
 
 Something to try: in draft A, French callers hang up far more often than the rest. See if a clause can help them.
+
+## Targets
+
+You can have up to eight, shared by all drafts. Each is one of three sentences:
+
+- At least 70% of [all calls] about [anything] are answered within 2:00.
+- At most 10% of [Cree calls] about [anything] hang up.
+- No agent is overworked on more than 10 of the 20 mornings.
+
+Percentages are whole, from 0 to 100. Waits are 0:00 to 10:00, in five-second steps, and mornings are 0 to 20. Anything else is refused. Targets are saved, undone and shared between tabs as clauses are, and changing them doesn't stop another tab's Rename or Delete. A first visit, or a workspace from before there were targets, has four. If you remove them all, they stay gone.
+
+- **The mornings** are always 1 to 20 of the chosen kind, with your team, whichever is on show. Every draft gets the same twenty, each exactly as Replay plays it.
+- **The calls are pooled.** A call is in time if it ends up answered, its whole wait is at most the limit, and it was never with an agent who doesn't speak its language. Callers who hung up or were still waiting stay in the total.
+- **A target is met** just when the exact counts meet it, and equality does. The percentage has one decimal, and is rounded against the draft: in time down, and hang-ups up.
+- **The strip** judges each morning alone. One with no such calls is neither met nor missed, and is left out of both numbers in "met on 14 of 20".
+- **The worst morning** goes by exact share, and is the earliest on a tie. Pressing it opens Who waits for that draft and morning. A change of morning is one step to undo.
+- **An overwork cell** names the agent who is overworked on most mornings, or the first listed on a tie, and has their count and strip. Their worst morning has their highest load in whole percents, is the earliest on a tie, and opens Who's overworked. If nobody is ever overworked, the cell says so instead.
+- **A draft with any call in the wrong language** in the twenty gets no verdicts, strips or score. It keeps its figures and worst mornings, and says how many such calls it had.
+- **No figure from before an edit is shown as current,** whichever tab made it. Replaying takes some seconds, in which the page shows progress and can still be used. Editing a target or choosing a draft needs no new wait.
 
 ## The rules that it keeps
 
