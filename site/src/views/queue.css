@@ -14,19 +14,22 @@ h3 { margin: 0; }
 }
 
 .caller {
-  display: flex;
-  justify-content: space-between;
-  gap: 0.25rem;
-  padding: 0.25rem 0.4rem;
+  display: grid;
+  grid-template-columns: 1fr auto;
+  align-items: center;
+  gap: 0 0.25rem;
+  padding: 0.1rem 0.4rem;
   border-left: 3px solid var(--language);
   border-radius: 0.3rem;
   outline-offset: -2px;
   background: #ffffff12;
   font-size: 0.78rem;
   font-variant-numeric: tabular-nums;
+  line-height: 1.1;
   white-space: nowrap;
 }
 
+.caller-wait { grid-area: 1 / 2 / 3; }
 .caller:hover { background: #ffffff26; }
 .caller[aria-pressed="true"] { background: var(--language); color: var(--night); }
 

@@ -37,6 +37,7 @@ view WaitingCall(call: Size) {
     aria-pressed={playback.explained == call}
     on.click={playback.inspect(call, playback.time)}
   >
+    <b class="caller-number">"Call {call + 1}"</b>
     <span class="caller-kind">"{ticket.call.language.label} · {ticket.call.topic.name}"</span>
     <b class="caller-wait">{words.minutes(ticket.waited_by(playback.time))}</b>
   </button>

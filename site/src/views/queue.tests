@@ -53,3 +53,19 @@ test "a chip that's picked from another screen is whole too" {
   if each(true, false) { tab.press("n") } else { tab.click(css(".dot[aria-label='Call 100']")) }
   expect tab.is_visible("Why is call 100 waiting?") and is_picked_chip_whole(tab)
 }
+
+test "the chip that's picked has the number of the call that's explained" {
+  tab = open_tab("/")
+  expect tab.texts(css(".caller[aria-pressed=true] .caller-number")) == ["Call 199"]
+  expect tab.is_visible("Why is call 199 waiting?")
+}
+
+test "a chip has room for all that it says" {
+  set_time_limit(120s)
+  tab = open_tab("/")
+  expect tab.texts(css(".caller-kind")).has("English · roadside")
+  for width in [1440, 1280, 360] {
+    tab.resize(width, 720)
+    expect not tab.overflows_horizontally(css(".caller"))
+  }
+}

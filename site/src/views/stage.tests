@@ -11,6 +11,7 @@ test "the queue has the model's callers, with their waits" {
     shift = first_shift()
     model = Model(shift, first_clauses(), time + 1)
     expect tab.is_visible("{model.queue.size} waiting")
+    expect tab.texts(css(".caller-number")) == model.queue.map(it => "Call {it + 1}")
     expect tab.texts(css(".caller-wait")) == model.queue.map(it => as_time(model.calls[it].waited))
     expect tab.texts(css(".caller-kind"))
       == model.queue.map(it => "{shift.calls[it].language.label} · {shift.calls[it].topic.name}")
