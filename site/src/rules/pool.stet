@@ -1,6 +1,6 @@
 // How a caller's pool widens as they wait, and where a draft leaves callers badly served. Nothing
 // here depends on a shift, so every agent is taken to be rested.
-import ./clauses { Clause, allow, rest_needed }
+import ./clauses { Clause, allow, longest_hold, rest_needed }
 import ./mornings { towns_of }
 import ./people { Agent, Caller, Language, Topic }
 import ./places { Region }
@@ -20,6 +20,21 @@ pub fn joins_after(clauses: [Clause], caller: Caller, agent: Agent) -> Int? {
   }
 
   latest
+}
+
+// The places of the clauses that keep an agent out of the caller's pool, however long the wait.
+pub fn kept_out_by(clauses: [Clause], caller: Caller, agent: Agent) -> List<Size> {
+  claim every place in result { place < clauses.size }
+  claim every place, clause in clauses {
+    result.has(place) == every waited: Size { clause.bars(caller, waited, agent, rest_needed) }
+  }
+
+  // An agent has such a clause just if they are still out once every preference has relaxed.
+  claim result.is_empty() == allow(clauses, caller, longest_hold, agent, rest_needed)
+
+  places_where(clauses, clause => {
+    clause.is_essential and clause.bars(caller, 0, agent, rest_needed)
+  })
 }
 
 // At this `wait`, the clauses in these places relax and the newcomers bring the pool to `size`.

@@ -51,6 +51,9 @@ li {
 }
 
 .agent small { display: block; color: var(--muted-foreground); font-size: 0.72rem; }
+.bars { display: grid; gap: 0.2rem; margin-left: 0.4rem; font-size: 0.8rem; }
+.kept-out { display: flex; align-items: center; gap: 0.35rem; }
+.left-out .agent { padding-block: 0.35rem; border-radius: 0.6rem; }
 .left-out { border: 0; border-radius: 0.6rem; background: var(--paper); }
 
 .left-out .circle {

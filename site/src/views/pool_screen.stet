@@ -76,8 +76,24 @@ view Agents(agents: [Agent]) {
       <span class="agent">
         <Avatar name={agent.name} aria-hidden="true"/>
         <span><b>{agent.name}</b><small>{agent.skills.of(@caller.topic).label}</small></span>
+        <Bars agent={agent}/>
       </span>
     }
     if agents.is_empty() { <span class="muted">"Nobody joins."</span> }
   </div>
+}
+
+view Bars(agent: Agent) {
+  places = pool.kept_out_by(plan.clauses, @caller, agent)
+
+  if places.is_empty() { return }
+
+  <span class="bars">
+    for place in places {
+      <span class="kept-out">
+        <span class="token locked" data-tip="Clause {place + 1}">"{place + 1}"</span>
+        " {plan.clauses[place].need.lack}"
+      </span>
+    }
+  </span>
 }

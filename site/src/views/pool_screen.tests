@@ -1,4 +1,4 @@
-import test_tabs { css, open_tab }
+import test_tabs { BrowserTab, css, open_tab }
 
 with test_tabs
 
@@ -25,4 +25,24 @@ test "the ladder follows the caller and the clauses" {
   expect tab.texts(css(".pool-size")) == [0, 1, 1, 2].map(size => "{size} of 12 may answer")
   tab.click("Clause 4 is essential")
   expect tab.texts(css("li:not(.left-out) .agent b")) == ["Wâpan"]
+}
+
+fn bars_of(tab: BrowserTab, name: Str) -> List<Text> {
+  place = tab.texts(css(".left-out .agent b")).find(name) else panic("{name} isn't under Never")
+  tab.texts(css(".left-out .agent:nth-child({place + 1}) .kept-out"))
+}
+
+test "each agent under Never has the essential clauses that keep them out, and no others" {
+  tab = open_tab("/")
+  tab.click("Who may answer")
+  expect tab.texts(css(".kept-out")) == ["1 Doesn't speak the language"]
+  expect bars_of(tab, "Gilles") == ["1 Doesn't speak the language"]
+  tab.click("Draft B: Hold out for the best")
+  expect bars_of(tab, "Gilles") == ["1 Doesn't speak the language", "2 Isn't a specialist"]
+  expect bars_of(tab, "Dale") == ["2 Isn't a specialist"]
+
+  // Tom also fails clause 3, but that relaxes.
+  expect bars_of(tab, "Tom") == ["2 Isn't a specialist"]
+  tab.type("Topic of clause 2", "billing")
+  expect tab.texts(css(".kept-out")) == ["1 Doesn't speak the language"]
 }
