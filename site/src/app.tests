@@ -38,6 +38,15 @@ test "another morning, or new calls, are replayed at once" {
     == expected.headline(Morning.storm.shift(2, usual_team), first_clauses())
 }
 
+test "the morning's number starts at 1, and goes on with New calls" {
+  tab = open_tab("/")
+  expect tab.texts(css(".morning-number")) == ["Morning 1"]
+  tab.click("New calls")
+  expect tab.texts(css(".morning-number")) == ["Morning 2"] and tab.is_visible("of 421 calls")
+  tab.type("Morning", "Ice storm")
+  expect tab.texts(css(".morning-number")) == ["Morning 2"]
+}
+
 test "every screen fits a phone, and no table is cut off on a laptop" {
   set_time_limit(120s)
   tab = open_tab("/")

@@ -34,9 +34,10 @@ pub view Masthead() {
       <select aria-label="Morning" value={plan.morning} on.change={plan.set_morning(value)}>
         for morning in Morning.all { <option value={morning.name}>{morning.label}</option> }
       </select>
+      <b class="morning-number" aria-live="polite">"Morning {plan.seed}"</b>
       <button
         aria-label="New calls"
-        data-tip="Make up another morning of this kind, for every draft"
+        data-tip="Go on to the next morning of this kind, for every draft"
         on.click={plan.deal_new_calls()}
       >
         <Icon name={icons.dices}/><span class="wide-only">"New calls"</span>
