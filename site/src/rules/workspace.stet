@@ -1,8 +1,10 @@
-// All that the supervisor has set up: the drafts, and the morning that they're tried on.
+// All that the supervisor has set up: the drafts, the morning that they're tried on, and the
+// targets that they're judged against.
 import json { Json }
 import ./drafts { Draft }
 import ./mornings { Morning }
 import ./people { Agent }
+import ./targets { Target, Targets, most_targets, usual_targets }
 import ./team { usual_team }
 
 // The comparison replays every draft, so more than this would make it slow and hard to read.
@@ -14,6 +16,7 @@ pub data Workspace {
   morning: Morning = :ordinary,
   seed: Int = 1,
   team: List<Agent> = usual_team,
+  targets: Targets = usual_targets,
 } where chosen < drafts.size <= most_drafts and team.size > 0
 
 pub Workspace is Json
@@ -31,6 +34,7 @@ pub fn Workspace.has_same_work(self, other: Workspace) -> Bool {
 
 pub fn Workspace.copy_draft(edit self) {
   claim @team == old @team and @morning == old @morning and @seed == old @seed
+  claim @targets == old @targets
   claim @drafts.size == min(old @drafts.size + 1, most_drafts)
   claim @drafts[..old @drafts.size] == old @drafts
   claim if old @drafts.size < most_drafts {
@@ -46,6 +50,7 @@ pub fn Workspace.copy_draft(edit self) {
 pub fn Workspace.rename_draft(edit self, place: Size, name: Str) {
   require place < @drafts.size
   claim @team == old @team and @morning == old @morning and @seed == old @seed
+  claim @targets == old @targets
   claim @chosen == old @chosen and @drafts.size == old @drafts.size
   claim every at, was in old @drafts {
     @drafts[at].clauses == was.clauses
@@ -59,6 +64,7 @@ pub fn Workspace.rename_draft(edit self, place: Size, name: Str) {
 pub fn Workspace.delete_draft(edit self, place: Size) {
   require place < @drafts.size
   claim @team == old @team and @morning == old @morning and @seed == old @seed
+  claim @targets == old @targets
   claim if old @drafts.size == 1 { @drafts == old @drafts }
   claim if old @drafts.size > 1 {
     @drafts == (old @drafts)[..place] + (old @drafts)[place + 1..]
@@ -72,9 +78,36 @@ pub fn Workspace.delete_draft(edit self, place: Size) {
   @drafts.remove(place)
 }
 
+pub fn Workspace.add_target(edit self, target: Target) {
+  spec before = old @targets
+  claim self == Workspace { ..old self, targets: @targets }
+  claim @targets == if before.size < 8 { before + [target] } else { before }
+
+  if @targets.size < most_targets { @targets.push(target) }
+}
+
+// A place that's out of range is ignored, since another tab may have just removed the target.
+pub fn Workspace.set_target(edit self, place: Size, target: Target) {
+  claim self == Workspace { ..old self, targets: @targets }
+  claim @targets.size == old @targets.size
+  claim every at, was in old @targets {
+    @targets[at] == if at == place { target } else { was }
+  }
+
+  if place < @targets.size { @targets[place] = target }
+}
+
+pub fn Workspace.remove_target(edit self, place: Size) {
+  spec before = old @targets
+  claim self == Workspace { ..old self, targets: @targets }
+  claim @targets == if place < before.size { before[..place] + before[place + 1..] } else { before }
+
+  if place < @targets.size { @targets.remove(place) }
+}
+
 // Goes to another version, and chooses the draft that this changes so that the change can be seen.
 pub fn Workspace.restore(edit self, version: Workspace) {
-  claim @drafts == version.drafts and @team == version.team
+  claim @drafts == version.drafts and @team == version.team and @targets == version.targets
   claim @morning == version.morning and @seed == version.seed
 
   var shown = @chosen
