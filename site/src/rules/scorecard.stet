@@ -58,7 +58,7 @@ fn count_misunderstood(replay: Replay) -> Size {
   replay.tickets.count(ticket => was_misunderstood(replay, ticket))
 }
 
-fn was_misunderstood(replay: Replay, ticket: Ticket) -> Bool {
+pub fn was_misunderstood(replay: Replay, ticket: Ticket) -> Bool {
   ticket.connections.any(made => not replay.desks[made.agent].agent.speaks(ticket.call.language))
 }
 
