@@ -67,6 +67,24 @@ h3 { font-size: 1.15rem; }
 
 .token.locked { background: var(--foreground); color: var(--background); }
 
+/* A sentence whose words can be changed. */
+.phrase { display: flex; flex-wrap: wrap; align-items: center; gap: 0.25rem; }
+
+.phrase select {
+  field-sizing: content;
+  width: auto;
+  height: 1.5rem;
+  min-height: 0;
+  padding: 0 1.2rem 0 0.3rem;
+  border-color: transparent;
+  border-radius: 0.3rem;
+  background: conic-gradient(from -45deg at bottom, currentColor 90deg, transparent 0)
+    right 0.35rem center / 8px 4px no-repeat var(--secondary);
+  box-shadow: none;
+  color: var(--foreground);
+  font-size: inherit;
+}
+
 /* Each language has the same color wherever it's drawn. */
 .speaks-english { --language: light-dark(#1f9482, #62d6bf); }
 .speaks-french { --language: light-dark(#4565d6, #9db4ff); }

@@ -14,23 +14,7 @@ section { --gap: 0.5rem; outline: none; }
 
 .clause.essential { border-color: var(--muted-foreground); }
 .sentence { display: grid; gap: 0.25rem; color: var(--muted-foreground); }
-.phrase { display: flex; flex-wrap: wrap; align-items: center; gap: 0.25rem; }
 .remove { position: absolute; top: 0.25rem; right: 0.25rem; }
-
-select {
-  field-sizing: content;
-  width: auto;
-  height: 1.5rem;
-  min-height: 0;
-  padding: 0 1.2rem 0 0.3rem;
-  border-color: transparent;
-  border-radius: 0.3rem;
-  background: conic-gradient(from -45deg at bottom, currentColor 90deg, transparent 0)
-    right 0.35rem center / 8px 4px no-repeat var(--secondary);
-  box-shadow: none;
-  color: var(--foreground);
-  font-size: inherit;
-}
 
 .strength {
   display: flex;

@@ -2,8 +2,9 @@
 import icons { Icon }
 import widgets/menus
 import ../rules/clauses { Clause, Need, longest_hold }
-import ../rules/people { Language, Topic }
+import ../rules/people { Language }
 import ../state/plan
+import ./call_fields { CallFields }
 import ./words
 
 pub view ClauseList() {
@@ -71,25 +72,13 @@ table kept_for(need: Need) -> Language? {
 view Audience(place: Size, clause: Clause) {
   <div class="phrase">
     "For"
-    <select
-      aria-label="Callers of clause {place + 1}"
-      value={clause.language}
-      on.change={plan.set_clause(place, Clause { ..clause, language: value })}
-    >
-      <option value="">"all calls"</option>
-      for language in Language.all {
-        <option value={language.name}>"{language.label} calls"</option>
-      }
-    </select>
-    "about"
-    <select
-      aria-label="Topic of clause {place + 1}"
-      value={clause.topic}
-      on.change={plan.set_clause(place, Clause { ..clause, topic: value })}
-    >
-      <option value="">"anything"</option>
-      for topic in Topic.all { <option value={topic.name}>{topic.name}</option> }
-    </select>
+    <CallFields
+      owner="clause {place + 1}"
+      language={clause.language}
+      topic={clause.topic}
+      on.language={plan.set_clause(place, Clause { ..clause, language: value })}
+      on.topic={plan.set_clause(place, Clause { ..clause, topic: value })}
+    />
     // By the second half of a double click, the next clause has moved up into this card.
     <button
       class="ghost icon small remove"
