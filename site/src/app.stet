@@ -15,6 +15,7 @@ import ./views/load_screen { LoadScreen }
 import ./views/masthead { Masthead }
 import ./views/pool_screen { PoolScreen }
 import ./views/stage { Stage }
+import ./views/targets_screen { TargetsScreen }
 import ./views/team_screen { TeamScreen }
 import ./views/waits_screen { WaitsScreen }
 import ./views/warnings { Warnings }
@@ -64,6 +65,7 @@ view Screens() {
       :waits => <WaitsScreen/>
       :load => <LoadScreen/>
       :compare => <CompareScreen/>
+      :targets => <TargetsScreen/>
       :team => <TeamScreen/>
     }
   </tabs.Panel>

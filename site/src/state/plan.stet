@@ -8,6 +8,7 @@ import ../rules/load
 import ../rules/mornings { Morning }
 import ../rules/people { Agent }
 import ../rules/replay { Replay }
+import ../rules/targets { Target }
 import ../rules/team { usual_team }
 import ../rules/waits { Tally }
 import ../rules/workspace { Workspace }
@@ -40,6 +41,7 @@ pub live clauses = @current.draft().clauses
 pub live morning = @current.morning
 pub live seed = @current.seed
 pub live team = @current.team
+pub live targets = @current.targets
 
 pub live shift = @morning.shift(@seed, @team)
 pub live played = Replay(@shift, @clauses)
@@ -122,6 +124,12 @@ pub fn slide_clause(place: Size, clause: Clause) {
 }
 
 pub fn remove_clause(place: Size) { change(it => it.draft().remove_clause(place)) }
+
+pub fn add_target(target: Target) { change(it => it.add_target(target)) }
+
+pub fn set_target(place: Size, target: Target) { change(it => it.set_target(place, target)) }
+
+pub fn remove_target(place: Size) { change(it => it.remove_target(place)) }
 
 pub fn copy_draft() { change(it => it.copy_draft()) }
 

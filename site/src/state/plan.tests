@@ -157,7 +157,18 @@ test "a tab that missed another's edit can't undo it" {
   expect tab.value("Morning") == "storm" and tab.is_disabled("Redo")
 }
 
-type Control = slide | essential | remove | add | duplicate | delete | choose | team | undo | redo
+type Control =
+  | slide
+  | essential
+  | remove
+  | add
+  | duplicate
+  | delete
+  | choose
+  | team
+  | target
+  | undo
+  | redo
 
 // One agent on a quiet morning is quick to replay.
 const small = Workspace { morning: :quiet, team: usual_team[..1] }
@@ -189,12 +200,16 @@ fn use(tab: BrowserTab, control: Control) {
     }
     :choose => tab.click("Draft B: Hold out for the best")
     :team => tab.click("Hazel speaks French")
+    :target => {
+      tab.click("Targets")
+      tab.click("Remove target 2")
+    }
     :undo => tab.click("Undo")
     :redo => tab.click("Redo")
   }
 }
 
-type Elsewhere = chose | deleted | removed | upgraded
+type Elsewhere = chose | deleted | removed | upgraded | retargeted
 
 fn version_after(elsewhere: Elsewhere) -> Workspace {
   var newer = small
@@ -203,6 +218,7 @@ fn version_after(elsewhere: Elsewhere) -> Workspace {
     :deleted => newer.delete_draft(0)
     :removed => newer.draft().remove_clause(0)
     :upgraded => newer.team[0].line = :fibre
+    :retargeted => newer.remove_target(0)
   }
 
   newer
@@ -227,7 +243,8 @@ test "a step stays there to undo just as long as no other tab edits anything" {
   tab = open_with_every_control()
   other = open_tab("/")
   other.click("Team")
-  control = each(Control.slide, :essential, :remove, :add, :duplicate, :delete, :choose, :team)
+  control =
+    each(Control.slide, :essential, :remove, :add, :duplicate, :delete, :choose, :team, :target)
   use(other, control)
   expect tab.is_enabled("Undo") == (control == :choose)
   expect tab.is_enabled("Redo") == (control == :choose)
@@ -286,7 +303,7 @@ test "whatever another tab does meanwhile, a dialog is refused just if that chan
   use(other, control)
 
   // The steps to undo and redo are new calls.
-  confirm(tab, question, is_refused: control is not :choose | :team | :undo | :redo)
+  confirm(tab, question, is_refused: control is not :choose | :team | :target | :undo | :redo)
 }
 
 test "a dialog goes by the same rule if its tab missed the save, and can then be tried again" {

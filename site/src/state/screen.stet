@@ -10,6 +10,7 @@ pub table Screen | label: Str {
   waits          | "Who waits"
   load           | "Who's overworked"
   compare        | "Compare drafts"
+  targets        | "Targets"
   team           | "Team"
 }
 
