@@ -142,3 +142,26 @@ h3 { font-size: 1.15rem; }
     white-space: normal;
   }
 }
+
+/* A target's sentence lies across the top of its row, which leaves the whole width to the drafts. */
+#targets :is(table, thead, tbody) { display: block; }
+#targets tr { display: flex; flex-wrap: wrap; border-bottom: 1px solid var(--border); }
+
+#targets :is(th, td) {
+  flex: 1 1 0;
+  min-width: 0;
+  height: auto;
+  padding: 0.4rem 0.5rem;
+  border: 0;
+  white-space: normal;
+}
+
+#targets thead th { display: flex; flex-direction: column; justify-content: space-between; }
+#targets tr > :first-child { flex-basis: 100%; background: var(--paper); }
+#targets select { background-color: var(--accent); }
+#targets thead th:first-child { position: absolute; clip-path: inset(50%); }
+
+/* On a phone the drafts go three abreast. */
+@container (max-width: 40rem) {
+  #targets :is(th, td) { flex: 0 0 33.3%; padding-inline: 0.3rem; }
+}

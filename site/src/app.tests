@@ -55,7 +55,7 @@ test "every screen fits a phone, and no table is cut off on a laptop" {
     tab.resize(1280, 720)
     tab.click(shown.label)
     expect not tab.overflows_horizontally(css(".results"))
-    for id in ["#groups", "#calls", "#agents", "#scores", "#team"] {
+    for id in ["#groups", "#calls", "#agents", "#scores", "#targets", "#team"] {
       if tab.count(css(id)) > 0 { expect not tab.overflows_horizontally(css(id)) }
     }
 

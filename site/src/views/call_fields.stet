@@ -11,7 +11,9 @@ pub view CallFields(
 ) {
   <select aria-label="Callers of {owner}" value={language} on.change={on.language(value)}>
     <option value="">"all calls"</option>
-    for choice in Language.all { <option value={choice.name}>"{choice.label} calls"</option> }
+    for choice in Language.all {
+      <option value={choice.name}>"{choice.label} calls"</option>
+    }
   </select>
   "about"
   <select aria-label="Topic of {owner}" value={topic} on.change={on.topic(value)}>

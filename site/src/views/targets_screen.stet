@@ -2,8 +2,11 @@
 import fields
 import extra/data_table { column }
 import ../rules/targets { mornings_judged, most_targets }
+import ../state/judging
 import ../state/plan
+import ./target_cell { TargetCell }
 import ./target_sentence { AddTarget, TargetSentence }
+import ./words
 
 data TargetRow { place: Size }
 
@@ -22,16 +25,66 @@ pub view TargetsScreen() {
       <p class="empty">"You have no targets. Add one to see which drafts meet it."</p>
     } else {
       <TargetTable/>
+      <p class="hint">
+        "A strip has a bar for each morning: up if it met the target, down if it missed it or the "
+        "agent was overworked, and flat if it had no such calls. "
+        "Callers who hung up or were still waiting stay in the totals."
+      </p>
     }
   </section>
 }
 
 view TargetTable() {
   live rows = List.filled_by(plan.targets.size, place => TargetRow { place })
-  live columns = [column("target", "Target", has_data: false)]
+  live draft_columns = List.filled_by(plan.drafts.size, place => {
+    column("{place}", "{words.letter(place)}: {plan.drafts[place].name}", has_data: false)
+  })
+
+  live columns = [column("target", "Target", has_data: false)] + @draft_columns
   live table = data_table.table(@rows, row => "{row.place}", @columns)
 
   <data_table.Table id="targets" cards={false} table={@table} label="Drafts against targets">
-    view cell(row, _) { <TargetSentence place={row.place}/> }
+    view header(_, heading) {
+      if heading.field.to_int() is some(draft) {
+        <th scope="col">
+          <span class="heading" data-tip={heading.label}>{heading.label}</span>
+          <Standing draft={draft}/>
+        </th>
+      } else {
+        <th scope="col">{heading.label}</th>
+      }
+    }
+    view cell(row, field) {
+      if field.to_int() is some(draft) {
+        report = judging.reports.get(draft) else return
+        <TargetCell draft={draft} finding={report?.findings.get(row.place)}/>
+      } else {
+        <TargetSentence place={row.place}/>
+      }
+    }
   </data_table.Table>
+}
+
+view Standing(draft: Size) {
+  found = judging.reports.get(draft) else return
+
+  <div class="standing">
+    if found is some(report) {
+      if report.score() is some(met) {
+        <b>"Meets {met} of {report.findings.size}"</b>
+      } else {
+        calls = if report.misunderstood == 1 { "call" } else { "calls" }
+        <span class="warning">
+          "No verdicts: {report.misunderstood} {calls} in the wrong language"
+        </span>
+      }
+    } else {
+      "Replayed {judging.progress[draft]} of {mornings_judged}"
+      <progress
+        aria-label="Mornings replayed for draft {words.letter(draft)}"
+        max="{mornings_judged}"
+        value="{judging.progress[draft]}"
+      ></progress>
+    }
+  </div>
 }

@@ -1,0 +1,209 @@
+import json
+import test_tabs { BrowserTab, becomes_true, css, open_blank_tab, open_tab, role, wait }
+import ../rules/drafts
+import ../rules/workspace { Workspace }
+import ./target_sentence { enter }
+
+with test_tabs
+
+fn finish(tab: BrowserTab) {
+  expect becomes_true(5s, () => tab.count(css("progress")) == 0)
+}
+
+fn open_judged(morning: Str = "Ordinary Tuesday") -> BrowserTab {
+  tab = open_tab("/")
+  tab.type("Morning", morning)
+  tab.click("Targets")
+  finish(tab)
+  tab
+}
+
+fn cell_at(target: Int, draft: Char) -> Text {
+  "#targets tbody tr:nth-child({target}) > :nth-child({Int(draft) - Int('A') + 2})"
+}
+
+fn cell(tab: BrowserTab, target: Int, draft: Char) -> Text {
+  tab.texts(css("{cell_at(target, draft)} :is(.verdict, .result, .counts, .met-on)")).join(", ")
+}
+
+fn column_of(tab: BrowserTab, draft: Char) -> List<Text> {
+  List.filled_by(tab.count(css(".target")), place => cell(tab, place + 1, draft))
+}
+
+fn scores(tab: BrowserTab) -> List<Text> { tab.texts(css(".standing")) }
+
+const first_a: List<Text> = [
+  "Met, 73.9%, 5680 of 7679, met on 14 of 20",
+  "Met, 8.4%, 182 of 2168, met on 14 of 20",
+  "Missed, 13.3%, 91 of 688, met on 9 of 20",
+  "Missed, Luc, overworked on 20",
+]
+
+const first_b: List<Text> = [
+  "Missed, 50.8%, 3903 of 7679, met on 0 of 20",
+  "Missed, 41.1%, 889 of 2168, met on 0 of 20",
+  "Missed, 46.6%, 320 of 688, met on 0 of 20",
+  "Missed, Luc, overworked on 20",
+]
+
+const first_c: List<Text> = [
+  "Met, 72.6%, 5576 of 7679, met on 13 of 20",
+  "Met, 9.4%, 202 of 2168, met on 14 of 20",
+  "Missed, 16.0%, 110 of 688, met on 5 of 20",
+  "Missed, Odile, overworked on 16",
+]
+
+fn expect_first_table(tab: BrowserTab) {
+  expect scores(tab) == ["Meets 2 of 4", "Meets 0 of 4", "Meets 2 of 4"]
+  expect ['A', 'B', 'C'].map(draft => column_of(tab, draft)) == [first_a, first_b, first_c]
+}
+
+test "a first visit judges three drafts, whichever morning and draft are on show" {
+  set_time_limit(120s)
+  tab = open_judged()
+  expect_first_table(tab)
+  expect tab.count(css("{cell_at(3, 'A')} .strip i")) == 20
+  expect tab.count(css("{cell_at(3, 'A')} .mark-met")) == 9
+  expect tab.count(css("{cell_at(4, 'C')} .mark-missed")) == 16
+
+  // None of these needs a new wait.
+  tab.click("New calls")
+  expect tab.is_visible("Morning 2") and tab.is_visible("of 421 calls")
+  expect_first_table(tab)
+  tab.click("Draft B: Hold out for the best")
+  expect_first_table(tab)
+  tab.click("Duplicate")
+  expect column_of(tab, 'D') == first_b
+}
+
+test "an edit to a target is judged at once, by exact counts" {
+  set_time_limit(120s)
+  tab = open_judged()
+  enter(tab, "Percentage of target 1", "74")
+  expect cell(tab, 1, 'A').starts_with("Missed, 73.9%") and scores(tab)[0] == "Meets 1 of 4"
+  tab.type("Wait of target 1", "0:30")
+  expect cell(tab, 1, 'A').contains(" 3715 of 7679,")
+  tab.type("Wait of target 1", "0:25")
+  expect cell(tab, 1, 'A').contains(" 2402 of 7679,")
+  enter(tab, "Percentage of target 3", "16")
+  expect cell(tab, 3, 'C').starts_with("Met, 16.0%")
+  enter(tab, "Mornings of target 4", "16")
+  expect cell(tab, 4, 'C').starts_with("Met, Odile")
+  enter(tab, "Mornings of target 4", "15")
+  expect cell(tab, 4, 'C').starts_with("Missed, Odile")
+}
+
+test "an edit to a clause replays just its draft, and one to the team replays them all" {
+  set_time_limit(120s)
+  tab = open_judged()
+  tab.type("Wait before clause 3 relaxes", "180")
+  expect scores(tab) == ["Replayed 0 of 20", "Meets 0 of 4", "Meets 2 of 4"]
+  expect column_of(tab, 'A') == ["", "", "", ""]
+  finish(tab)
+  expect cell(tab, 1, 'A').starts_with("Missed, 68.3%, 5246 of 7679,")
+  expect cell(tab, 3, 'A').starts_with("Met, 9.1%, 62 of 688,")
+  expect column_of(tab, 'B') == first_b and column_of(tab, 'C') == first_c
+
+  tab.click("Undo")
+  expect not tab.has_text(css("#targets"), "68.3%")
+  tab.click("Team")
+  tab.click("Dale speaks Cree")
+  tab.click("Targets")
+  expect tab.count(css(".result")) == 0
+  finish(tab)
+  expect scores(tab)[0] == "Meets 3 of 4" and scores(tab)[2] == "Meets 1 of 4"
+  expect cell(tab, 3, 'A').starts_with("Met, 9.2%, 63 of 688,")
+  expect cell(tab, 2, 'C').starts_with("Missed, 10.2%")
+  expect cell(tab, 3, 'C').starts_with("Missed, 11.0%")
+}
+
+test "a draft with calls in the wrong language keeps its figures, and gets no verdicts" {
+  set_time_limit(120s)
+  tab = open_tab("/")
+  tab.click("Clause 1 is essential")
+  tab.click("Targets")
+  finish(tab)
+  expect scores(tab)[0] == "No verdicts: 1289 calls in the wrong language"
+  expect cell(tab, 1, 'A') == "68.5%, 5265 of 7679"
+  expect cell(tab, 2, 'A').starts_with("3.3%") and cell(tab, 3, 'A').starts_with("2.8%")
+  expect tab.count(css("#targets tr > :nth-child(2) :is(.verdict, .strip, .met-on)")) == 0
+  expect column_of(tab, 'B') == first_b and column_of(tab, 'C') == first_c
+
+  // The morning on show has no such call, but others of the twenty do.
+  tab.type("Wait before clause 1 relaxes", "300")
+  tab.type("Morning", "Quiet Sunday")
+  tab.click("New calls")
+  tab.click("Compare drafts")
+  expect tab.count(css("td:nth-child(2) .best")) > 0
+  tab.click("Targets")
+  finish(tab)
+  expect scores(tab)[0] == "No verdicts: 6 calls in the wrong language"
+}
+
+test "a quiet morning may have nobody overworked, and no calls of a kind" {
+  set_time_limit(120s)
+  tab = open_judged(morning: "Quiet Sunday")
+  expect scores(tab) == ["Meets 4 of 4", "Meets 1 of 4", "Meets 4 of 4"]
+  expect ['A', 'C'].all(draft => cell(tab, 4, draft) == "Met, Nobody is ever overworked")
+  expect tab.count(css("{cell_at(4, 'A')} .strip")) == 0
+
+  tab.click("Add target")
+  tab.click("Calls answered in time")
+  enter(tab, "Percentage of target 5", "80")
+  tab.type("Callers of target 5", "Cree calls")
+  tab.type("Topic of target 5", "claims")
+  tab.type("Wait of target 5", "1:00")
+  expect cell(tab, 5, 'A') == "Met, 91.3%, 74 of 81, met on 15 of 19"
+  expect cell(tab, 5, 'C') == "Missed, 74.0%, 60 of 81, met on 11 of 19"
+  expect tab.count(css("{cell_at(5, 'A')} .mark-no_calls")) == 1
+  tab.type("Topic of target 5", "roadside")
+  expect cell(tab, 5, 'B').starts_with("Missed, 0.0%, 0 of 169,")
+}
+
+// It's chosen before any morning is back, halfway, or while the last is being played.
+test "no figure of one kind of morning shows once another is chosen, here or in a second tab" {
+  set_time_limit(120s)
+  (played, is_here) = each((0, true), (19, true), (10, false))
+  tab = open_blank_tab()
+  tab.store(:local, "workspace", json.encode(Workspace { drafts: drafts.examples[..1] }))
+  tab.visit("/")
+  chooser = if is_here { tab } else { open_tab("/") }
+  tab.click("Targets")
+  wait(10ms * played + 1ms)
+  expect scores(tab) == ["Replayed {played} of 20"]
+
+  always(
+    () => tab.texts(css(".result")).first() is none | some("31.9%"),
+    () => {
+      chooser.type("Morning", "Ice storm")
+      expect scores(tab) == ["Replayed 0 of 20"]
+      finish(tab)
+    },
+  )
+
+  expect cell(tab, 1, 'A').starts_with("Missed, 31.9%, 3105 of 9732,")
+}
+
+test "figures go as soon as another tab edits their draft, and follow their draft if it moves" {
+  set_time_limit(120s)
+  tab = open_judged()
+  other = open_tab("/")
+  other.click("Delete draft")
+  other.click("Delete")
+  expect column_of(tab, 'A') == first_b and column_of(tab, 'B') == first_c
+  other.click("Remove clause 2")
+  expect column_of(tab, 'A') == ["", "", "", ""] and column_of(tab, 'B') == first_c
+}
+
+test "nothing is replayed while another screen is on show, and it goes on from where it was" {
+  tab = open_tab("/")
+  wait(1s)
+  tab.click("Targets")
+  expect scores(tab)[0] == "Replayed 0 of 20"
+  wait(25ms)
+  tab.click("Team")
+  wait(1s)
+  tab.click("Targets")
+  expect scores(tab) == List.filled(3, "Replayed 2 of 20")
+  expect tab.attribute(role(:progressbar, "Mornings replayed for draft B"), "value") == "2"
+}
