@@ -75,9 +75,11 @@ fn ask_to_try_again() {
   toasts.show("Another tab has changed the workspace. Please try that again.", kind: :warning)
 }
 
-fn add_to_step(make_change: pure fn(edit Workspace)) {
+fn add_to_step(make_change: pure fn(edit Workspace)) -> ignorable Bool {
   before = @current
-  if save(make_change) and @step_start is none { @step_start = before }
+  is_saved = save(make_change)
+  if is_saved and @step_start is none { @step_start = before }
+  is_saved
 }
 
 // A step that has changed nothing isn't kept.
@@ -86,10 +88,11 @@ pub fn end_step() {
   if not @current.has_same_work(start) { @history.record(start) }
 }
 
-fn change(make_change: pure fn(edit Workspace)) {
+fn change(make_change: pure fn(edit Workspace)) -> ignorable Bool {
   end_step()
-  add_to_step(make_change)
+  is_saved = add_to_step(make_change)
   end_step()
+  is_saved
 }
 
 pub fn undo_change() { travel((steps, version) => steps.undo(edit version)) }
@@ -112,6 +115,14 @@ pub fn choose(place: Size) {
 pub fn set_morning(kind: Morning) { change(it => it.morning = kind) }
 
 pub fn deal_new_calls() { change(it => it.seed = it.seed +% 1) }
+
+// It's only a step to undo if the morning changes. Returns false if the tab had to catch up instead.
+pub fn go_to_morning(draft: Size, number: Int) -> Bool {
+  change(it => {
+    it.choose(draft)
+    it.seed = number
+  })
+}
 
 pub fn add_clause(need: Need) { change(it => it.draft().add_clause(need)) }
 

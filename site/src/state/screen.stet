@@ -33,3 +33,11 @@ pub fn watch(call: Size) {
     toasts.show("{plan.team[made.agent].name} answered call {call + 1} at once.")
   }
 }
+
+// Opens a screen at one draft's morning. The person may have scrolled far down the screen before.
+pub fn open_morning(wanted: Screen, draft: Size, number: Int) {
+  if not plan.go_to_morning(draft, number) { return }
+  show(wanted)
+  Window.focus("screens-tab")
+  Window.scroll_to("screens")
+}

@@ -16,6 +16,7 @@
 .verdict.missed { color: var(--alarm); }
 .result { font: 600 1.2rem / 1.2 var(--font-heading); }
 .counts, .met-on { color: var(--muted-foreground); }
+.worst { align-self: start; font-size: inherit; text-align: start; white-space: normal; }
 
 .strip { display: flex; gap: 1px; max-width: 11rem; height: 1rem; }
 .strip i { flex: 1; }

@@ -3,6 +3,7 @@ import icons { Icon }
 import ../rules/replay { places_where }
 import ../rules/report { Figure, Finding, Mark }
 import ../state/plan
+import ../state/screen { Screen }
 import ./words
 
 pub view TargetCell(draft: Size, finding: Finding?) {
@@ -13,10 +14,13 @@ pub view TargetCell(draft: Size, finding: Finding?) {
     </div>
     if finding is some(found) {
       <Figures figure={found.figure}/>
+      is_of_calls = found.figure is :share(..)
       if found.verdict is some(verdict) and not verdict.strip.is_empty() {
-        is_of_calls = found.figure is :share(..)
         <Strip marks={verdict.strip} is_of_calls={is_of_calls}/>
         if is_of_calls { <span class="met-on">{met_on(verdict.strip)}</span> }
+      }
+      if found.worst is some(worst) {
+        <Worst draft={draft} number={worst + 1} opens={if is_of_calls { :waits } else { :load }}/>
       }
     } else {
       <span class="muted">"Replaying…"</span>
@@ -28,6 +32,16 @@ view Badge(is_met: Bool) {
   <b class="verdict" class.missed={not is_met}>
     if is_met { <Icon name={icons.check}/>"Met" } else { <Icon name={icons.x}/>"Missed" }
   </b>
+}
+
+view Worst(draft: Size, number: Int, opens: Screen) {
+  <button
+    class="link worst"
+    data-tip="Open {opens.label} for draft {words.letter(draft)} on morning {number}"
+    on.click={screen.open_morning(opens, draft, number)}
+  >
+    "worst: morning {number}"
+  </button>
 }
 
 view Figures(figure: Figure) {

@@ -1,5 +1,5 @@
 import json
-import test_tabs { BrowserTab, becomes_true, css, open_blank_tab, open_tab, role, wait }
+import test_tabs { BrowserTab, becomes_true, css, in_row, open_blank_tab, open_tab, role, wait }
 import ../rules/drafts
 import ../rules/workspace { Workspace }
 import ./target_sentence { enter }
@@ -23,7 +23,8 @@ fn cell_at(target: Int, draft: Char) -> Text {
 }
 
 fn cell(tab: BrowserTab, target: Int, draft: Char) -> Text {
-  tab.texts(css("{cell_at(target, draft)} :is(.verdict, .result, .counts, .met-on)")).join(", ")
+  tab.texts(css("{cell_at(target, draft)} :is(.verdict, .result, .counts, .met-on, .worst)"))
+    .join(", ")
 }
 
 fn column_of(tab: BrowserTab, draft: Char) -> List<Text> {
@@ -33,24 +34,24 @@ fn column_of(tab: BrowserTab, draft: Char) -> List<Text> {
 fn scores(tab: BrowserTab) -> List<Text> { tab.texts(css(".standing")) }
 
 const first_a: List<Text> = [
-  "Met, 73.9%, 5680 of 7679, met on 14 of 20",
-  "Met, 8.4%, 182 of 2168, met on 14 of 20",
-  "Missed, 13.3%, 91 of 688, met on 9 of 20",
-  "Missed, Luc, overworked on 20",
+  "Met, 73.9%, 5680 of 7679, met on 14 of 20, worst: morning 7",
+  "Met, 8.4%, 182 of 2168, met on 14 of 20, worst: morning 2",
+  "Missed, 13.3%, 91 of 688, met on 9 of 20, worst: morning 14",
+  "Missed, Luc, overworked on 20, worst: morning 13",
 ]
 
 const first_b: List<Text> = [
-  "Missed, 50.8%, 3903 of 7679, met on 0 of 20",
-  "Missed, 41.1%, 889 of 2168, met on 0 of 20",
-  "Missed, 46.6%, 320 of 688, met on 0 of 20",
-  "Missed, Luc, overworked on 20",
+  "Missed, 50.8%, 3903 of 7679, met on 0 of 20, worst: morning 7",
+  "Missed, 41.1%, 889 of 2168, met on 0 of 20, worst: morning 8",
+  "Missed, 46.6%, 320 of 688, met on 0 of 20, worst: morning 8",
+  "Missed, Luc, overworked on 20, worst: morning 4",
 ]
 
 const first_c: List<Text> = [
-  "Met, 72.6%, 5576 of 7679, met on 13 of 20",
-  "Met, 9.4%, 202 of 2168, met on 14 of 20",
-  "Missed, 16.0%, 110 of 688, met on 5 of 20",
-  "Missed, Odile, overworked on 16",
+  "Met, 72.6%, 5576 of 7679, met on 13 of 20, worst: morning 7",
+  "Met, 9.4%, 202 of 2168, met on 14 of 20, worst: morning 2",
+  "Missed, 16.0%, 110 of 688, met on 5 of 20, worst: morning 14",
+  "Missed, Odile, overworked on 16, worst: morning 7",
 ]
 
 fn expect_first_table(tab: BrowserTab) {
@@ -124,7 +125,8 @@ test "a draft with calls in the wrong language keeps its figures, and gets no ve
   tab.click("Targets")
   finish(tab)
   expect scores(tab)[0] == "No verdicts: 1289 calls in the wrong language"
-  expect cell(tab, 1, 'A') == "68.5%, 5265 of 7679"
+  expect cell(tab, 1, 'A') == "68.5%, 5265 of 7679, worst: morning 7"
+  expect tab.count(css("#targets tr > :nth-child(2) .worst")) == 4
   expect cell(tab, 2, 'A').starts_with("3.3%") and cell(tab, 3, 'A').starts_with("2.8%")
   expect tab.count(css("#targets tr > :nth-child(2) :is(.verdict, .strip, .met-on)")) == 0
   expect column_of(tab, 'B') == first_b and column_of(tab, 'C') == first_c
@@ -153,11 +155,11 @@ test "a quiet morning may have nobody overworked, and no calls of a kind" {
   tab.type("Callers of target 5", "Cree calls")
   tab.type("Topic of target 5", "claims")
   tab.type("Wait of target 5", "1:00")
-  expect cell(tab, 5, 'A') == "Met, 91.3%, 74 of 81, met on 15 of 19"
-  expect cell(tab, 5, 'C') == "Missed, 74.0%, 60 of 81, met on 11 of 19"
+  expect cell(tab, 5, 'A') == "Met, 91.3%, 74 of 81, met on 15 of 19, worst: morning 5"
+  expect cell(tab, 5, 'C') == "Missed, 74.0%, 60 of 81, met on 11 of 19, worst: morning 15"
   expect tab.count(css("{cell_at(5, 'A')} .mark-no_calls")) == 1
   tab.type("Topic of target 5", "roadside")
-  expect cell(tab, 5, 'B').starts_with("Missed, 0.0%, 0 of 169,")
+  expect cell(tab, 5, 'B') == "Missed, 0.0%, 0 of 169, met on 0 of 20, worst: morning 1"
 }
 
 // It's chosen before any morning is back, halfway, or while the last is being played.
@@ -206,4 +208,68 @@ test "nothing is replayed while another screen is on show, and it goes on from w
   tab.click("Targets")
   expect scores(tab) == List.filled(3, "Replayed 2 of 20")
   expect tab.attribute(role(:progressbar, "Mornings replayed for draft B"), "value") == "2"
+}
+
+fn press_worst(tab: BrowserTab, target: Int, draft: Char) {
+  tab.click(css("{cell_at(target, draft)} .worst"))
+}
+
+// The screen, the draft and the morning that are on show.
+fn on_show(tab: BrowserTab) -> List<Text> {
+  [
+    "[role=tab][aria-selected=true]",
+    ".draft[aria-pressed=true] .token",
+    ".morning-number",
+  ].flat_map(selector => tab.texts(css(selector)))
+}
+
+test "a worst morning opens for its own draft, and is one step to undo" {
+  set_time_limit(120s)
+  tab = open_judged()
+  tab.click("Draft C: Anyone who's free")
+  press_worst(tab, 3, 'A')
+  expect on_show(tab) == ["Who waits", "A", "Morning 14"] and tab.is_visible("of 383 calls")
+  expect tab.texts(css("#groups tr:nth-child(3) td"))[..4] == ["Cree", "41", "26", "15 (36.6%)"]
+  tab.click("Undo")
+  expect on_show(tab) == ["Who waits", "A", "Morning 1"] and tab.is_disabled("Undo")
+
+  tab.click("Targets")
+  expect_first_table(tab)
+  press_worst(tab, 4, 'C')
+  expect on_show(tab) == ["Who's overworked", "C", "Morning 7"]
+  expect tab.texts(in_row("Odile", css(".percent b"))) == ["94%"]
+
+  // The morning stays the same here, so there's no second step.
+  tab.click("Targets")
+  press_worst(tab, 1, 'B')
+  expect on_show(tab) == ["Who waits", "B", "Morning 7"]
+  tab.click("Undo")
+  expect tab.is_visible("Morning 1") and tab.is_disabled("Undo")
+}
+
+test "a tab that missed the deletion of a draft doesn't open another draft's morning for it" {
+  set_time_limit(120s)
+  tab = open_judged(morning: "Quiet Sunday")
+  newer = json.encode(Workspace { drafts: drafts.examples[1..], morning: :quiet })
+  tab.store(:local, "workspace", newer, is_heard: false)
+  press_worst(tab, 1, 'A')
+  expect on_show(tab) == ["Targets", "A", "Morning 1"] and tab.stored(:local, "workspace") == newer
+  expect scores(tab) == ["Meets 1 of 4", "Meets 4 of 4"]
+}
+
+test "a worst morning from far down the table opens at the top of its screen" {
+  set_time_limit(120s)
+  (width, height) = each((1280, 720), (360, 740))
+  tab = open_judged(morning: "Quiet Sunday")
+  tab.resize(width, height)
+  press_worst(tab, 3, 'C')
+  expect on_show(tab)[..2] == ["Who waits", "C"] and tab.is_focused("Who waits")
+  expect -1.0 < tab.bounding_box("Who waits").y < 100.0
+}
+
+test "the second half of a double click on a worst morning presses nothing on the next screen" {
+  set_time_limit(120s)
+  tab = open_judged(morning: "Quiet Sunday")
+  tab.double_click(css("{cell_at(3, 'C')} .worst"))
+  expect on_show(tab) == ["Who waits", "C", "Morning 14"]
 }
