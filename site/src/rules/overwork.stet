@@ -28,8 +28,8 @@ pub fn most_overworked(books: [Logbook]) -> Overwork? {
   }
 
   team = try books.first()?.loads
-  counts = List.filled_by(team.size, it => books.count(book => book.loads[it].is_overworked()))
-  agent = try place_of_highest(counts.map(count => Int(count)))
+  counts = List.filled_by(team.size, it => Int(count_mornings(books, it)))
+  agent = try place_of_highest(counts)
   if counts[agent] == 0 { return none }
   worst = try place_of_highest(books.map(book => book.loads[agent].percent()))
   Overwork { agent, mornings: counts[agent], worst }
@@ -41,6 +41,12 @@ pub fn has_one_team(books: [Logbook]) -> Bool {
 
 pub spec fn times_overworked(books: [Logbook], agent: Size) -> Int {
   books.count(book => agent < book.loads.size and book.loads[agent].is_overworked())
+}
+
+fn count_mornings(books: [Logbook], agent: Size) -> Size {
+  claim result == times_overworked(books, agent)
+
+  books.count(book => book.loads[agent].is_overworked())
 }
 
 // A tie goes to the first.

@@ -10,6 +10,9 @@ import ./targets { mornings_judged }
 pub data Setup { morning: Morning, team: List<Agent>, clauses: List<Clause> }
 
 fn Setup.play(self, number: Int) -> Logbook {
+  // The claims below all rest on this, so they'd agree on a slip in it.
+  claim result == Logbook(Replay(@morning.shift(number, @team), @clauses))
+
   Logbook(Replay(@morning.shift(number, @team), @clauses))
 }
 
@@ -36,9 +39,7 @@ pub fn Trials.finished(self, setup: Setup) -> read List<Logbook>? {
 
   // They're mornings 1 to 20, each replayed with just this kind of morning, team and clauses.
   claim if result is some(books) {
-    books.size == 20 and every place, book in books {
-      book == Logbook(Replay(setup.morning.shift(place + 1, setup.team), setup.clauses))
-    }
+    books.size == 20 and every place, book in books { book == setup.play(place + 1) }
   }
 
   books = try @books.get(setup)

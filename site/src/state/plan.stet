@@ -116,7 +116,8 @@ pub fn set_morning(kind: Morning) { change(it => it.morning = kind) }
 
 pub fn deal_new_calls() { change(it => it.seed = it.seed +% 1) }
 
-// It's only a step to undo if the morning changes. Returns false if the tab had to catch up instead.
+// It's only a step to undo if the morning changes. Returns false if the tab had to catch up
+// instead.
 pub fn go_to_morning(draft: Size, number: Int) -> Bool {
   change(it => {
     it.choose(draft)

@@ -79,7 +79,9 @@ fn describe(marks: [Mark], is_of_calls: Bool) -> Text {
   var sentences = List<Text>()
   for wanted in Mark.all {
     numbers = places_where(marks, mark => mark == wanted).map(place => "{place + 1}")
-    if not numbers.is_empty() { sentences.push("{label(wanted, is_of_calls)} on {numbers.join(", ")}.") }
+    if not numbers.is_empty() {
+      sentences.push("{label(wanted, is_of_calls)} on {numbers.join(", ")}.")
+    }
   }
 
   sentences.join(" ")
