@@ -84,6 +84,18 @@ fn judge(target: Target, books: [Logbook]) -> Finding {
 }
 
 fn judge_calls(target: CallTarget, books: [Logbook]) -> Finding {
+  claim result.verdict is some(verdict) and verdict.is_met == meets(books, :calls(target))
+
+  // Each morning is judged alone, and one with no such calls is neither met nor missed.
+  claim result.verdict is some(verdict)
+    and verdict.strip.size == books.size
+    and every place, book in books {
+      spec has_calls = any call in book.calls { is_covered(target, call) }
+      (verdict.strip[place] == :no_calls) == not has_calls
+        and (verdict.strip[place] == :met)
+          == (has_calls and is_met(target, count_calls(target, book)))
+    }
+
   counts = books.map(book => count_calls(target, book))
   count = pooled(counts)
   strip = counts.map(it => if it.whole == 0 { Mark.no_calls } else { mark(is_met(target, it)) })
