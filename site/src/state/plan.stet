@@ -1,5 +1,6 @@
 // The workspace, which is saved in the browser, and the replay of its chosen draft.
 import storage
+import tab
 import extra/undo
 import widgets/toasts
 import ../rules/clauses { Clause, Need }
@@ -55,6 +56,13 @@ fn hear_other_tab() {
   if @current.has_same_work(@last_saved_here) { return }
   @history.clear()
   @step_start = none
+}
+
+// A hidden tab may be frozen and miss a save, and would then come back with figures from before it.
+task catch_up {
+  run while tab.visible
+
+  @saved.read_again()
 }
 
 // Every save goes through here. A tab that was frozen may have missed another's save, and then what

@@ -345,6 +345,8 @@ test "edits that a full device can't save are kept, and saved once there's room"
   tab.set_storage_full(true)
   tab.click("Duplicate")
   tab.click("Remove clause 4")
+  tab.hide()
+  tab.show()
   ask(tab, :rename)
   tab.click("Rename")
   expect tab.has_text(css("[role=alert]"), "couldn't be saved")

@@ -273,3 +273,13 @@ test "the second half of a double click on a worst morning presses nothing on th
   tab.double_click(css("{cell_at(3, 'C')} .worst"))
   expect on_show(tab) == ["Who waits", "C", "Morning 14"]
 }
+
+test "a tab that slept through another's edit has no old figures when it's shown again" {
+  set_time_limit(120s)
+  tab = open_judged(morning: "Quiet Sunday")
+  tab.hide()
+  tab.store(:local, "workspace", `{"morning":"storm"}`, is_heard: false)
+  tab.show()
+  expect tab.value("Morning") == "storm" and tab.count(css(".result")) == 0
+  expect tab.is_disabled("Undo")
+}
