@@ -1,7 +1,9 @@
 // The editor of targets, in which each reads as a sentence.
 import icons { Icon }
 import widgets/menus
+import widgets/shortcuts
 import ../rules/targets { CallTarget, Mornings, Target, Wait, mornings_judged, most_targets }
+import ../state/commands
 import ../state/plan
 import ./call_fields { CallFields }
 import ./words
@@ -30,12 +32,12 @@ pub view TargetSentence(place: Size) {
   <div class="target" role="group" aria-label="Target {place + 1}">
     <span class="token">"{place + 1}"</span>
     // If another tab moves a target into this row, a half-typed number mustn't go to that one.
-    <div class="phrase" key={plan.targets.size}>
+    <Phrase key={plan.targets.size}>
       match target {
         :calls(about) => <CallWords place={place} target={about}/>
         :overwork(most) => <OverworkWords place={place} most={most}/>
       }
-    </div>
+    </Phrase>
     // By the second half of a double click, the next target has moved up into this row.
     <button
       class="ghost icon small"
@@ -44,6 +46,27 @@ pub view TargetSentence(place: Size) {
     >
       <Icon name={icons.x}/>
     </button>
+  </div>
+}
+
+// Once a number has been entered, the browser's own undo would put the old one back in its field,
+// above figures that are still for the new one. So from then on those keys are the page's.
+view Phrase(children: view()) {
+  var listener = shortcuts.Listener()
+  var is_typing = false
+
+  <div
+    class="phrase"
+    on.input={@is_typing = true}
+    on.change={@is_typing = false}
+    on.focusout={@is_typing = false}
+    on.keydown={
+      if @is_typing or not event.in_text_field or not (event.ctrl or event.meta) { return }
+      outside = KeyEvent { ..event, in_text_field: false }
+      if @listener.press(outside, commands.all) is some(id) { commands.perform(id) }
+    }
+  >
+    children()
   </div>
 }
 

@@ -29,11 +29,12 @@ pub fn enter(tab: BrowserTab, field: Str, text: Str) {
 }
 
 test "each target reads as a sentence" {
-  expect open_targets().screen().lines().filter(line => line.contains("[Remove target")) == [
-    `1 At least <Percentage of target 1: "70"> % of <Callers of target 1: ""> about <Topic of target 1: ""> are answered within <Wait of target 1: "120"> [Remove target 1]`,
-    `2 At most <Percentage of target 2: "10"> % of <Callers of target 2: "french"> about <Topic of target 2: ""> hang up [Remove target 2]`,
-    `3 At most <Percentage of target 3: "10"> % of <Callers of target 3: "cree"> about <Topic of target 3: ""> hang up [Remove target 3]`,
-    `4 No agent is overworked on more than <Mornings of target 4: "10"> of the 20 mornings [Remove target 4]`,
+  rows = open_targets().screen().lines().filter(line => line.contains("[Remove target"))
+  expect rows.map(row => row.cut_text(" [Remove target").0) == [
+    `1 At least <Percentage of target 1: "70"> % of <Callers of target 1: ""> about <Topic of target 1: ""> are answered within <Wait of target 1: "120">`,
+    `2 At most <Percentage of target 2: "10"> % of <Callers of target 2: "french"> about <Topic of target 2: ""> hang up`,
+    `3 At most <Percentage of target 3: "10"> % of <Callers of target 3: "cree"> about <Topic of target 3: ""> hang up`,
+    `4 No agent is overworked on more than <Mornings of target 4: "10"> of the 20 mornings`,
   ]
 }
 
@@ -63,6 +64,21 @@ test "a number that's out of range, or isn't whole, can't be set" {
   tab.focus("Wait of target 1")
   expect saved(tab) == usual_targets and tab.is_disabled("Undo")
   expect tab.value("Percentage of target 1") == "70" and tab.value("Mornings of target 4") == "10"
+}
+
+test "the keys undo and redo an entry from inside its field, and leave typing to the browser" {
+  tab = open_targets()
+  tab.click("Remove target 4")
+  enter(tab, "Percentage of target 1", "74")
+  tab.press("control+z")
+  expect saved(tab) == usual_targets[..3] and tab.value("Percentage of target 1") == "70"
+  tab.press("control+shift+z")
+  expect saved(tab) != usual_targets[..3] and tab.value("Percentage of target 1") == "74"
+
+  entered = saved(tab)
+  tab.type("Percentage of target 1", "8")
+  tab.press("control+z")
+  expect saved(tab) == entered and tab.value("Percentage of target 1") == "74"
 }
 
 test "the ends of each range can be set" {
