@@ -1,5 +1,5 @@
 import json
-import test_tabs { BrowserTab, css, open_blank_tab, open_tab }
+import test_tabs { BrowserTab, css, open_blank_tab, wait }
 import ../rules/drafts
 import ../rules/targets { usual_targets }
 import ../rules/team { usual_team }
@@ -100,6 +100,24 @@ test "a double click on Remove takes just that target, and one Undo brings it ba
   expect saved(tab) == usual_targets[..1] + usual_targets[2..] and tab.count(css(".target")) == 3
   tab.click("Undo")
   expect saved(tab) == usual_targets and tab.is_disabled("Undo")
+}
+
+// The table is long enough to scroll, so at its end the rows above move down under the pointer.
+test "a double click on any Remove saves just what one click would, whatever moves into its place" {
+  set_time_limit(120s)
+  var workspace = Workspace { ..small, targets: List.filled_by(8, most => Target.overwork(most)) }
+  tab = open_blank_tab()
+  tab.store(:local, "workspace", json.encode(workspace))
+  tab.resize(1280, 720)
+  tab.visit("/")
+  tab.click("Targets")
+  wait(1s)
+  expect tab.bounding_box("Remove target 8").y > 720 and tab.count(css(".worst")) == 8
+
+  place = each(0, 3, 6, 7)
+  tab.double_click("Remove target {place + 1}")
+  workspace.targets.remove(place)
+  expect tab.stored(:local, "workspace") == json.encode(workspace)
 }
 
 test "targets that are all removed stay gone, and the screen invites another" {

@@ -1,6 +1,6 @@
 import json
 import test_tabs { BrowserTab, becomes_true, css, in_row, open_blank_tab, open_tab, role, wait }
-import ../rules/drafts
+import ../rules/drafts { Draft }
 import ../rules/workspace { Workspace }
 import ./target_sentence { enter }
 
@@ -282,4 +282,31 @@ test "a tab that slept through another's edit has no old figures when it's shown
   tab.show()
   expect tab.value("Morning") == "storm" and tab.count(css(".result")) == 0
   expect tab.is_disabled("Undo")
+}
+
+test "six drafts with long names are readable on a laptop and a phone, and nothing jumps" {
+  set_time_limit(120s)
+  name = "WWWWWW".repeat(10) + " Hiver".repeat(10)
+  six = List.filled(6, Draft { ..drafts.examples[1], name })
+  tab = open_blank_tab()
+  tab.store(:local, "workspace", json.encode(Workspace { drafts: six }))
+  tab.resize(1280, 720)
+  tab.visit("/")
+  tab.click("Targets")
+  waiting = tab.bounding_boxes(css(".target"))
+  finish(tab)
+  expect tab.bounding_boxes(css(".target")) == waiting
+
+  for (width, abreast) in [(1280, 6), (1024, 3), (360, 3)] {
+    tab.resize(width, 720)
+    expect not tab.overflows_horizontally(css("html, #targets, #targets th, .cell, .target"))
+    cells = tab.bounding_boxes(css(".cell"))
+    expect cells.size == 24 and cells.all(box => box.width >= 90)
+    expect cells.count(box => box.y == cells[0].y) == abreast
+
+    // Each draft's cells are under its heading, which has at most three lines.
+    headings = tab.bounding_boxes(css(".heading"))
+    expect headings.all(box => box.height < 65)
+    for place, box in cells { expect box.x == headings[place % 6].x }
+  }
 }
