@@ -72,15 +72,19 @@ These are proved for any clauses, team and shift, of each replay that runs to it
 | **A median or "9 in 10" wait** is the shortest that covers that share of the callers, and a group has just its own callers. | Which groups and shares the page asks for. |
 | **A load is the seconds on calls out of the seconds online,** and overwork is 85% or more. | The counts of calls and cut-offs, and the longest run. |
 | **A draft with a call in the wrong language never gets a Best mark, and never changes another's.** That's any call that was ever with an agent who doesn't speak its language. Any other draft is marked just when it beats one of the drafts with no such call, and none of them beats it. | The figures that are compared, whether more or less is better in each row, and that each column has its own draft's replay. |
+| **A target reads Met just when the exact counts meet it, and the draft had no call in the wrong language.** That covers which calls are in the total, which are in time or hung up, pooling them, and that no agent is overworked too often. One such call takes away every verdict, strip and score. A score is the number of targets met. | That a draft with such a call keeps its figures, and that each cell shows its own draft and target. |
+| **A percentage is rounded against the draft,** so it never seems to meet a target that's missed, or to miss one that's met. The worst of a list of shares is the exact worst, the earliest on a tie, and never one with no calls. A strip of calls judges each morning alone. | That a cell's counts, percentage and worst morning are worked out from the right shares, and "met on 14 of 20". |
+| **The agent who is named for overwork** has the most such mornings, and is the first listed on a tie. Their worst morning has their highest load, and is the earliest on a tie. Nobody is named just when nobody is ever overworked. | That the cell is given that agent and morning, and their strip. |
+| **The mornings that are kept for judging are numbers 1 to 20,** each replayed with just the kind of morning, team and clauses that are asked for. None is given out until all twenty are there, so old ones can't stand in after an edit. | That the page asks with each draft as it now is, that Replay shows the same morning, the progress, and opening a worst morning. |
 | **The clauses can't change the morning's calls or outages.** A made-up morning's calls are in order of arrival, and no two of an agent's outages overlap. | The rest of making up a morning, and giving the same one to each draft. |
-| **The wait at which a rested agent is said to join a pool** is just when the clauses begin to allow them. | The ladder and the warnings that are built on that. |
-| **Duplicating, renaming or deleting a draft leaves the others alone,** and the team and the morning too. Delete never goes ahead without a yes. Adding, changing or removing a clause leaves the draft's other clauses alone. Changing an agent's language or training changes nothing else about them. | The other edits, which draft or clause an edit goes to, double clicks, refusing a dialog after another tab's change, saving, undo and redo. |
+| **The wait at which a rested agent is said to join a pool** is just when the clauses begin to allow them. The clauses that are said to keep an agent out are just those that would at any wait. | The ladder and the warnings that are built on that. |
+| **Duplicating, renaming or deleting a draft leaves the others alone,** and the team, the morning and the targets too. Delete never goes ahead without a yes. Adding, changing or removing a clause leaves the draft's other clauses alone, and doing so to a target leaves all else alone. Changing an agent's language or training changes nothing else about them. | The other edits, which draft, clause or target an edit goes to, double clicks, refusing a dialog after another tab's change, saving, undo and redo. |
 
 **Where the proofs stop.** They don't show that the code never panics or overflows, and they take the table of towns and regions as given. All that the page draws is only tested.
 
-**Checked as it runs.** Whatever makes a shift, it's refused if its calls are out of order or after the close, if a caller has no patience, or if an agent's outages overlap. A saved workspace that makes no sense is set aside for the examples, with a warning. At the next save, its text moves to `workspace.unread` in the browser's storage.
+**Checked as it runs.** Whatever makes a shift, it's refused if its calls are out of order or after the close, if a caller has no patience, or if an agent's outages overlap. A saved workspace that makes no sense, or has a target out of range, is set aside for the examples, with a warning. At the next save, its text moves to `workspace.unread` in the browser's storage.
 
-**How it's tested.** The replay, the loads and most of the page's figures are compared with a plain switchboard in rules/model.tests, which calls none of the rules' functions. It plays whole mornings, and the little shifts of rules/drawn.tests, whose topics, towns, lines, languages and outages all vary. Small cases are worked by hand. The page is also opened on generated workspaces, and its controls are tried against a second tab's saves, both heard and missed.
+**How it's tested.** The replay, the loads and most of the page's figures are compared with a plain switchboard in rules/model.tests, which calls none of the rules' functions. It plays whole mornings, and the little shifts of rules/drawn.tests, whose topics, towns, lines, languages and outages all vary. The targets' findings are compared with a plain judge in rules/report.tests, which uses that switchboard. Small cases are worked by hand. The page is also opened on generated workspaces, and its controls are tried against a second tab's saves, both heard and missed. The tests only simulate the workers that replay the twenty mornings. Real ones were tried by hand, and so was the page doing that work itself when it's offline.
 
 ## What the brief left open
 
@@ -91,8 +95,12 @@ These are proved for any clauses, team and shift, of each replay that runs to it
 - The waits include callers who hung up or were still waiting, as they stood at 10:59:59.
 - An agent is overworked if calls take 85% or more of their time online.
 - Language starts out essential, but you may make it a preference. The page then warns you, and counts the calls that were taken in the wrong language.
-- Tabs of one browser share a workspace, including which draft is chosen. A tab that has missed a save, as a frozen one can, refuses its next edit, catches up and says so.
-- Rename and Delete have a rule of their own. If another tab has changed any draft since the dialog opened, they change nothing and ask you to try again. A change that was undone still counts, unless this tab missed it altogether. Choosing a draft doesn't count, and nor does changing the team, the morning or its calls.
+- Tabs of one browser share a workspace, including which draft is chosen. A hidden tab catches up when it's shown again. One that has still missed a save refuses its next edit, catches up and says so.
+- Rename and Delete have a rule of their own. If another tab has changed any draft since the dialog opened, they change nothing and ask you to try again. A change that was undone still counts, unless this tab missed it altogether. Choosing a draft doesn't count, and nor does changing the team, the morning, its calls or the targets.
+- A target's number is set when you press Enter or leave its field. Its kind of sentence is chosen when it's added.
+- A target's sentence lies across the top of its row. In a narrow window, its drafts go three abreast.
+- An overwork strip shows the mornings on which the named agent was overworked.
+- The twenty mornings are only replayed while Targets is open, and are kept until a reload, or an edit to the draft, the team or the kind of morning. Three drafts take a second or two on four cores, and six heavy ones about eight.
 
 ## The code
 
@@ -103,5 +111,5 @@ It uses Stet's look, icons, avatar, data_table, undo, tabs, menus, dialog, toast
 - sortable, since the order of clauses has no effect, and dragging them would suggest that it does.
 - panes, since the rules need just one width, and go above the results on a phone.
 - zoomable, since the map is a sketch with no more detail to find.
-- combobox and MultiSelect, since no field has more than nine choices.
+- combobox and MultiSelect, since no field has more than nine choices but a target's wait, and those are times in order, which a plain select finds as you type.
 - diff_view, since drafts are compared by their results.

@@ -27,6 +27,12 @@ pub view Help(on.close) {
         " patience runs out. If an agent's line drops, their caller goes back to the same place in"
         " the queue, and the wait goes on from where it stopped."
       </p>
+      <p>
+        <b>"Targets."</b>
+        " They pool the calls of mornings 1 to 20. A call is in time if it ends up answered, its"
+        " whole wait is within the limit, and every agent who had it speaks its language. Exact"
+        " counts decide, and percentages are rounded against the draft."
+      </p>
       <shortcuts.Sheet commands={commands.all}/>
     </div>
   </dialog.Dialog>
