@@ -179,6 +179,10 @@ test "any long name fits its heading, its tooltip and Delete's question, on a la
   width = each(1440, 360)
   tab = compare_six(each("Hiver ", "WWWWWW").repeat(40), width)
   expect heading_lines(tab) == 3 and not tab.overflows_horizontally(css("html"))
+
+  // A scroll cancels a tooltip, so the table is brought into view before the pointer comes to rest.
+  tab.hover(css("th:nth-child(1)"))
+  wait(1s)
   tab.hover(css("th:nth-child(2)"))
   wait(1s)
   tip = tab.bounding_box(role(:tooltip))
