@@ -73,7 +73,7 @@ These are proved for any clauses, team and shift, of each replay that runs to it
 | **A load is the seconds on calls out of the seconds online,** and overwork is 85% or more. | The counts of calls and cut-offs, and the longest run. |
 | **A draft with a call in the wrong language never gets a Best mark, and never changes another's.** That's any call that was ever with an agent who doesn't speak its language. Any other draft is marked just when it beats one of the drafts with no such call, and none of them beats it. | The figures that are compared, whether more or less is better in each row, and that each column has its own draft's replay. |
 | **A target reads Met just when the exact counts meet it, and the draft had no call in the wrong language.** That covers which calls are in the total, which are in time or hung up, pooling them, and that no agent is overworked too often. One such call takes away every verdict, strip and score. A score is the number of targets met. | That a draft with such a call keeps its figures, and that each cell shows its own draft and target. |
-| **A percentage is rounded against the draft,** so it never seems to meet a target that's missed, or to miss one that's met. The worst of a list of shares is the exact worst, the earliest on a tie, and never one with no calls. A strip of calls judges each morning alone. | That a cell's counts, percentage and worst morning are worked out from the right shares, and "met on 14 of 20". |
+| **A percentage is rounded against the draft,** so it never seems to meet a target that's missed, or to miss one that's met. The worst of a list of shares is the exact worst, the earliest on a tie, and never one with no calls. A strip of calls judges each morning alone. | That a cell is given the right counts, percentage, strip and worst morning, and "met on 14 of 20". |
 | **The agent who is named for overwork** has the most such mornings, and is the first listed on a tie. Their worst morning has their highest load, and is the earliest on a tie. Nobody is named just when nobody is ever overworked. | That the cell is given that agent and morning, and their strip. |
 | **The mornings that are kept for judging are numbers 1 to 20,** each replayed with just the kind of morning, team and clauses that are asked for. None is given out until all twenty are there, so old ones can't stand in after an edit. | That the page asks with each draft as it now is, that Replay shows the same morning, the progress, and opening a worst morning. |
 | **The clauses can't change the morning's calls or outages.** A made-up morning's calls are in order of arrival, and no two of an agent's outages overlap. | The rest of making up a morning, and giving the same one to each draft. |
