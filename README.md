@@ -24,7 +24,7 @@ It's written in Stet, whose pages are experimental, and has only been tried in C
 
 Pick a draft, or duplicate one. Each clause is a sentence, and is either essential or relaxes after a wait that you set. Every edit is replayed at once, and can be undone until you reload or edit in another tab. Delete asks first. Remove clause doesn't, and a double click on it removes just one. Delete, Remove clause and Rename change just the thing that you picked, or nothing.
 
-Mornings are numbered. A first visit shows morning 1, and *New calls* goes on to the next.
+Mornings are numbered. A first visit shows morning 1, and *New calls* goes on to the next. The five figures at the top are for the chosen draft on that one morning, and are labelled with both.
 
 - **Replay** plays the shift on a map. Each chip in the queue has its call's number. Pick a waiting call to see why each idle agent isn't offered it. A holdup is a stretch in which a call waits while an agent is idle, and *Next holdup* visits the start of each in turn. The queue scrolls to the call that's picked, and the page stays put, so on a small screen you may still have to scroll down to the queue.
 - **Who may answer** shows how one kind of caller's pool widens, and which essential clauses keep out each agent who never joins it.
@@ -35,6 +35,18 @@ Mornings are numbered. A first visit shows morning 1, and *New calls* goes on to
 - **Team** lets you change an agent's languages, training or line.
 
 Something to try: in draft A, French callers hang up far more often than the rest. See if a clause can help them.
+
+## The last resort
+
+Each draft has a *Last resort*, which says "enough waiting" without changing the waits that you tuned. It's off in the examples, and in drafts from before there was one. Each time that you switch it on it starts at 2:00, and you can set 0:00 to 5:00 in five-second steps.
+
+- **Every preference relaxes** from the second that a caller's whole wait reaches it, counting their wait before any cut-off. Until then, the clauses treat them just as they would without it. The order of callers and the choice among free agents don't change.
+- **An essential clause still never relaxes.** So a caller can wait past the last resort while an agent who fails one is idle. To let anyone at all take the call, switch off Essential too.
+- **A preference with a longer wait is cut short.** It says so, and keeps its own wait for when you switch the last resort off.
+- **Every screen's figures follow it,** Targets included.
+- **In Replay,** a reason that it ends sooner reads "last resort in 0:29". On a tie with the clause's own wait or the agent's rest, the reason reads as it would without it.
+- **Who may answer** folds the steps for longer waits into one at the last resort's wait, marked "Last resort". If that caller has no such steps, nothing is marked.
+- **It's saved, duplicated, undone and shared between tabs** as clauses are. One drag is one step to undo.
 
 ## Targets
 
