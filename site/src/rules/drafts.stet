@@ -1,7 +1,13 @@
 // A draft is one attempt at the rules.
-import ./clauses { Clause, Need }
+import ./clauses { Clause, Need, longest_hold }
 
-pub data Draft { name: Text, clauses: List<Clause> }
+pub const last_resort_step = 5
+
+// The whole wait at which every preference relaxes, if it hasn't already.
+pub type LastResort = Int where 0 <= it <= longest_hold and it % last_resort_step == 0
+
+// `last_resort` is none while it's switched off.
+pub data Draft { name: Text, clauses: List<Clause>, last_resort: LastResort? = none }
 
 const own_language = Clause { need: :language, is_essential: true }
 
@@ -26,6 +32,17 @@ pub const examples: List<Draft> = [
   },
   Draft { name: "Anyone who's free", clauses: [own_language] },
 ]
+
+// The clauses that calls are routed by. Each keeps its place, and so its number on the page.
+pub fn Draft.applied_clauses(self) -> List<Clause> {
+  claim if @last_resort is none { result == @clauses }
+  claim result.size == @clauses.size
+  claim every place, clause in @clauses { Clause { ..result[place], hold: clause.hold } == clause }
+
+  // An essential clause is no matter of a better match, so the last resort leaves it alone.
+  limit = @last_resort else return @clauses
+  @clauses.map(it => if it.is_essential { it } else { Clause { ..it, hold: min(it.hold, limit) } })
+}
 
 // A language clause begins as essential, and any other as a preference.
 pub fn Draft.add_clause(edit self, need: Need) {

@@ -25,13 +25,19 @@ pub data ModelAgent {
   offline_seconds: Int = 0,
 }
 
-pub data Model { calls: List<ModelCall>, agents: List<ModelAgent>, queue: List<Int> = [] }
+pub data Model {
+  calls: List<ModelCall>,
+  agents: List<ModelAgent>,
+  last_resort: Int?,
+  queue: List<Int> = [],
+}
 
 // Plays the first `seconds` of the shift.
-pub fn Model.new(shift: Shift, clauses: [Clause], seconds: Int) -> Model {
+pub fn Model.new(shift: Shift, clauses: [Clause], seconds: Int, last_resort: Int? = none) -> Model {
   var model = Model {
     calls: shift.calls.map(call => ModelCall { work_left: call.work }),
     agents: shift.seats.map(_ => ModelAgent {}),
+    last_resort,
   }
 
   for now in 0..seconds {
@@ -88,6 +94,7 @@ fn Model.end_calls(edit self, shift: Shift, offline: [Bool]) {
 }
 
 fn Model.offer(edit self, shift: Shift, clauses: [Clause], offline: [Bool], call: Int, now: Int) {
+  has_waited_enough = @last_resort is some(enough) and @calls[call].waited >= enough
   var pool = List<(Int, Int)>()
   for index, agent in @agents {
     if offline[index] or agent.call is not none { continue }
@@ -95,6 +102,7 @@ fn Model.offer(edit self, shift: Shift, clauses: [Clause], offline: [Bool], call
       clauses,
       shift.calls[call],
       @calls[call].waited,
+      has_waited_enough,
       shift.seats[index].agent,
       agent.rest,
     ) {
@@ -111,11 +119,11 @@ fn Model.offer(edit self, shift: Shift, clauses: [Clause], offline: [Bool], call
   @queue.retain(other => other != call)
 }
 
-fn may_take(clauses: [Clause], call: Call, waited: Int, agent: Agent, rest: Int) -> Bool {
+fn may_take(clauses: [Clause], call: Call, waited: Int, has_waited_enough: Bool, agent: Agent, rest: Int) -> Bool {
   for clause in clauses {
     if (clause.language else call.language) != call.language { continue }
     if (clause.topic else call.topic) != call.topic { continue }
-    if not clause.is_essential and waited >= clause.hold { continue }
+    if not clause.is_essential and (has_waited_enough or waited >= clause.hold) { continue }
     if lacks(agent, call, rest).has(clause.need) { return false }
   }
 

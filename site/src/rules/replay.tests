@@ -1,4 +1,5 @@
 import ./clauses { Need }
+import ./drafts { Draft, LastResort }
 import ./drawn { Drawn }
 import ./load { Load }
 import ./model { Model }
@@ -72,10 +73,36 @@ test "a shift can have no agents, or no calls" {
   expect talks(play([seat("Ada")], [])).is_empty()
 }
 
-fn expect_same_as_model(shift: Shift, clauses: [Clause]) {
-  model = Model(shift, clauses, shift.length)
+fn applied(clauses: [Clause], last_resort: LastResort?) -> List<Clause> {
+  Draft { name: "", clauses, last_resort }.applied_clauses()
+}
+
+test "the last resort ends the longer preferences, and leaves the shorter" {
+  seats = [seat("Ada", claims: :basic), seat("Bo", claims: :untrained)]
+  clauses = [Clause { need: :specialist, hold: 30 }, Clause { need: :trained, hold: 90 }]
+  calls = [call_at(0), call_at(0)]
+  expect talks(play(seats, calls, applied(clauses, 60))) == ["Ada 30-160", "Bo 60-240"]
+  expect talks(play(seats, calls, applied(clauses, 0))) == ["Ada 0-130", "Bo 0-180"]
+  expect talks(play(seats, calls, applied(clauses, 300))) == ["Ada 30-160", "Bo 90-270"]
+}
+
+test "the last resort never relaxes an essential clause" {
+  clauses = applied([Clause { need: :language, is_essential: true }], each(0, 60, 300))
+  expect talks(play([seat("Ada")], [call_at(0, language: :cree)], clauses)) == [""]
+}
+
+// The second caller waits 20 seconds for Ada, and 25 more after being cut off.
+test "the last resort goes by the whole wait, and not by the time spent talking" {
+  seats = [seat("Ada", outages: [Span { from: 50, to: 600 }]), seat("Bo", claims: :basic)]
+  clauses = applied([Clause { need: :specialist, hold: 300 }], 45)
+  expect talks(play(seats, [call_at(0, work: 20), call_at(0)], clauses))
+    == ["Ada 0-20", "Ada 20-50, Bo 75-166"]
+}
+
+fn expect_same_as_model(shift: Shift, clauses: [Clause], last_resort: LastResort? = none) {
+  model = Model(shift, clauses, shift.length, last_resort: last_resort.map(it => Int(it)))
   end = shift.length - 1
-  replay = Replay(shift, clauses)
+  replay = Replay(shift, applied(clauses, last_resort))
   for index, ticket in replay.tickets {
     expect ticket.connections.map(made => Int(made.span.from)) == model.calls[index].answered_at
     expect ticket.connections.map(made => Int(made.agent)) == model.calls[index].agents
@@ -116,6 +143,13 @@ test "a varied little shift plays as the model does" (seed: u32) {
   expect_same_as_model(it.shift, it.clauses)
 }
 
+test "a varied little shift plays as the model does, under any last resort" (seed: u32) {
+  it = Drawn(seed)
+  for wait in 0..=40 by 5 {
+    expect_same_as_model(it.shift, it.clauses, last_resort: wait)
+  }
+}
+
 // If the drawn shifts stopped having these cases, agreeing with the model would say much less.
 test "the varied shifts have the rare cases, and play them as the model does" {
   var replays = List<Replay>()
@@ -132,6 +166,10 @@ test "the varied shifts have the rare cases, and play them as the model does" {
     desk.connections.any(made => made.is_cut_off() and made.span.to == replay.shift.length)
   }))
 
+  expect replays.any(replay => {
+    talks(Replay(replay.shift, applied(replay.clauses, 20))) != talks(replay)
+  })
+
   for need in Need.all {
     expect replays.any(replay => {
       talks(Replay(replay.shift, replay.clauses.filter(it => it.need != need))) != talks(replay)
@@ -140,10 +178,13 @@ test "the varied shifts have the rare cases, and play them as the model does" {
 }
 
 test "a whole ice storm plays as the model does" {
-  expect_same_as_model(Morning.storm.shift(1, usual_team), [
+  clauses = [
     Clause { need: :language, is_essential: true },
     Clause { need: :specialist, topic: :claims, hold: 45 },
     Clause { need: :rested, hold: 20 },
     Clause { need: :spare_cree, language: :english, hold: 120 },
-  ])
+  ]
+
+  expect_same_as_model(Morning.storm.shift(1, usual_team), clauses)
+  expect_same_as_model(Morning.storm.shift(1, usual_team), clauses, last_resort: 30)
 }

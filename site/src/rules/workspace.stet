@@ -38,7 +38,8 @@ pub fn Workspace.copy_draft(edit self) {
   claim @drafts.size == min(old @drafts.size + 1, most_drafts)
   claim @drafts[..old @drafts.size] == old @drafts
   claim if old @drafts.size < most_drafts {
-    @chosen == old @drafts.size and @drafts[@chosen].clauses == (old @drafts)[old @chosen].clauses
+    @chosen == old @drafts.size
+      and @drafts[@chosen] == Draft { ..(old @drafts)[old @chosen], name: @drafts[@chosen].name }
   }
 
   if @drafts.size == most_drafts { return }
@@ -53,8 +54,7 @@ pub fn Workspace.rename_draft(edit self, place: Size, name: Str) {
   claim @targets == old @targets
   claim @chosen == old @chosen and @drafts.size == old @drafts.size
   claim every at, was in old @drafts {
-    @drafts[at].clauses == was.clauses
-      and @drafts[at].name == if at == place { name } else { was.name }
+    @drafts[at] == if at == place { Draft { ..was, name } } else { was }
   }
 
   @drafts[place].name = name

@@ -31,3 +31,14 @@ test "a saved target that's out of range isn't read, and nor is a ninth" {
   expect reads(`{"overwork":0}`) and reads(`{"overwork":20}`, copies: 8)
   expect not reads(`{"overwork":21}`) and not reads(`{"overwork":20}`, copies: 9)
 }
+
+fn with_last_resort(wait: Str) -> Workspace? {
+  json.try_decode<Workspace>(
+    `{"drafts":[{"name":"Hiver","clauses":[],"last_resort":` + wait + "}]}"
+  )
+}
+
+test "a saved last resort is read just if it's one that can be set" {
+  expect [0, 95, 300].all(wait => with_last_resort("{wait}")?.drafts[0].last_resort == wait)
+  expect ["-5", "92", "305"].all(wait => with_last_resort(wait) is none)
+}
