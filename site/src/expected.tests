@@ -20,8 +20,8 @@ pub fn covering(waits: [Int], percent: Int) -> Text {
 }
 
 // The five figures at the top of the page.
-pub fn headline(shift: Shift, clauses: [Clause]) -> List<Text> {
-  model = Model(shift, clauses, shift.length)
+pub fn headline(shift: Shift, clauses: [Clause], last_resort: Int? = none) -> List<Text> {
+  model = Model(shift, clauses, shift.length, last_resort: last_resort)
   abandoned = model.calls.count(call => call.has_hung_up)
   overworked =
     model.agents.count(it => it.busy_seconds * 100 >= 85 * (shift.length - it.offline_seconds))

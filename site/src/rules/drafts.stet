@@ -2,6 +2,7 @@
 import ./clauses { Clause, Need, longest_hold }
 
 pub const last_resort_step = 5
+const first_last_resort = 120
 
 // The whole wait at which every preference relaxes, if it hasn't already.
 pub type LastResort = Int where 0 <= it <= longest_hold and it % last_resort_step == 0
@@ -66,4 +67,10 @@ pub fn Draft.remove_clause(edit self, place: Size) {
   claim @clauses == if place < before.size { before[..place] + before[place + 1..] } else { before }
 
   if place < @clauses.size { @clauses.remove(place) }
+}
+
+pub fn Draft.switch_last_resort(edit self, is_on: Bool) {
+  claim @clauses == old @clauses and @name == old @name
+
+  @last_resort = if is_on { first_last_resort } else { none }
 }

@@ -9,9 +9,9 @@ import ./screen
 var trials = Trials()
 
 live setups =
-  plan.drafts.map(draft => Setup { morning: plan.morning, team: plan.team, clauses: draft.clauses })
+  plan.drafts.map(draft => Setup { morning: plan.morning, team: plan.team, clauses: draft.applied_clauses() })
 
-// Drafts with the same clauses share their mornings.
+// Drafts that apply the same clauses share their mornings.
 live unfinished =
   Set.of(@setups.filter(setup => @trials.mornings_played(setup) < mornings_judged)).keys()
 

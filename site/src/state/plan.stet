@@ -4,7 +4,7 @@ import tab
 import extra/undo
 import widgets/toasts
 import ../rules/clauses { Clause, Need }
-import ../rules/drafts { Draft }
+import ../rules/drafts { Draft, LastResort }
 import ../rules/load
 import ../rules/mornings { Morning }
 import ../rules/people { Agent }
@@ -39,13 +39,15 @@ pub live drafts = @current.drafts
 pub live chosen = @current.chosen
 pub live name = @current.draft().name
 pub live clauses = @current.draft().clauses
+pub live last_resort = @current.draft().last_resort
+pub live applied_clauses = @current.draft().applied_clauses()
 pub live morning = @current.morning
 pub live seed = @current.seed
 pub live team = @current.team
 pub live targets = @current.targets
 
 pub live shift = @morning.shift(@seed, @team)
-pub live played = Replay(@shift, @clauses)
+pub live played = Replay(@shift, @applied_clauses)
 pub live results = waits.results(@played)
 pub live tally = Tally(@results)
 pub live loads = load.loads(@played)
@@ -144,6 +146,10 @@ pub fn slide_clause(place: Size, clause: Clause) {
 }
 
 pub fn remove_clause(place: Size) { change(it => it.draft().remove_clause(place)) }
+
+pub fn switch_last_resort(is_on: Bool) { change(it => it.draft().switch_last_resort(is_on)) }
+
+pub fn slide_last_resort(wait: LastResort) { add_to_step(it => it.draft().last_resort = wait) }
 
 pub fn add_target(target: Target) { change(it => it.add_target(target)) }
 

@@ -160,6 +160,7 @@ test "a tab that missed another's edit can't undo it" {
 type Control =
   | slide
   | essential
+  | last_resort
   | remove
   | add
   | duplicate
@@ -188,6 +189,7 @@ fn use(tab: BrowserTab, control: Control) {
   match control {
     :slide => tab.press_in(slider, "right")
     :essential => tab.click("Clause 1 is essential")
+    :last_resort => tab.click("Last resort")
     :remove => tab.click("Remove clause 2")
     :add => {
       tab.click("Add clause")
@@ -243,8 +245,10 @@ test "a step stays there to undo just as long as no other tab edits anything" {
   tab = open_with_every_control()
   other = open_tab("/")
   other.click("Team")
-  control =
-    each(Control.slide, :essential, :remove, :add, :duplicate, :delete, :choose, :team, :target)
+  control = each(
+    Control.slide, :essential, :last_resort, :remove, :add, :duplicate, :delete, :choose, :team,
+    :target,
+  )
   use(other, control)
   expect tab.is_enabled("Undo") == (control == :choose)
   expect tab.is_enabled("Redo") == (control == :choose)

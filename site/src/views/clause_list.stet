@@ -5,6 +5,7 @@ import ../rules/clauses { Clause, Need, longest_hold }
 import ../rules/people { Language }
 import ../state/plan
 import ./call_fields { CallFields }
+import ./last_resort { LastResortCard }
 import ./words
 
 pub view ClauseList() {
@@ -18,6 +19,7 @@ pub view ClauseList() {
         }
       </menus.Menu>
     </header>
+    <LastResortCard/>
     for place, clause in plan.clauses key place {
       <ClauseCard place={place} clause={clause}/>
     }

@@ -15,7 +15,7 @@ MeasureRow is fields.Fields
 live other_drafts = plan.drafts[..plan.chosen] + plan.drafts[plan.chosen + 1..]
 
 pub view CompareScreen() {
-  live others = @other_drafts.map(draft => Scorecard(Replay(plan.shift, draft.clauses)))
+  live others = @other_drafts.map(draft => Scorecard(Replay(plan.shift, draft.applied_clauses())))
   live cards = @others[..plan.chosen] + [Scorecard(plan.played)] + @others[plan.chosen..]
   live draft_columns = List.filled_by(plan.drafts.size, place => {
     column("{place}", "{words.letter(place)}: {plan.drafts[place].name}", has_data: false)

@@ -86,7 +86,7 @@ fn future(ticket: Ticket) -> Text {
 fn pool(ticket: Ticket) -> Text {
   waited = ticket.waited_by(playback.time)
   desks = plan.played.desks.filter(
-    desk => allow(plan.clauses, ticket.call.caller(), waited, desk.agent, rest_needed)
+    desk => allow(plan.applied_clauses, ticket.call.caller(), waited, desk.agent, rest_needed)
   )
   if desks.is_empty() { return "Nobody on the team." }
   var sentences = List<Text>()

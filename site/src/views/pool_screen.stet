@@ -13,7 +13,7 @@ pub view PoolScreen() {
 
   <CallerPicker/>
   <ol>
-    for step in pool.steps(plan.clauses, @caller, plan.team) { <Rung step={step}/> }
+    for step in pool.steps(plan.applied_clauses, @caller, plan.team) { <Rung step={step}/> }
     if not @left_out.is_empty() {
       <li class="left-out">
         <span class="wait">"Never"</span>

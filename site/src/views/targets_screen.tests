@@ -2,6 +2,7 @@ import json
 import test_tabs { BrowserTab, becomes_true, css, in_row, open_blank_tab, open_tab, role, wait }
 import ../rules/drafts { Draft }
 import ../rules/workspace { Workspace }
+import ./last_resort { open_relaxed, resort_of, resort_slider }
 import ./target_sentence { enter }
 
 with test_tabs
@@ -140,6 +141,50 @@ test "a draft with calls in the wrong language keeps its figures, and gets no ve
   tab.click("Targets")
   finish(tab)
   expect scores(tab)[0] == "No verdicts: 6 calls in the wrong language"
+}
+
+// Drags the slider leftward, a pixel at a time, until it shows this wait.
+fn drag_last_resort_to(tab: BrowserTab, shown: Str) {
+  var x = tab.bounding_box(resort_slider).width / 3
+  tab.point_at(resort_slider, x, 8)
+  tab.pointer_down()
+  while resort_of(tab) != shown and x > 0 {
+    x -= 1
+    tab.point_at(resort_slider, x, 8)
+  }
+
+  tab.pointer_up()
+}
+
+test "each draft is judged with its own last resort, which is copied, and undone a drag at a time" {
+  set_time_limit(5m)
+  tab = open_relaxed()
+  tab.click("Targets")
+  finish(tab)
+  expect cell(tab, 1, 'A').contains(" 5667 of 7679,")
+  expect scores(tab)[0] == "No verdicts: 81 calls in the wrong language"
+
+  tab.click("Last resort")
+  expect column_of(tab, 'A') == ["", "", "", ""]
+  finish(tab)
+  original = column_of(tab, 'A')
+  expect original[0].contains(" 5582 of 7679,")
+  expect scores(tab)[0] == "No verdicts: 838 calls in the wrong language"
+
+  tab.click("Duplicate")
+  expect resort_of(tab) == "At 2:00" and column_of(tab, 'D') == original
+  drag_last_resort_to(tab, "At 1:00")
+  finish(tab)
+  expect cell(tab, 1, 'D').contains(" 5089 of 7679,") and column_of(tab, 'A') == original
+  expect scores(tab) == [
+    "No verdicts: 838 calls in the wrong language",
+    "Meets 0 of 4",
+    "Meets 2 of 4",
+    "No verdicts: 1287 calls in the wrong language",
+  ]
+
+  tab.click("Undo")
+  expect resort_of(tab) == "At 2:00" and column_of(tab, 'D') == original
 }
 
 test "a quiet morning may have nobody overworked, and no calls of a kind" {

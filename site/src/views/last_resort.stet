@@ -1,0 +1,38 @@
+// The switch and the slider for the chosen draft's last resort.
+import ../rules/clauses { longest_hold }
+import ../rules/drafts { last_resort_step }
+import ../state/plan
+import ./words
+
+pub view LastResortCard() {
+  <div class="last-resort">
+    <div class="setting">
+      <label>
+        <input
+          type="checkbox"
+          role="switch"
+          checked={plan.last_resort is not none}
+          on.change={plan.switch_last_resort(checked)}
+        />
+        "Last resort"
+      </label>
+      if plan.last_resort is some(wait) {
+        <input
+          type="range"
+          min="0"
+          max="{longest_hold}"
+          step="{last_resort_step}"
+          aria-label="Wait before the last resort"
+          aria-valuetext="{wait} seconds"
+          value={wait}
+          on.input={plan.slide_last_resort(value)}
+          on.change={plan.end_step()}
+        />
+        <b class="resort-wait">"At {words.minutes(wait)}"</b>
+      } else {
+        <b class="resort-wait">"Off"</b>
+      }
+    </div>
+    <p class="hint">"One wait at which all but essential clauses relax."</p>
+  </div>
+}
