@@ -45,6 +45,14 @@ pub fn Draft.applied_clauses(self) -> List<Clause> {
   @clauses.map(it => if it.is_essential { it } else { Clause { ..it, hold: min(it.hold, limit) } })
 }
 
+// Whether the last resort ends the clause in this place before its own wait is up.
+pub fn Draft.cuts_short(self, place: Size) -> Bool {
+  claim result == (place < @clauses.size and @applied_clauses()[place] != @clauses[place])
+
+  clause = @clauses.get(place) else return false
+  not clause.is_essential and @last_resort is some(limit) and limit < clause.hold
+}
+
 // A language clause begins as essential, and any other as a preference.
 pub fn Draft.add_clause(edit self, need: Need) {
   claim @clauses.size == old @clauses.size + 1 and @clauses[..old @clauses.size] == old @clauses

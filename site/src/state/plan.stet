@@ -37,6 +37,7 @@ pub live can_redo = @history.can_redo()
 
 pub live drafts = @current.drafts
 pub live chosen = @current.chosen
+pub live chosen_draft = @current.draft()
 pub live name = @current.draft().name
 pub live clauses = @current.draft().clauses
 pub live last_resort = @current.draft().last_resort

@@ -38,3 +38,5 @@ section { --gap: 0.5rem; outline: none; }
   font-variant-numeric: tabular-nums;
   white-space: nowrap;
 }
+
+.cut-short { grid-column: 1 / -1; margin: -0.4rem 0 0; font-weight: 600; text-align: end; }

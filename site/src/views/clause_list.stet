@@ -93,6 +93,8 @@ view Audience(place: Size, clause: Clause) {
 }
 
 view Strength(place: Size, clause: Clause) {
+  live is_cut_short = plan.chosen_draft.cuts_short(place)
+
   <div class="strength">
     <label>
       <input
@@ -119,8 +121,17 @@ view Strength(place: Size, clause: Clause) {
         on.change={plan.end_step()}
       />
       <span class="when">
-        if clause.hold == 0 { "Has no effect" } else { "Relaxes at {words.minutes(clause.hold)}" }
+        if clause.hold == 0 {
+          "Has no effect"
+        } else if @is_cut_short {
+          "Set to {words.minutes(clause.hold)}"
+        } else {
+          "Relaxes at {words.minutes(clause.hold)}"
+        }
       </span>
     }
   </div>
+  if @is_cut_short and plan.last_resort is some(wait) {
+    <p class="cut-short warning">"Cut short at {words.minutes(wait)} by the last resort"</p>
+  }
 }

@@ -3,6 +3,7 @@ import test_tabs { css, open_blank_tab, open_tab }
 import ../expected { first_clauses, first_shift }
 import ../rules/team { usual_team }
 import ../rules/workspace { Workspace }
+import ./last_resort { open_relaxed, resort_slider }
 
 with test_tabs
 
@@ -12,6 +13,35 @@ test "each clause says when it relaxes" {
     == ["Never relaxes", "Relaxes at 0:30", "Relaxes at 1:30", "Relaxes at 2:30"]
   tab.type("Wait before clause 2 relaxes", "0")
   expect tab.texts(css(".when"))[1] == "Has no effect"
+}
+
+test "a clause that the last resort cuts short says so, and keeps its own wait" {
+  tab = open_relaxed(last_resort: 90)
+  note = "Cut short at 1:30 by the last resort"
+  expect tab.texts(css(".when, .cut-short"))
+    == ["Set to 5:00", note, "Relaxes at 0:30", "Relaxes at 1:30", "Set to 2:30", note]
+  expect tab.value("Wait before clause 1 relaxes") == "300"
+
+  // An edit to the clause mustn't save the shorter wait as its own.
+  tab.type("Requirement of clause 4", "be on fibre")
+  tab.click("Last resort")
+  expect tab.texts(css(".when, .cut-short"))
+    == ["5:00", "0:30", "1:30", "2:30"].map(wait => "Relaxes at {wait}")
+}
+
+test "an essential clause isn't cut short, and nor is one with no wait" {
+  tab = open_tab("/")
+  tab.type("Wait before clause 2 relaxes", "0")
+  tab.click("Clause 4 is essential")
+  tab.click("Last resort")
+  tab.type(resort_slider, "0")
+  expect tab.texts(css(".when, .cut-short")) == [
+    "Never relaxes",
+    "Has no effect",
+    "Set to 1:30",
+    "Cut short at 0:00 by the last resort",
+    "Never relaxes",
+  ]
 }
 
 test "a clause that keeps agents for Cree or French callers says what it does" {
