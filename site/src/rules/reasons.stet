@@ -1,5 +1,6 @@
 // Who is waiting at a moment of the shift, and why the idle agents aren't offered their calls.
 import ./clauses { Clause, Need, allow, rest_needed }
+import ./drafts { Draft }
 import ./replay { Replay, is_ascending, places_where }
 import ./ticket { an_ended_call_stays_ended }
 
@@ -109,6 +110,11 @@ fn countdown(clause: Clause, waited: Int, rest: Int) -> Countdown? {
   }
 
   if clause.is_essential { none } else { relaxed }
+}
+
+// A replay only knows the waits that were applied, so it takes the draft to tell whose wait it was.
+pub fn Reason.ends_at_last_resort(self, draft: Draft) -> Bool {
+  @countdown?.until == :relaxed and draft.cuts_short(@clause)
 }
 
 // An idle agent, and all that keeps them from a call.

@@ -51,6 +51,20 @@ test "a rest that ends as its clause relaxes is what's counted down to" {
     == [(19, :relaxed), (20, :rested), (20, :rested)]
 }
 
+// As above, the rest ends when the second caller has waited 30 seconds.
+test "a reason is put down to the last resort only if that ends it sooner than anything else" {
+  shift = Shift { length: 300, seats: [seat("Ada")], calls: [call_at(0), call_at(130)] }
+  endings = [(60, 25), (60, 30), (60, 35), (25, 20), (25, 25), (25, 30)].map(((hold, wait)) => {
+    draft = Draft { name: "", clauses: [Clause { need: :rested, hold }], last_resort: wait }
+    reason = why_not(Replay(shift, draft.applied_clauses()), 1, 0, 140)[0]
+    left = reason.countdown else panic("a rest always counts down")
+    "{if reason.ends_at_last_resort(draft) { "last resort" } else { left.until.name }} {left.seconds}"
+  })
+
+  expect endings
+    == ["last resort 15", "rested 20", "rested 20", "last resort 10", "relaxed 15", "relaxed 15"]
+}
+
 test "the holdups come one after another, and then run out" {
   expect next_holdup(sample(), Holdup { time: 0, call: 0 }) == Holdup { time: 10, call: 1 }
   expect next_holdup(sample(), Holdup { time: 10, call: 1 }) == Holdup { time: 50, call: 2 }

@@ -59,6 +59,7 @@ fn outlook(reason: Reason) -> Text {
   left = reason.countdown else return "essential"
   time = words.minutes(left.seconds)
   match left.until {
+    :relaxed if reason.ends_at_last_resort(plan.chosen_draft) => "last resort in {time}"
     :relaxed => "relaxes in {time}"
     :rested if reason.is_essential => "essential, rested in {time}"
     :rested => "rested in {time}"
