@@ -1,6 +1,7 @@
 // How a caller's pool widens as they wait, and where a draft leaves callers badly served. Nothing
 // here depends on a shift, so every agent is taken to be rested.
 import ./clauses { Clause, allow, longest_hold, rest_needed }
+import ./drafts { Draft }
 import ./mornings { towns_of }
 import ./people { Agent, Caller, Language, Topic }
 import ./places { Region }
@@ -55,6 +56,11 @@ pub fn steps(clauses: [Clause], caller: Caller, team: [Agent]) -> List<Step> {
   }
 
   found
+}
+
+// The steps of a draft's applied clauses have its longer waits folded into the last resort's.
+pub fn Step.is_last_resort(self, draft: Draft) -> Bool {
+  @relaxing.any(place => draft.cuts_short(place))
 }
 
 fn relaxes_for(clause: Clause, caller: Caller) -> Bool {

@@ -1,3 +1,4 @@
+import ./drafts { LastResort }
 import ./drawn { Drawn }
 import ./team { usual_team }
 
@@ -55,6 +56,33 @@ test "at any wait, the ladder so far has just the agents who are allowed" (
       == allowed.map(it => it.name).sorted()
     expect climbed.last()?.size == allowed.size
   }
+}
+
+test "a last resort folds just the steps for longer waits, and is marked just if there are some" (
+  clauses: List<Clause>,
+  last_resort: LastResort,
+  caller: Caller,
+) {
+  draft = Draft { name: "", clauses, last_resort }
+  unfolded = steps(clauses, caller, usual_team)
+  folded = steps(draft.applied_clauses(), caller, usual_team)
+  marked = folded.filter(step => step.is_last_resort(draft))
+  if unfolded.all(step => step.wait <= last_resort) {
+    expect folded == unfolded and marked.is_empty()
+    return
+  }
+
+  later = unfolded.filter(step => step.wait >= last_resort)
+  expect marked == [
+    Step {
+      wait: last_resort,
+      relaxing: later.flat_map(step => step.relaxing).sorted(),
+      newcomers: usual_team.filter(agent => later.any(step => step.newcomers.has(agent))),
+      size: later[later.size - 1].size,
+    },
+  ]
+
+  expect folded == unfolded.filter(step => step.wait < last_resort) + marked
 }
 
 test "the warnings name just the callers who can be stranded or misunderstood" (seed: u32) {

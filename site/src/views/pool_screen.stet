@@ -59,6 +59,9 @@ view Rung(step: Step) {
     <div>
       <p class="change">
         <b class="pool-size">"{step.size} of {plan.team.size} may answer"</b>
+        if step.is_last_resort(plan.chosen_draft) {
+          <span class="badge warning">"Last resort"</span>
+        }
         for place, clause in plan.clauses if step.relaxing.has(place) key place {
           <span class="relaxing">
             <span class="token">"{place + 1}"</span>" "<s>"must {clause.need.demand}"</s>

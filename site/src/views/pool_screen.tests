@@ -1,4 +1,5 @@
 import test_tabs { BrowserTab, css, open_tab }
+import ./last_resort { open_relaxed, resort_slider }
 
 with test_tabs
 
@@ -25,6 +26,35 @@ test "the ladder follows the caller and the clauses" {
   expect tab.texts(css(".pool-size")) == [0, 1, 1, 2].map(size => "{size} of 12 may answer")
   tab.click("Clause 4 is essential")
   expect tab.texts(css("li:not(.left-out) .agent b")) == ["Wâpan"]
+}
+
+test "the steps for longer waits fold into one, which is marked as the last resort" {
+  tab = open_relaxed(last_resort: 60)
+  tab.click("Who may answer")
+  expect tab.texts(css(".wait, .change .badge")) == ["At once", "0:30", "1:00", "Last resort"]
+  expect tab.texts(css(".pool-size")) == [3, 6, 12].map(size => "{size} of 12 may answer")
+  expect tab.texts(css("li:nth-child(3) .relaxing .token")) == ["1", "3", "4"]
+  expect tab.texts(css("li:nth-child(3) .agent b"))
+    == ["Tom", "Odile", "Wâpan", "Dale", "Mary", "Gilles"]
+
+  tab.type(resort_slider, "300")
+  expect tab.texts(css(".wait, .change .badge")) == ["At once", "0:30", "1:30", "2:30", "5:00"]
+  ladder = tab.texts(css("ol li"))
+  tab.click("Last resort")
+  expect tab.texts(css("ol li")) == ladder
+}
+
+test "nothing is marked for a caller whose own clauses aren't cut short, and Never stays" {
+  tab = open_tab("/")
+  tab.click("Who may answer")
+  tab.click("Last resort")
+  shown = css(".wait, .change .badge")
+  expect tab.texts(shown) == ["At once", "0:30", "1:30", "2:00", "Last resort", "Never"]
+  expect tab.texts(css(".left-out .agent b")) == ["Gilles"]
+  tab.type("Callers of clause 4", "French calls")
+  expect tab.texts(shown) == ["At once", "0:30", "1:30", "Never"]
+  tab.type(resort_slider, "0")
+  expect tab.texts(shown) == ["At once", "Last resort", "Never"]
 }
 
 fn bars_of(tab: BrowserTab, name: Str) -> List<Text> {
