@@ -1,7 +1,7 @@
 import json
 import test_tabs { css, open_blank_tab, open_tab }
 import ./expected { first_clauses, first_shift }
-import ./rules/drafts
+import ./rules/drafts { Draft }
 import ./rules/model { Model }
 import ./rules/mornings { Morning }
 import ./rules/team { usual_team }
@@ -14,6 +14,32 @@ test "the figures are those of the chosen draft" {
   expect tab.texts(css(".figure")) == expected.headline(first_shift(), first_clauses())
   tab.click("Draft B: Hold out for the best")
   expect tab.texts(css(".figure")) == expected.headline(first_shift(), drafts.examples[1].clauses)
+}
+
+test "the figures are labelled with their draft and morning, above Targets too" {
+  tab = open_tab("/")
+  expect tab.texts(css(".whose")) == ["Draft A on morning 1 · Ordinary Tuesday · Widen in steps"]
+  expect tab.texts(css(".figure"))[..2] == ["373", "14"]
+  tab.click("Targets")
+  tab.click("Draft B: Hold out for the best")
+  tab.click("New calls")
+  expect tab.texts(css(".whose"))
+    == ["Draft B on morning 2 · Ordinary Tuesday · Hold out for the best"]
+  tab.type("Morning", "Ice storm")
+  expect tab.has_text(css(".whose"), "Draft B on morning 2 · Ice storm")
+}
+
+test "a long name doesn't push the figures down, or their label off a phone" {
+  set_time_limit(120s)
+  tab = open_tab("/")
+  tab.resize(360, 740)
+  label = tab.bounding_box(css(".whose"))
+  tab.store(:local, "workspace", json.encode(Workspace {
+    drafts: [Draft { name: "Hiver ".repeat(40), clauses: [] }],
+  }))
+
+  expect tab.has_text(css(".whose"), "Hiver") and not tab.overflows_horizontally(css("html"))
+  expect tab.bounding_box(css(".whose")).height == label.height
 }
 
 test "the notes under the figures count every caller" {

@@ -1,3 +1,16 @@
+/* It keeps to one line, so a long name is what gets cut. */
+.whose {
+  margin: -0.5rem 0 -0.55rem;
+  overflow: hidden;
+  color: var(--muted-foreground);
+  font-size: 0.8rem;
+  line-height: 1rem;
+  text-overflow: ellipsis;
+  white-space: nowrap;
+}
+
+.whose b { color: var(--foreground); }
+
 dl {
   display: grid;
   grid-template-columns: repeat(auto-fit, minmax(6.5rem, 1fr));

@@ -6,7 +6,11 @@ import ./words
 pub view Headline() {
   live calls = plan.tally.calls()
 
-  <dl aria-label="The whole shift">
+  <p id="whose-figures" class="whose">
+    <b>"Draft {words.letter(plan.chosen)} on morning {plan.seed}"</b>
+    <span>" · {plan.morning.label} · {plan.name}"</span>
+  </p>
+  <dl aria-labelledby="whose-figures">
     <Figure label="Answered" figure="{plan.tally.answered}" note="of {@calls} calls"/>
     <Figure
       label="Abandoned"

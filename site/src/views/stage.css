@@ -17,6 +17,6 @@
   /* It takes the height that the window has left, and the map shrinks to fit. */
   .stage {
     grid-template: minmax(0, 1fr) / minmax(0, 1fr) 21.5rem;
-    height: clamp(30rem, 100dvh - 15.2rem, 66cqw);
+    height: clamp(29.25rem, 100dvh - 15.95rem, 66cqw);
   }
 }
