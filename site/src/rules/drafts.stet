@@ -1,5 +1,6 @@
 // A draft is one attempt at the rules.
-import ./clauses { Clause, Need, longest_hold }
+import ./clauses { Clause, Need, allow, longest_hold }
+import ./people { Agent, Caller }
 
 pub const last_resort_step = 5
 const first_last_resort = 120
@@ -43,6 +44,31 @@ pub fn Draft.applied_clauses(self) -> List<Clause> {
   // An essential clause is no matter of a better match, so the last resort leaves it alone.
   limit = @last_resort else return @clauses
   @clauses.map(it => if it.is_essential { it } else { Clause { ..it, hold: min(it.hold, limit) } })
+}
+
+pub spec fn Draft.is_last_resort_reached(self, waited: Int) -> Bool {
+  @last_resort is some(limit) and waited >= limit
+}
+
+// Until a caller reaches the last resort, the clauses treat them as they would without it. From
+// that second on, only the essential clauses keep anyone out.
+pub proof fn the_last_resort_begins_on_time(
+  draft: Draft,
+  caller: Caller,
+  waited: Int,
+  agent: Agent,
+  rest: Int,
+) {
+  spec meets_essentials = every clause in draft.clauses {
+    if clause.is_essential and clause.covers(caller) { clause.need.is_met(caller, agent, rest) }
+  }
+
+  claim allow(draft.applied_clauses(), caller, waited, agent, rest)
+    == if draft.is_last_resort_reached(waited) {
+      meets_essentials
+    } else {
+      allow(draft.clauses, caller, waited, agent, rest)
+    }
 }
 
 // Whether the last resort ends the clause in this place before its own wait is up.

@@ -119,7 +119,14 @@ fn Model.offer(edit self, shift: Shift, clauses: [Clause], offline: [Bool], call
   @queue.retain(other => other != call)
 }
 
-fn may_take(clauses: [Clause], call: Call, waited: Int, has_waited_enough: Bool, agent: Agent, rest: Int) -> Bool {
+fn may_take(
+  clauses: [Clause],
+  call: Call,
+  waited: Int,
+  has_waited_enough: Bool,
+  agent: Agent,
+  rest: Int,
+) -> Bool {
   for clause in clauses {
     if (clause.language else call.language) != call.language { continue }
     if (clause.topic else call.topic) != call.topic { continue }

@@ -1,6 +1,7 @@
 // The harms that must never happen, put from the side of the callers and the agents. Each is proved
 // for every replay that can be made.
 import ./clauses { Clause, allow }
+import ./drafts { Draft }
 import ./replay { Replay }
 
 pub proof fn an_essential_is_met_however_long_the_wait(replay: Replay, clause: Clause) {
@@ -68,6 +69,55 @@ pub proof fn no_preference_holds_a_caller_too_long(
     clause.covers(ticket.call.caller())
       and not clause.need.is_met(ticket.call.caller(), desk.agent, desk.rest_at(time))
       and (clause.is_essential or ticket.waited_by(time) < clause.hold)
+  }
+}
+
+// A caller who has reached the last resort only waits beside an idle agent who fails an essential
+// clause.
+pub proof fn nobody_waits_past_the_last_resort_for_a_better_match(
+  draft: Draft,
+  replay: Replay,
+  call: Size,
+  agent: Size,
+  time: Size,
+) {
+  require replay.clauses == draft.applied_clauses()
+  require call < replay.tickets.size and agent < replay.desks.size and time < replay.now
+
+  spec ticket = replay.tickets[call]
+  spec desk = replay.desks[agent]
+
+  require ticket.status_at(time) == :waiting and desk.status_at(time) == :idle
+  require draft.last_resort is some(limit) and ticket.waited_by(time) >= limit
+
+  claim any clause in draft.clauses {
+    clause.is_essential
+      and clause.covers(ticket.call.caller())
+      and not clause.need.is_met(ticket.call.caller(), desk.agent, desk.rest_at(time))
+  }
+}
+
+// A call only goes to an agent who fails one of the draft's own clauses if that's a preference, and
+// the caller has waited for its hold or for the last resort.
+pub proof fn the_last_resort_gives_up_no_essential_and_nothing_early(
+  draft: Draft,
+  replay: Replay,
+  place: Size,
+) {
+  require replay.clauses == draft.applied_clauses() and place < draft.clauses.size
+
+  spec clause = draft.clauses[place]
+
+  claim every ticket in replay.tickets {
+    every made in ticket.connections {
+      caller = ticket.call.caller()
+      waited = ticket.waited_by(made.span.from)
+      is_met = clause.need.is_met(caller, replay.desks[made.agent].agent, made.rest)
+      if clause.covers(caller) and not is_met {
+        not clause.is_essential
+          and (waited >= clause.hold or (draft.last_resort is some(limit) and waited >= limit))
+      }
+    }
   }
 }
 

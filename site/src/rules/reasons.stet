@@ -117,6 +117,45 @@ pub fn Reason.ends_at_last_resort(self, draft: Draft) -> Bool {
   @countdown?.until == :relaxed and draft.cuts_short(@clause)
 }
 
+// A reason is put down to the last resort just if the clause would otherwise go on keeping the
+// agent out, so never on a tie. Its countdown then ends as the caller's wait reaches the last
+// resort.
+pub proof fn the_last_resort_is_named_just_when_it_is_sooner(
+  draft: Draft,
+  replay: Replay,
+  call: Size,
+  agent: Size,
+  time: Int,
+) {
+  require replay.clauses == draft.applied_clauses()
+  require call < replay.tickets.size and agent < replay.desks.size and 0 <= time < replay.now
+
+  spec ticket = replay.tickets[call]
+  spec desk = replay.desks[agent]
+
+  claim every reason in why_not(replay, call, agent, time) {
+    if reason.countdown is some(left) {
+      waited = ticket.waited_by(time) + left.seconds
+      rest = desk.rest_at(time) + left.seconds
+      is_sooner = draft.clauses[reason.clause].bars(ticket.call.caller(), waited, desk.agent, rest)
+      reason.ends_at_last_resort(draft) == is_sooner
+        and if is_sooner { draft.last_resort is some(limit) and limit == waited }
+    }
+  }
+
+  // The clause still bars in the countdown's last second, so a rest hasn't ended before it.
+  prove every reason in why_not(replay, call, agent, time) {
+    if reason.countdown is some(left) {
+      replay.clauses[reason.clause].bars(
+        ticket.call.caller(),
+        ticket.waited_by(time) + (left.seconds - 1),
+        desk.agent,
+        desk.rest_at(time) + (left.seconds - 1),
+      )
+    }
+  }
+}
+
 // An idle agent, and all that keeps them from a call.
 pub data Bystander { key agent: Size, reasons: List<Reason> }
 

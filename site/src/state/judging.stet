@@ -8,8 +8,11 @@ import ./screen
 
 var trials = Trials()
 
-live setups =
-  plan.drafts.map(draft => Setup { morning: plan.morning, team: plan.team, clauses: draft.applied_clauses() })
+live setups = plan.drafts.map(draft => Setup {
+  morning: plan.morning,
+  team: plan.team,
+  clauses: draft.applied_clauses(),
+})
 
 // Drafts that apply the same clauses share their mornings.
 live unfinished =
