@@ -73,13 +73,14 @@ These are proved for any clauses, team and shift, of each replay that runs to it
 
 | Proved | Only tested |
 |-|-|
-| **An essential clause never relaxes.** No call that it covers goes to an agent who fails it. If language is essential for all calls, nobody gets an agent who doesn't speak theirs, and if rest is, agents get a full minute between calls. What each requirement means and which calls a clause covers are proved too. | |
-| **A preference holds until its wait is up,** and no longer, whatever else is in the draft. A longer wait never shrinks the pool. | |
+| **An essential clause never relaxes,** even at the last resort. No call that it covers goes to an agent who fails it. If language is essential for all calls, nobody gets an agent who doesn't speak theirs, and if rest is, agents get a full minute between calls. What each requirement means and which calls a clause covers are proved too. | |
+| **A preference holds until its wait is up,** or until the last resort if that's sooner, and no longer, whatever other clauses the draft has. A longer wait never shrinks the pool. | |
+| **A caller who has reached the last resort is never kept waiting for a better match.** Any agent who is then idle fails an essential clause. Until then the caller's pool is as it would be without it, and with it off the replay gets the draft's clauses unchanged. A clause counts as cut short just when the last resort changes its wait. | That each screen replays with its draft's last resort, the note on a clause, and the folded step and its mark. |
 | **An agent holds one call at a time,** and none while offline. A caller has one agent at a time, and is only cut off when that agent's line drops. The talk that's planned for a call lasts as long as that agent needs, or else is marked as cut off. | That the replay records it as planned, and how much work is left after a drop. |
 | **Every call ends up answered, abandoned or still waiting,** and each is counted as what it is. A wait is the seconds spent in the queue, and a caller hangs up just when it reaches their patience. A call that has ended stays ended. | |
 | **Nobody waits while an agent who may take the call is idle,** which means neither talking nor offline. | |
 | **Nobody jumps the queue.** An agent never takes a call while an earlier one that they may take is left waiting. A call goes to the free agent in its pool who has rested longest. | |
-| **Every idle agent has a reason, and none is left out.** Each is a clause that covers the caller, that the agent fails and that hasn't relaxed. Its countdown is exactly how long it will go on keeping the agent from the call, if both stay free. For a lack of rest, that's until they're rested or the clause relaxes, whichever comes first, and a tie counts as rested. The agents who will be let in soonest come first. | The story of the call, and the list of its pool. |
+| **Every idle agent has a reason, and none is left out.** Each is a clause that covers the caller, that the agent fails and that hasn't relaxed. Its countdown is exactly how long it will go on keeping the agent from the call, if both stay free. For a lack of rest, that's until they're rested or the clause relaxes, whichever comes first, and a tie counts as rested. A reason is put down to the last resort just when that ends it sooner, and then counts down to it. The agents who will be let in soonest come first. | The story of the call, the list of its pool, and the words that a reason is shown in. |
 | **The next holdup skips none,** even if several begin in one second. The moment at which to watch a call is in a holdup if it had one, and otherwise in its wait if it had one. | That the page starts from the call on show, and goes to that moment. |
 | **A median or "9 in 10" wait** is the shortest that covers that share of the callers, and a group has just its own callers. | Which groups and shares the page asks for. |
 | **A load is the seconds on calls out of the seconds online,** and overwork is 85% or more. | The counts of calls and cut-offs, and the longest run. |
@@ -90,13 +91,13 @@ These are proved for any clauses, team and shift, of each replay that runs to it
 | **The mornings that are kept for judging are numbers 1 to 20,** each replayed with just the kind of morning, team and clauses that are asked for. None is given out until all twenty are there, so old ones can't stand in after an edit. | That the page asks with each draft as it now is, that Replay shows the same morning, the progress, and opening a worst morning. |
 | **The clauses can't change the morning's calls or outages.** A made-up morning's calls are in order of arrival, and no two of an agent's outages overlap. | The rest of making up a morning, and giving the same one to each draft. |
 | **The wait at which a rested agent is said to join a pool** is just when the clauses begin to allow them. The clauses that are said to keep an agent out are just those that would at any wait. | The ladder and the warnings that are built on that. |
-| **Duplicating, renaming or deleting a draft leaves the others alone,** and the team, the morning and the targets too. Delete never goes ahead without a yes. Adding, changing or removing a clause leaves the draft's other clauses alone, and doing so to a target leaves all else alone. Changing an agent's language or training changes nothing else about them. | The other edits, which draft, clause or target an edit goes to, double clicks, refusing a dialog after another tab's change, saving, undo and redo. |
+| **Duplicating, renaming or deleting a draft leaves the others alone,** and the team, the morning and the targets too. A copy has the same clauses and last resort, and switching the last resort leaves the clauses alone. Delete never goes ahead without a yes. Adding, changing or removing a clause leaves the draft's other clauses alone, and doing so to a target leaves all else alone. Changing an agent's language or training changes nothing else about them. | The other edits, which draft, clause or target an edit goes to, double clicks, refusing a dialog after another tab's change, saving, undo and redo. |
 
 **Where the proofs stop.** They don't show that the code never panics or overflows, and they take the table of towns and regions as given. All that the page draws is only tested.
 
-**Checked as it runs.** Whatever makes a shift, it's refused if its calls are out of order or after the close, if a caller has no patience, or if an agent's outages overlap. A saved workspace that makes no sense, or has a target out of range, is set aside for the examples, with a warning. At the next save, its text moves to `workspace.unread` in the browser's storage.
+**Checked as it runs.** Whatever makes a shift, it's refused if its calls are out of order or after the close, if a caller has no patience, or if an agent's outages overlap. A saved workspace that makes no sense, or has a target or a last resort out of range, is set aside for the examples, with a warning. At the next save, its text moves to `workspace.unread` in the browser's storage.
 
-**How it's tested.** The replay, the loads and most of the page's figures are compared with a plain switchboard in rules/model.tests, which calls none of the rules' functions. It plays whole mornings, and the little shifts of rules/drawn.tests, whose topics, towns, lines, languages and outages all vary. The targets' findings are compared with a plain judge in rules/report.tests, which uses that switchboard. Small cases are worked by hand. The page is also opened on generated workspaces, and its controls are tried against a second tab's saves, both heard and missed. The tests only simulate the workers that replay the twenty mornings. Real ones were tried by hand, and so was the page doing that work itself when it's offline.
+**How it's tested.** The replay, the loads and most of the page's figures are compared with a plain switchboard in rules/model.tests, which calls none of the rules' functions. It plays whole mornings, and the little shifts of rules/drawn.tests, whose topics, towns, lines, languages and outages all vary, with and without a last resort. The targets' findings are compared with a plain judge in rules/report.tests, which uses that switchboard. Small cases are worked by hand. The page is also opened on generated workspaces, and its controls are tried against a second tab's saves, both heard and missed. The tests only simulate the workers that replay the twenty mornings. Real ones were tried by hand, and so was the page doing that work itself when it's offline.
 
 ## What the brief left open
 
@@ -112,11 +113,11 @@ These are proved for any clauses, team and shift, of each replay that runs to it
 - A target's number is set when you press Enter or leave its field. Its kind of sentence is chosen when it's added.
 - A target's sentence lies across the top of its row. In a narrow window, its drafts go three abreast.
 - An overwork strip shows the mornings on which the named agent was overworked.
-- The twenty mornings are only replayed while Targets is open, and are kept until a reload, or an edit to the draft, the team or the kind of morning. Three drafts take a second or two on four cores, and six heavy ones about eight.
+- The twenty mornings are only replayed while Targets is open, and are kept until a reload, or an edit to how the draft routes calls, the team or the kind of morning. Three drafts take a second or two on four cores, and six heavy ones about eight.
 
 ## The code
 
-site/src/rules has the rules, with no vars or views. state has the vars, and views has the markup with its styles.
+site/src/rules has the rules, with no vars or views. state has the vars, and views has the markup with its styles. A replay is given `Draft.applied_clauses()`, which has the last resort worked in. A draft's own `clauses` keep the waits that were set.
 
 It uses Stet's look, icons, avatar, data_table, undo, tabs, menus, dialog, toasts, tooltips and shortcuts. These might have fitted, and were left:
 

@@ -17,6 +17,12 @@ pub view Help(on.close) {
         " back from other calls."
       </p>
       <p>
+        <b>"Last resort."</b>
+        " Once a caller's whole wait reaches it, every preference relaxes, and the call goes to"
+        " whoever is free and meets the essential clauses. A preference that it cuts short keeps its"
+        " own wait, for when you switch it off."
+      </p>
+      <p>
         <b>"Who goes first."</b>
         " The caller who rang first is served first, by the agent in their pool who has gone longest"
         " without a call. A caller with nobody to take them doesn't hold up the rest."

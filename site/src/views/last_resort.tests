@@ -136,3 +136,9 @@ test "a tab that missed its being switched off doesn't slide it back on" {
   tab.press_in(resort_slider, "right")
   expect resort_of(tab) == "Off" and tab.stored(:local, "workspace") == "\{}"
 }
+
+test "the help explains it" {
+  tab = open_tab("/")
+  tab.click("How it works")
+  expect tab.has_text(css("dialog"), "Last resort. Once a caller's whole wait reaches it")
+}
