@@ -69,31 +69,41 @@ Percentages are whole, from 0 to 100. Waits are 0:00 to 10:00, in five-second st
 
 ## The rules that it keeps
 
-These are proved for any clauses, team and shift, of each replay that runs to its end. The claims are in site/src/rules, and promises.stet is the place to start.
+The rules on the left are proved for any clauses, team and shift. The claims are in site/src/rules, and promises.stet is the place to start.
 
-| Proved | Only tested |
+**The proofs cover the working out, and not the screens.** It's only tested that each rule is given the right draft, last resort, counts, call or moment, and that its answer reaches the right place on the page, in the right words. That goes for every rule here, and the right-hand column has any other gap. The proofs also take the table of towns and regions as given, and don't show that the page never stops with an error.
+
+| Who gets a call: proved | Only tested |
 |-|-|
-| **An essential clause never relaxes,** even at the last resort. No call that it covers goes to an agent who fails it. If language is essential for all calls, nobody gets an agent who doesn't speak theirs, and if rest is, agents get a full minute between calls. What each requirement means and which calls a clause covers are proved too. | |
-| **A preference holds until its wait is up,** or until the last resort if that's sooner, and no longer, whatever other clauses the draft has. A longer wait never shrinks the pool. | |
-| **A caller who has reached the last resort is never kept waiting for a better match.** Any agent who is then idle fails an essential clause. Until then the caller's pool is as it would be without it, and with it off the replay gets the draft's clauses unchanged. A clause counts as cut short just when the last resort changes its wait. | That each screen replays with its draft's last resort, the note on a clause, and the folded step and its mark. |
-| **An agent holds one call at a time,** and none while offline. A caller has one agent at a time, and is only cut off when that agent's line drops. The talk that's planned for a call lasts as long as that agent needs, or else is marked as cut off. | That the replay records it as planned, and how much work is left after a drop. |
-| **Every call ends up answered, abandoned or still waiting,** and each is counted as what it is. A wait is the seconds spent in the queue, and a caller hangs up just when it reaches their patience. A call that has ended stays ended. | |
+| **An essential clause never relaxes,** even at the last resort. No call that it covers goes to an agent who fails it. If language is essential for all calls about anything, nobody gets an agent who doesn't speak theirs. If rest is, agents get a full minute between calls. What each requirement means, and which calls a clause covers, are proved too. | |
+| **A preference holds until its wait is up,** or until the last resort if that's sooner, and no longer. A caller's pool never shrinks because they've waited longer. | |
+| **Once a caller reaches the last resort, only an essential clause can keep an idle agent from them.** Before then, or with it off, the clauses treat them as usual. A clause counts as cut short just when the last resort shortens its wait. | |
 | **Nobody waits while an agent who may take the call is idle,** which means neither talking nor offline. | |
 | **Nobody jumps the queue.** An agent never takes a call while an earlier one that they may take is left waiting. A call goes to the free agent in its pool who has rested longest. | |
-| **Every idle agent has a reason, and none is left out.** Each is a clause that covers the caller, that the agent fails and that hasn't relaxed. Its countdown is exactly how long it will go on keeping the agent from the call, if both stay free. For a lack of rest, that's until they're rested or the clause relaxes, whichever comes first, and a tie counts as rested. A reason is put down to the last resort just when that ends it sooner, and then counts down to it. The agents who will be let in soonest come first. | The story of the call, the list of its pool, and the words that a reason is shown in. |
-| **The next holdup skips none,** even if several begin in one second. The moment at which to watch a call is in a holdup if it had one, and otherwise in its wait if it had one. | That the page starts from the call on show, and goes to that moment. |
-| **A median or "9 in 10" wait** is the shortest that covers that share of the callers, and a group has just its own callers. | Which groups and shares the page asks for. |
-| **A load is the seconds on calls out of the seconds online,** and overwork is 85% or more. | The counts of calls and cut-offs, and the longest run. |
-| **A draft with a call in the wrong language never gets a Best mark, and never changes another's.** That's any call that was ever with an agent who doesn't speak its language. Any other draft is marked just when it beats one of the drafts with no such call, and none of them beats it. | The figures that are compared, whether more or less is better in each row, and that each column has its own draft's replay. |
-| **A target reads Met just when the exact counts meet it, and the draft had no call in the wrong language.** That covers which calls are in the total, which are in time or hung up, pooling them, and that no agent is overworked too often. One such call takes away every verdict, strip and score. A score is the number of targets met. | That a draft with such a call keeps its figures, and that each cell shows its own draft and target. |
-| **A percentage is rounded against the draft,** so it never seems to meet a target that's missed, or to miss one that's met. The worst of a list of shares is the exact worst, the earliest on a tie, and never one with no calls. A strip of calls judges each morning alone. | That a cell is given the right counts, percentage, strip and worst morning, and "met on 14 of 20". |
-| **The agent who is named for overwork** has the most such mornings, and is the first listed on a tie. Their worst morning has their highest load, and is the earliest on a tie. Nobody is named just when nobody is ever overworked. | That the cell is given that agent and morning, and their strip. |
-| **The mornings that are kept for judging are numbers 1 to 20,** each replayed with just the kind of morning, team and clauses that are asked for. None is given out until all twenty are there, so old ones can't stand in after an edit. | That the page asks with each draft as it now is, that Replay shows the same morning, the progress, and opening a worst morning. |
-| **The clauses can't change the morning's calls or outages.** A made-up morning's calls are in order of arrival, and no two of an agent's outages overlap. | The rest of making up a morning, and giving the same one to each draft. |
-| **The wait at which a rested agent is said to join a pool** is just when the clauses begin to allow them. The clauses that are said to keep an agent out are just those that would at any wait. | The ladder and the warnings that are built on that. |
-| **Duplicating, renaming or deleting a draft leaves the others alone,** and the team, the morning and the targets too. A copy has the same clauses and last resort, and switching the last resort leaves the clauses alone. Delete never goes ahead without a yes. Adding, changing or removing a clause leaves the draft's other clauses alone, and doing so to a target leaves all else alone. Changing an agent's language or training changes nothing else about them. | The other edits, which draft, clause or target an edit goes to, double clicks, refusing a dialog after another tab's change, saving, undo and redo. |
+| **An agent holds one call at a time,** and none while offline. A caller has one agent at a time, and is only cut off when that agent's line drops. | |
+| **A call takes as long as the agent's training needs, unless it's cut off.** Working out that length is proved. | That the replay then uses that length, and how much of a call is left after a cut-off. |
+| **Every call ends up answered, abandoned or still waiting,** and is counted as what it is. A wait is the seconds spent in the queue, and a caller hangs up just when it reaches their patience. A call that has ended stays ended. | |
+| **The clauses can't change the morning's calls or outages.** The calls are in order of arrival, and no two of an agent's outages overlap. | The rest of making up a morning. |
 
-**Where the proofs stop.** They don't show that the code never panics or overflows, and they take the table of towns and regions as given. All that the page draws is only tested.
+| Explanations and figures: proved | Only tested |
+|-|-|
+| **Replay gives every reason why an idle agent isn't offered a call, and no false one.** There's always at least one. The agents who will be let in soonest come first. | The story of the call, and the list of its pool. |
+| **A reason's countdown is exact,** if the agent stays free and the caller keeps waiting. It names whichever ends the reason first: the agent's rest, the clause's own wait or the last resort. A tie goes to the earlier in that list. | |
+| **Next holdup skips none,** even if several begin in one second. Watching a call goes to a holdup if it had one, and otherwise to its wait if it had one. | |
+| **Who may answer has the exact wait at which each rested agent joins a pool,** or just the clauses that keep them out for good. | Grouping the agents into steps, the "Last resort" mark, and the warnings under the five figures. |
+| **A median or "9 in 10" wait** is the shortest that covers that share of the callers, and a group has just its own callers. | |
+| **A load is the seconds on calls out of the seconds online,** and overwork is 85% or more. | The counts of calls and cut-offs, and the longest run. |
+| **A draft with a call in the wrong language never gets a Best mark, and never changes another's.** That's any call that was ever with an agent who doesn't speak its language. Among the other drafts, one is marked just when it beats at least one of them, and none beats it. | The figures that are compared, and whether more or less is better in each row. |
+
+| Targets and edits: proved | Only tested |
+|-|-|
+| **A target reads Met just when the exact counts meet it, and the draft had no call in the wrong language.** That covers counting the calls, and the mornings of overwork. One call in the wrong language takes away every verdict, strip and score. A score is the number of targets met. | That a draft with such a call keeps its figures. |
+| **A percentage is rounded against the draft,** so it never seems to meet a target that's missed, or to miss one that's met. | |
+| **For a target about calls, the strip judges each morning alone, and the worst morning goes by exact share.** It's the earliest on a tie, and never one with no such calls. | The count in "met on 14 of 20". |
+| **The agent who is named for overwork** has the most such mornings, and is the first listed on a tie. Their worst morning has their highest load, and is the earliest on a tie. Nobody is named just when nobody is ever overworked. | Their strip. |
+| **Targets are judged on all of mornings 1 to 20.** Mornings that were replayed with other clauses, another team or another kind of morning never stand in for them. | That Replay shows the same mornings, the progress, and opening a worst morning. |
+| **Duplicating, renaming or deleting a draft leaves the other drafts alone,** and the team, the morning and the targets too. A copy has the same clauses and last resort. Delete never goes ahead without a yes. | Refusing a Rename or Delete after another tab's change. |
+| **Adding, changing or removing a clause leaves the draft's other clauses alone,** and switching the last resort changes none. Editing a target leaves all else alone. Changing an agent's language or training changes nothing else about them. | The other edits, such as dragging the last resort. Also double clicks, saving, sharing between tabs, undo and redo. |
 
 **Checked as it runs.** Whatever makes a shift, it's refused if its calls are out of order or after the close, if a caller has no patience, or if an agent's outages overlap. A saved workspace that makes no sense, or has a target or a last resort out of range, is set aside for the examples, with a warning. At the next save, its text moves to `workspace.unread` in the browser's storage.
 
