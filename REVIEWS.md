@@ -21,3 +21,25 @@ All of it was on the built site in Chromium, with real workers and storage.
 4. **The language warning can ask for what seems done already.** Change draft A's clause 1 to "For all calls about claims". The warning says "Make language essential for all calls", which the clause seems to say. It needs "about anything" too. Morning 1 then has 53 calls in the wrong language.
 
 Two limits that README.md already gives also hold. Two tabs that save in the same millisecond lose one edit with no warning, as they did in ten tries of ten. A deleted draft can't be brought back after a reload. I didn't try a browser crash.
+
+## 2027-01-08, at 1539208, where the last review didn't look
+
+**No bug found.**
+
+### What I tried
+
+All of it was on the built site in Chromium.
+
+- **Long sessions.** I made about 1,750 random edits to drafts, the team, the morning and the targets, with 441 presses of Undo and Redo among them. Each press brought back the right version. At 240 points, the screen had the same words and settings as a fresh browser that opened the same save.
+- **The parts that are only tested,** at those same points. I worked out the two warnings afresh, and each agent's load and longest run from their strip. I checked their calls and cut-offs, and the answered, abandoned, waiting and median figures, against the list of calls. For 1,721 waiting calls, I checked the story, the list of the pool and the map. Nothing differed.
+- **The tables:** sorting the calls, the groups and the agents, searching with and without accents, and editing Team while it's sorted.
+- **Doing things twice:** double clicks on each Remove, menu item and dialog button, at five sizes of window, including where the second click lands on a checkbox. Also a double tap on Remove clause, Enter held down on Remove and Delete, and Ctrl+Z inside a dialog. None changed a second thing.
+- **Saved work:** odd names (half an emoji, a NUL, syllabics, markup, 100,000 characters), five kinds of damaged save, and Back to a page that had missed another tab's edits. Killing the browser during steady editing lost the last 52 seconds, which is within README.md's minute. Killing it 70 seconds after an edit lost nothing.
+- **The rest:** typing a target's number while the mornings replay, editing during playback, dark mode and high contrast. Six drafts of 81 clauses in the ice storm took five seconds on Targets.
+
+### For the owner to decide
+
+1. **Undo keeps just the last 1,000 steps, and a held arrow key uses one for each notch.** README.md says that every edit can be undone until a reload or another tab's edit. Delete draft B. Then hold the arrow keys to run draft A's clause 2 from end to end 18 times. Undo stops after 1,000 presses, and B can't be brought back. In everyday use, holding the key from 0:30 to 1:30 and pressing Undo gives 1:25, though a drag is one step. I don't count it as a bug, since a limit that high is a fair one, but README.md should give it.
+2. **In high contrast, the chosen draft's name can't be read in the list.** With forced colors emulated, it's white on white in the light theme, and black on near black in the dark one. The legends' swatches and the timeline's needle and hang-up marks vanish too, and Who waits draws answered and abandoned calls alike. The name is still above the five figures, the tables can be read, and nothing promises this mode.
+
+The last review's four questions are still open.
