@@ -3,8 +3,8 @@ import test_tabs { BrowserTab, becomes_true, css, open_blank_tab, open_tab }
 
 with test_tabs
 
-const slider = "Wait before clause 2 relaxes"
-const try_again = "Another tab has changed the workspace. Please try that again."
+pub const slider = "Wait before clause 2 relaxes"
+pub const try_again = "Another tab has changed the workspace. Please try that again."
 
 test "the drafts and the morning outlast a reload" {
   tab = open_tab("/")
