@@ -172,7 +172,7 @@ type Control =
   | redo
 
 // One agent on a quiet morning is quick to replay.
-const small = Workspace { morning: :quiet, team: usual_team[..1] }
+pub const small = Workspace { morning: :quiet, team: usual_team[..1] }
 
 // It shows draft A of three, with a step to undo and one to redo.
 fn open_with_every_control() -> BrowserTab {
@@ -264,7 +264,7 @@ test "an undo that's refused over a missed choice of draft can be tried again" {
   expect tab.value("Morning") == "ordinary"
 }
 
-fn stored(tab: BrowserTab) -> Workspace {
+pub fn stored(tab: BrowserTab) -> Workspace {
   json.try_decode<Workspace>(tab.stored(:local, "workspace") else "") else panic("nothing is saved")
 }
 

@@ -1,6 +1,9 @@
 // What becomes of edits that a tab couldn't save.
-import test_tabs { BrowserTab, css, open_blank_tab, open_tab, wait }
-import ./plan { slider, try_again }
+import json
+import random
+import test_tabs { BrowserTab, css, in_row, open_blank_tab, open_tab, wait }
+import ../rules/workspace { Workspace }
+import ./plan { slider, small, stored, try_again }
 
 with test_tabs
 
@@ -93,4 +96,123 @@ test "with no second tab, the next edit saves them" {
   tab = open_with_unsaved_copy()
   tab.type(slider, "60")
   expect_everywhere([tab], "D of 4: 370, 17")
+}
+
+// The morning's number stands for all of the work, since New calls is the only edit that's made.
+data Version { morning: Int = 1, chosen: Size = 0 }
+
+// A plain account of one tab and the storage. `seen` is what the tab last knew to be saved.
+data Account {
+  saved: Version = Version {},
+  seen: Version = Version {},
+  shown: Version = Version {},
+  to_undo: List<Int> = [],
+  is_full: Bool = false,
+  has_dropped: Bool = false,
+}
+
+fn Account.catch_up(edit self) {
+  has_edits = @shown.morning != @seen.morning
+  if @saved.morning != @seen.morning {
+    @has_dropped = has_edits
+    @shown = @saved
+    @to_undo = []
+  } else if @saved != @seen and not has_edits {
+    @shown = @saved
+  }
+
+  @seen = @saved
+}
+
+// Returns false if the tab refuses, and catches up instead.
+fn Account.go_to(edit self, take wanted: Version) -> Bool {
+  before = @shown
+  @catch_up()
+  if @shown != before { return false }
+  @shown = wanted
+  if not @is_full {
+    @saved = wanted
+    @seen = wanted
+  }
+
+  true
+}
+
+type Move = new_calls | choose | undo | fill_or_free | wake | other_edits | other_chooses
+
+// The other tab's edits go to the next thousand, which this tab's edits never reach.
+fn make_move(tab: BrowserTab, edit account: Account, move: Move, draft: Size, is_heard: Bool) {
+  shown = account.shown
+  match move {
+    :new_calls => {
+      tab.click("New calls")
+      if account.go_to(Version { ..shown, morning: shown.morning + 1 }) {
+        account.to_undo.push(shown.morning)
+      }
+    }
+    :choose => {
+      tab.click(css(".draft:nth-child({draft + 1})"))
+      _ = account.go_to(Version { ..shown, chosen: draft })
+    }
+    :undo => {
+      morning = account.to_undo.last() else return
+      tab.click("Undo")
+      if account.go_to(Version { ..shown, morning }) { _ = account.to_undo.pop() }
+    }
+    :fill_or_free => {
+      account.is_full = not account.is_full
+      tab.set_storage_full(account.is_full)
+    }
+    :wake => {
+      tab.hide()
+      tab.show()
+      account.catch_up()
+    }
+    :other_edits | :other_chooses => {
+      if move == :other_edits {
+        account.saved.morning = account.saved.morning / 1000 * 1000 + 1000
+      } else {
+        account.saved.chosen = (account.saved.chosen + 1) % 3
+      }
+
+      newer = Workspace { ..small, seed: account.saved.morning, chosen: account.saved.chosen }
+      tab.store(:local, "workspace", json.encode(newer), is_heard: is_heard)
+      if is_heard { account.catch_up() }
+    }
+  }
+}
+
+fn on_show(tab: BrowserTab) -> Text { tab.texts(css(".whose b"))[0] }
+
+test "in any order of edits, full storage and another tab's saves, no work is lost unsaid" {
+  set_time_limit(5m)
+  tab = open_blank_tab()
+  tab.store(:local, "workspace", json.encode(small))
+  tab.visit("/")
+  tab.click("Who may answer")
+  var rng = random.new(each(1, 2, 3)), account = Account {}, others_edits = 0, drops = 0
+  moves = List.filled(3, Move.new_calls) + Move.all
+  for _ in 0..200 {
+    move = moves[rng.below(moves.size)]
+    make_move(tab, edit account, move, rng.below(3), is_heard: rng.below(2) == 0)
+
+    // Whatever the account says, the other tab's latest edit is never overwritten.
+    if move == :other_edits { others_edits += 1 }
+    saved = stored(tab)
+    expect saved.seed / 1000 == others_edits
+
+    expect Version { morning: saved.seed, chosen: saved.chosen } == account.saved
+    letter = ["A", "B", "C"][account.shown.chosen]
+    expect on_show(tab) == "Draft {letter} on morning {account.shown.morning}"
+    expect says_it_cannot_save(tab) == (account.shown != account.seen)
+    expect tab.is_enabled("Undo") == not account.to_undo.is_empty()
+    expect tab.is_visible(dropped) == account.has_dropped
+    if account.has_dropped {
+      drops += 1
+      account.has_dropped = false
+      tab.click(in_row(dropped, "Dismiss"))
+    }
+  }
+
+  expect drops > 0
 }
