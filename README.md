@@ -18,7 +18,8 @@ It's written in Stet, whose pages are experimental, and has only been tried in C
   - It belongs to one browser on one device. Clearing the site's data erases it, and so does closing a private window.
   - A crash can lose the last minute's edits.
   - Two tabs that save within a few milliseconds can lose one edit.
-  - It holds about 5 MB. If it's full, the page says so, and edits last only while the tab is open, until a later one can be saved.
+  - It holds about 5 MB. If it's full, the page says so, and edits last only while the tab is open, until a later one can be saved. That saves them all, even if another tab has chosen a draft meanwhile, and until then the tab keeps its own chosen draft.
+  - If another tab saves an edit first, the saved work wins. The tab with unsaved edits catches up, at the latest by refusing its next edit. It says that they were dropped, and Undo can't bring them back. After that it saves as usual.
 
 ## Using it
 
@@ -107,7 +108,7 @@ The rules on the left are proved for any clauses, team and shift. The claims are
 
 **Checked as it runs.** Whatever makes a shift, it's refused if its calls are out of order or after the close, if a caller has no patience, or if an agent's outages overlap. A saved workspace that makes no sense, or has a target or a last resort out of range, is set aside for the examples, with a warning. At the next save, its text moves to `workspace.unread` in the browser's storage.
 
-**How it's tested.** The replay, the loads and most of the page's figures are compared with a plain switchboard in rules/model.tests, which calls none of the rules' functions. It plays whole mornings, and the little shifts of rules/drawn.tests, whose topics, towns, lines, languages and outages all vary, with and without a last resort. The targets' findings are compared with a plain judge in rules/report.tests, which uses that switchboard. Small cases are worked by hand. The page is also opened on generated workspaces, and its controls are tried against a second tab's saves, both heard and missed. The tests only simulate the workers that replay the twenty mornings. Real ones were tried by hand, and so was the page doing that work itself when it's offline.
+**How it's tested.** The replay, the loads and most of the page's figures are compared with a plain switchboard in rules/model.tests, which calls none of the rules' functions. It plays whole mornings, and the little shifts of rules/drawn.tests, whose topics, towns, lines, languages and outages all vary, with and without a last resort. The targets' findings are compared with a plain judge in rules/report.tests, which uses that switchboard. Small cases are worked by hand. The page is also opened on generated workspaces, and its controls are tried against a second tab's saves, both heard and missed. Saving is compared with a plain account in state/unsaved.tests, over long runs of edits, full storage and another tab's saves. The tests only simulate the workers that replay the twenty mornings. Real ones were tried by hand, and so was the page doing that work itself when it's offline.
 
 ## What the brief left open
 
@@ -119,6 +120,7 @@ The rules on the left are proved for any clauses, team and shift. The claims are
 - An agent is overworked if calls take 85% or more of their time online.
 - Language starts out essential, but you may make it a preference. The page then warns you, and counts the calls that were taken in the wrong language.
 - Tabs of one browser share a workspace, including which draft is chosen. A hidden tab catches up when it's shown again. One that has still missed a save refuses its next edit, catches up and says so.
+- Unsaved edits are kept if the saved workspace is erased or damaged, since there's then no saved work to win. A choice of draft that couldn't be saved isn't an edit, and gives way to another tab's save without a word.
 - Rename and Delete have a rule of their own. If another tab has changed any draft since the dialog opened, they change nothing and ask you to try again. A change that was undone still counts, unless this tab missed it altogether. Choosing a draft doesn't count, and nor does changing the team, the morning, its calls or the targets.
 - A target's number is set when you press Enter or leave its field. Its kind of sentence is chosen when it's added.
 - A target's sentence lies across the top of its row. In a narrow window, its drafts go three abreast.

@@ -39,6 +39,9 @@ h3 { font-size: 1.15rem; }
   padding: 0;
 }
 
+/* The toasts keep clear of the notice, which is two lines high on a phone. */
+.app:has(.save-notice) .toasts { --toasts-inset: auto 1rem 5.75rem auto; }
+
 .alert { margin: 0; }
 .hint { margin: 0; color: var(--muted-foreground); font-size: 0.82rem; }
 

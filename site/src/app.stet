@@ -6,6 +6,7 @@ import widgets/toasts
 import widgets/tooltips
 import ./rules/workspace { Workspace }
 import ./state/commands
+import ./state/plan
 import ./state/screen { Screen }
 import ./views/clause_list { ClauseList }
 import ./views/compare_screen { CompareScreen }
@@ -14,6 +15,7 @@ import ./views/headline { Headline }
 import ./views/load_screen { LoadScreen }
 import ./views/masthead { Masthead }
 import ./views/pool_screen { PoolScreen }
+import ./views/save_notice { SaveNotice }
 import ./views/stage { Stage }
 import ./views/targets_screen { TargetsScreen }
 import ./views/team_screen { TeamScreen }
@@ -42,6 +44,7 @@ view Page() {
         <Screens/>
       </div>
     </main>
+    if plan.is_unsaved { <SaveNotice/> }
     <dialog.ConfirmDialog/>
     <toasts.ToastList/>
     <tooltips.Tooltips/>

@@ -14,13 +14,19 @@ import ../rules/team { usual_team }
 import ../rules/waits { Tally }
 import ../rules/workspace { Workspace }
 
+// A slot whose save has failed stops hearing other tabs, so the one that reads never writes.
 live saved = storage.slot("workspace", Workspace {}, on.outside_change: hear_other_tab())
-live current = @saved.value
+live writer = storage.slot("workspace", Workspace {}, shows_notice: false)
+
+// The version that this tab couldn't save, which it shows in place of the saved one.
+var unsaved: Workspace? = none
+
+live current = @unsaved else @saved.value
 
 var history = undo.History<Workspace>.new()
 
-// The version that the history leads up to.
-var last_saved_here = Workspace {}
+// What was saved when this tab last looked. The history and any unsaved edits rest on it.
+var last_seen = Workspace {}
 
 // The version before the step that's under way. A whole drag of a slider is one step to undo.
 var step_start: Workspace? = none
@@ -32,6 +38,7 @@ data Pick { place: Size, drafts: List<Draft> }
 var picked: Pick? = none
 
 pub live is_unreadable = @saved.is_unreadable
+pub live is_unsaved = @unsaved is not none
 pub live can_undo = @history.can_undo()
 pub live can_redo = @history.can_redo()
 
@@ -53,33 +60,71 @@ pub live results = waits.results(@played)
 pub live tally = Tally(@results)
 pub live loads = load.loads(@played)
 
-// Undo would erase another tab's work, so its edit clears the history. Choosing a draft isn't one.
+// Another tab's edit wins over unsaved ones, and clears the history, since Undo would erase it.
+// Choosing a draft isn't an edit.
 fn hear_other_tab() {
+  if @saved.value == @last_seen { return }
+  has_unsaved_edits = @unsaved is some(version) and not version.has_same_work(@last_seen)
+  is_edited = not @saved.value.has_same_work(@last_seen)
+  @last_seen = @saved.value
+
+  // If the storage has been cleared, there's no saved work to give way to.
+  if has_unsaved_edits and (not is_edited or @saved.found is none) { return }
+  if has_unsaved_edits { say_edits_were_dropped() }
+  @unsaved = none
   drop_stale_pick()
-  if @current.has_same_work(@last_saved_here) { return }
-  @history.clear()
-  @step_start = none
+  if is_edited {
+    @history.clear()
+    @step_start = none
+  }
+}
+
+// It stays until it's dismissed, since the person is probably looking at the other tab.
+fn say_edits_were_dropped() {
+  toasts.show(
+    "Your unsaved edits were dropped because another tab changed the workspace. Undo can't bring them back.",
+    kind: :warning,
+    duration: 0s,
+  )
+}
+
+fn catch_up() {
+  @saved.read_again()
+  hear_other_tab()
 }
 
 // A hidden tab may be frozen and miss a save, and would then come back with figures from before it.
-task catch_up {
+task catch_up_when_shown {
   run while tab.visible
 
-  @saved.read_again()
+  catch_up()
 }
 
 // Every save goes through here. A tab that was frozen may have missed another's save, and then what
 // the person picked could be another draft or clause. So it catches up instead, and returns false.
 fn save(make_change: pure fn(edit Workspace)) -> ignorable Bool {
-  shown = @current
-  was_up_to_date = @saved.change(newest => {
-    if newest != shown { return false }
-    make_change(edit newest)
-    true
-  })
+  var version = copy @current
+  catch_up()
+  if @current != version {
+    ask_to_try_again()
+    return false
+  }
 
-  if was_up_to_date { @last_saved_here = @current } else { ask_to_try_again() }
-  was_up_to_date
+  make_change(edit version)
+  write(version)
+  true
+}
+
+fn write(take version: Workspace) {
+  @unsaved = none
+  if version == @saved.value { return }
+  @writer.set(version)
+  if @writer.has_failed {
+    @unsaved = version
+  } else {
+    @last_seen = version
+    catch_up()
+  }
 }
 
 fn ask_to_try_again() {
@@ -169,7 +214,7 @@ fn drop_stale_pick() {
 
 // Only a change to the drafts stops this, so it first catches up with any save that it has missed.
 fn change_picked(make_change: pure fn(edit Workspace, Size)) {
-  @saved.read_again()
+  catch_up()
   drop_stale_pick()
   match @picked.take() {
     some(pick) => change(it => make_change(edit it, pick.place))

@@ -1,7 +1,7 @@
 // What becomes of edits that a tab couldn't save.
 import json
 import random
-import test_tabs { BrowserTab, css, in_row, open_blank_tab, open_tab, wait }
+import test_tabs { BrowserTab, css, open_blank_tab, open_tab, wait }
 import ../rules/workspace { Workspace }
 import ./plan { slider, small, stored, try_again }
 
@@ -96,6 +96,63 @@ test "with no second tab, the next edit saves them" {
   tab = open_with_unsaved_copy()
   tab.type(slider, "60")
   expect_everywhere([tab], "D of 4: 370, 17")
+}
+
+test "of two tabs with unsaved edits, the first to save wins" {
+  (first, second) = (open_tab("/"), open_tab("/"))
+  for tab in [first, second] { tab.set_storage_full(true) }
+  first.click("Duplicate")
+  second.type(slider, "60")
+  for tab in [first, second] { tab.set_storage_full(false) }
+  second.type(slider, "75")
+  expect first.is_visible(dropped) and not second.is_visible(dropped)
+  expect_everywhere([first, second], "A of 3: 369, 18")
+}
+
+test "a dialog about an unsaved draft changes nothing once another tab's edit has won" {
+  tab = open_with_unsaved_copy()
+  tab.click("Delete draft")
+  tab.store(:local, "workspace", `{"seed":2}`, is_heard: each(true, false))
+  tab.click("Delete")
+  expect tab.is_visible(dropped) and tab.is_visible(try_again)
+  expect tab.count(css(".draft")) == 3 and tab.stored(:local, "workspace") == `{"seed":2}`
+}
+
+test "unsaved edits outlast storage that's cleared to make room, or is damaged" {
+  tab = open_with_unsaved_copy()
+  text: Str? = if each(true, false) { "[" } else { none }
+  tab.store(:local, "workspace", text, is_heard: each(true, false))
+  tab.type(slider, "60")
+  expect not tab.is_visible(dropped) and tab.stored(:local, "workspace.unread") == text
+  expect_everywhere([tab], "D of 4: 370, 17")
+}
+
+test "an edit that changes nothing still saves them" {
+  tab = open_with_unsaved_copy()
+  tab.click("Rename draft")
+  tab.click("Rename")
+  expect_everywhere([tab], "D of 4: 371, 16")
+}
+
+test "a notice that was dismissed comes back if saving fails again after catching up" {
+  tab = open_with_unsaved_copy()
+  tab.click("Dismiss")
+  expect not says_it_cannot_save(tab)
+  tab.store(:local, "workspace", `{"seed":2}`)
+  tab.set_storage_full(true)
+  tab.click("Duplicate")
+  expect says_it_cannot_save(tab)
+}
+
+test "on a phone, the word of dropped edits doesn't cover a later notice" {
+  set_time_limit(120s)
+  tab = open_with_unsaved_copy()
+  tab.resize(360, 700)
+  tab.store(:local, "workspace", `{"seed":2}`)
+  tab.set_storage_full(true)
+  tab.click("Duplicate")
+  toast = tab.bounding_box(css("[data-kind=warning]"))
+  expect not toast.overlaps(tab.bounding_box(css(".save-notice")))
 }
 
 // The morning's number stands for all of the work, since New calls is the only edit that's made.
@@ -210,7 +267,10 @@ test "in any order of edits, full storage and another tab's saves, no work is lo
     if account.has_dropped {
       drops += 1
       account.has_dropped = false
-      tab.click(in_row(dropped, "Dismiss"))
+
+      // Once any request to try again has gone, this is the only toast.
+      wait(10s)
+      tab.click(css("[data-kind=warning] button"))
     }
   }
 
