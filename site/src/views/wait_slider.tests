@@ -1,0 +1,90 @@
+import json
+import test_tabs { BrowserTab, css, open_blank_tab, open_tab }
+import ../state/plan { slider, small }
+import ./last_resort { resort_of, resort_slider }
+
+with test_tabs
+
+// Presses a key on the slider, and keeps it down.
+fn hold(tab: BrowserTab, target: Str, key: Str, notches: Int) {
+  tab.focus(target)
+  tab.key_down(key)
+  for _ in 1..notches { tab.key_repeat(key) }
+}
+
+fn hold_and_let_go(tab: BrowserTab, target: Str, key: Str, notches: Int) {
+  hold(tab, target, key, notches)
+  tab.key_up(key)
+}
+
+fn answered(tab: BrowserTab) -> Text { tab.texts(css(".figure"))[0] }
+
+fn open_small() -> BrowserTab {
+  tab = open_blank_tab()
+  tab.store(:local, "workspace", json.encode(small))
+  tab.visit("/")
+  tab
+}
+
+test "a held key is one step to undo, and separate presses are separate steps" {
+  set_time_limit(120s)
+  tab = open_tab("/")
+  hold(tab, slider, "right", 6)
+  expect tab.value(slider) == "60" and answered(tab) == "370"
+  for _ in 0..6 { tab.key_repeat("right") }
+  tab.key_up("right")
+  expect tab.value(slider) == "90" and answered(tab) == "372"
+  tab.click("Undo")
+  expect tab.value(slider) == "30" and answered(tab) == "373" and tab.is_disabled("Undo")
+  tab.click("Redo")
+  expect tab.value(slider) == "90"
+  for _ in 0..3 { tab.press_in(slider, "left") }
+  expect tab.value(slider) == "75"
+  tab.click("Undo")
+  expect tab.value(slider) == "80"
+}
+
+test "so it is on the last resort, and leaving a slider ends the step" {
+  set_time_limit(120s)
+  tab = open_tab("/")
+  tab.click("Last resort")
+  hold_and_let_go(tab, resort_slider, "left", 12)
+  expect resort_of(tab) == "At 1:00" and answered(tab) == "374"
+  for shown in ["At 2:00", "Off"] {
+    tab.click("Undo")
+    expect resort_of(tab) == shown
+  }
+
+  third = "Wait before clause 3 relaxes"
+  hold(tab, slider, "right", 3)
+  width = tab.bounding_box(third).width
+  tab.point_at(third, width * 0.33, 8)
+  tab.pointer_down()
+  tab.point_at(third, width * 0.415, 8)
+  tab.pointer_up()
+  expect tab.value(third) == "120"
+  tab.click("Undo")
+  expect tab.value(third) == "90" and tab.value(slider) == "45"
+}
+
+test "a deleted draft comes back after a slider has been run from end to end 18 times" {
+  set_time_limit(5m)
+  tab = open_small()
+  tab.click("Who may answer")
+  tab.click("Draft B: Hold out for the best")
+  tab.click("Delete draft")
+  tab.click("Delete")
+  tab.click("Draft A: Widen in steps")
+  for _ in 0..9 {
+    for (pressed, reached) in [("right", "300"), ("left", "0")] {
+      hold_and_let_go(tab, slider, pressed, 60)
+      expect tab.value(slider) == reached
+    }
+  }
+
+  tab.press("left")
+  for _ in 0..18 { tab.click("Undo") }
+  expect tab.value(slider) == "30" and tab.count(css(".draft")) == 2
+  tab.click("Undo")
+  expect tab.is_visible("Draft B: Hold out for the best")
+}
