@@ -1,4 +1,5 @@
 import json
+import random
 import test_tabs { BrowserTab, css, open_blank_tab, open_tab }
 import ../state/plan { slider, small }
 import ./last_resort { resort_of, resort_slider }
@@ -87,4 +88,98 @@ test "a deleted draft comes back after a slider has been run from end to end 18 
   expect tab.value(slider) == "30" and tab.count(css(".draft")) == 2
   tab.click("Undo")
   expect tab.is_visible("Draft B: Hold out for the best")
+}
+
+type Gesture =
+  | press
+  | long_press
+  | press_with_shift
+  | press_and_leave
+  | two_keys_at_once
+  | drag
+  | drag_with_key_down
+  | swipe
+
+const slider_keys: List<Text> = ["left", "right", "up", "down", "pageup", "pagedown", "home", "end"]
+
+// Notes the settings that a press or a drag has left, unless it changed nothing.
+fn note(tab: BrowserTab, edit settings: List<List<Text>>) {
+  now = tab.texts(css(".when, .resort-wait"))
+  if settings.last() != now { settings.push(now) }
+}
+
+fn make_gesture(
+  tab: BrowserTab,
+  gesture: Gesture,
+  target: Str,
+  edit rng: random.Rng,
+  edit settings: List<List<Text>>,
+) {
+  pressed = slider_keys[rng.below(slider_keys.size)]
+  path = List.filled_by(3, _ => F64(10 + rng.below(90)))
+  match gesture {
+    :press => tab.press_in(target, pressed)
+    :long_press => hold_and_let_go(tab, target, pressed, 3)
+    :press_with_shift => {
+      hold(tab, target, pressed, 2)
+      tab.press("shift")
+      tab.key_repeat(pressed)
+      tab.key_up(pressed)
+    }
+    :press_and_leave => {
+      hold(tab, target, pressed, 2)
+      tab.focus("New calls")
+      tab.key_up(pressed)
+    }
+    :two_keys_at_once => {
+      hold(tab, target, "right", 2)
+      note(tab, edit settings)
+      hold(tab, target, "down", 2)
+      tab.key_up("right")
+      tab.key_repeat("down")
+      tab.key_up("down")
+    }
+    :drag | :drag_with_key_down => {
+      if gesture == :drag_with_key_down { hold(tab, slider, "right", 2) }
+      note(tab, edit settings)
+      tab.point_at(target, path[0], 8)
+      tab.pointer_down()
+      tab.point_at(target, path[1], 8)
+      if gesture == :drag_with_key_down {
+        tab.key_repeat("right")
+        tab.key_up("right")
+      }
+
+      tab.point_at(target, path[2], 8)
+      tab.pointer_up()
+    }
+    :swipe => {
+      tab.finger_down(target, path[0], 8)
+      tab.finger_move(target, path[1], 8)
+      tab.finger_up()
+    }
+  }
+
+  note(tab, edit settings)
+}
+
+test "after any presses and drags, Undo goes back through just what each of them left" {
+  set_time_limit(5m)
+  tab = open_small()
+  tab.click("Last resort")
+  tab.reload()
+  sliders = [slider, "Wait before clause 3 relaxes", resort_slider]
+  var rng = random.new(each(1, 2)), settings = List<List<Text>>()
+  note(tab, edit settings)
+  for _ in 0..40 {
+    gesture = Gesture.all[rng.below(Gesture.all.size)]
+    make_gesture(tab, gesture, sliders[rng.below(sliders.size)], edit rng, edit settings)
+  }
+
+  for wanted in settings.reversed()[1..] {
+    tab.click("Undo")
+    expect tab.texts(css(".when, .resort-wait")) == wanted
+  }
+
+  expect tab.is_disabled("Undo")
 }
