@@ -23,7 +23,7 @@ It's written in Stet, whose pages are experimental, and has only been tried in C
 
 ## Using it
 
-Pick a draft, or duplicate one. Each clause is a sentence, and is either essential or relaxes after a wait that you set. Every edit is replayed at once, and can be undone until you reload or edit in another tab. Delete asks first. Remove clause doesn't, and a double click on it removes just one. Delete, Remove clause and Rename change just the thing that you picked, or nothing.
+Pick a draft, or duplicate one. Each clause is a sentence, and is either essential or relaxes after a wait that you set. Every edit is replayed at once, and the last 1,000 steps can be undone until you reload or edit in another tab. On a clause's slider or the last resort's, one drag or one press of a key is one step, however long you hold it. A step also ends when you leave the slider, and one that changed nothing isn't kept. Delete asks first. Remove clause doesn't, and a double click on it removes just one. Delete, Remove clause and Rename change just the thing that you picked, or nothing.
 
 Mornings are numbered. A first visit shows morning 1, and *New calls* goes on to the next. The five figures at the top are for the chosen draft on that one morning, and are labelled with both.
 
@@ -47,7 +47,7 @@ Each draft has a *Last resort*, which says "enough waiting" without changing the
 - **Every screen's figures follow it,** Targets included.
 - **In Replay,** a reason that it ends sooner reads "last resort in 0:29". On a tie with the clause's own wait or the agent's rest, the reason reads as it would without it.
 - **Who may answer** folds the steps for longer waits into one at the last resort's wait, marked "Last resort". If that caller has no such steps, nothing is marked.
-- **It's saved, duplicated, undone and shared between tabs** as clauses are. One drag is one step to undo.
+- **It's saved, duplicated, undone and shared between tabs** as clauses are. One drag or one press of a key is one step to undo.
 
 ## Targets
 

@@ -23,12 +23,12 @@ var unsaved: Workspace? = none
 
 live current = @unsaved else @saved.value
 
-var history = undo.History<Workspace>.new()
+var history = undo.History<Workspace>.new(max_steps: 1000)
 
 // What was saved when this tab last looked. The history and any unsaved edits rest on it.
 var last_seen = Workspace {}
 
-// The version before the step that's under way. A whole drag of a slider is one step to undo.
+// The version before the step that's under way. On a slider, that's a whole drag or press of a key.
 var step_start: Workspace? = none
 
 // A place only stands for a draft while the drafts are as they were when it was picked.
@@ -39,7 +39,8 @@ var picked: Pick? = none
 
 pub live is_unreadable = @saved.is_unreadable
 pub live is_unsaved = @unsaved is not none
-pub live can_undo = @history.can_undo()
+pub live can_undo =
+  @history.can_undo() or (@step_start is some(start) and not @current.has_same_work(start))
 pub live can_redo = @history.can_redo()
 
 pub live drafts = @current.drafts

@@ -25,7 +25,6 @@ section { --gap: 0.5rem; outline: none; }
 }
 
 .strength label { flex: none; gap: 0.35rem; font-size: inherit; }
-.strength [type="range"] { flex: 1; width: 0; min-width: 0; }
 
 .when {
   display: flex;

@@ -1,11 +1,12 @@
 // The editor, in which each clause reads as a sentence.
 import icons { Icon }
 import widgets/menus
-import ../rules/clauses { Clause, Need, longest_hold }
+import ../rules/clauses { Clause, Need }
 import ../rules/people { Language }
 import ../state/plan
 import ./call_fields { CallFields }
 import ./last_resort { LastResortCard }
+import ./wait_slider { WaitSlider }
 import ./words
 
 pub view ClauseList() {
@@ -109,16 +110,12 @@ view Strength(place: Size, clause: Clause) {
     if clause.is_essential {
       <span class="when"><Icon name={icons.lock}/>"Never relaxes"</span>
     } else {
-      <input
-        type="range"
-        min="0"
-        max="{longest_hold}"
+      <WaitSlider
         step="5"
         aria-label="Wait before clause {place + 1} relaxes"
         aria-valuetext="{clause.hold} seconds"
         value={clause.hold}
         on.input={plan.slide_clause(place, Clause { ..clause, hold: value })}
-        on.change={plan.end_step()}
       />
       <span class="when">
         if clause.hold == 0 {

@@ -7,7 +7,6 @@
 
 .setting { display: flex; align-items: center; gap: 0.6rem; min-height: 1.75rem; }
 label { flex: none; gap: 0.35rem; font-size: inherit; font-weight: 600; }
-[type="range"] { flex: 1; width: 0; min-width: 0; }
 
 .resort-wait {
   min-width: 3rem;

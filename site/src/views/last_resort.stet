@@ -1,7 +1,7 @@
 // The switch and the slider for the chosen draft's last resort.
-import ../rules/clauses { longest_hold }
 import ../rules/drafts { last_resort_step }
 import ../state/plan
+import ./wait_slider { WaitSlider }
 import ./words
 
 pub view LastResortCard() {
@@ -17,16 +17,12 @@ pub view LastResortCard() {
         "Last resort"
       </label>
       if plan.last_resort is some(wait) {
-        <input
-          type="range"
-          min="0"
-          max="{longest_hold}"
+        <WaitSlider
           step="{last_resort_step}"
           aria-label="Wait before the last resort"
           aria-valuetext="{wait} seconds"
           value={wait}
           on.input={plan.slide_last_resort(value)}
-          on.change={plan.end_step()}
         />
         <b class="resort-wait">"At {words.minutes(wait)}"</b>
       } else {

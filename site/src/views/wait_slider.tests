@@ -6,6 +6,8 @@ import ./last_resort { resort_of, resort_slider }
 
 with test_tabs
 
+const third = "Wait before clause 3 relaxes"
+
 // Presses a key on the slider, and keeps it down.
 fn hold(tab: BrowserTab, target: Str, key: Str, notches: Int) {
   tab.focus(target)
@@ -56,7 +58,6 @@ test "so it is on the last resort, and leaving a slider ends the step" {
     expect resort_of(tab) == shown
   }
 
-  third = "Wait before clause 3 relaxes"
   hold(tab, slider, "right", 3)
   width = tab.bounding_box(third).width
   tab.point_at(third, width * 0.33, 8)
@@ -88,6 +89,19 @@ test "a deleted draft comes back after a slider has been run from end to end 18 
   expect tab.value(slider) == "30" and tab.count(css(".draft")) == 2
   tab.click("Undo")
   expect tab.is_visible("Draft B: Hold out for the best")
+}
+
+test "Undo can be used while the key is still down, and the rest of the press is a new step" {
+  tab = open_small()
+  hold(tab, slider, "right", 3)
+  expect tab.is_enabled("Undo")
+  tab.press("control+z")
+  expect tab.value(slider) == "30"
+  for _ in 0..2 { tab.key_repeat("right") }
+  tab.key_up("right")
+  expect tab.value(slider) == "40"
+  tab.click("Undo")
+  expect tab.value(slider) == "30" and tab.is_disabled("Undo")
 }
 
 type Gesture =
@@ -168,7 +182,7 @@ test "after any presses and drags, Undo goes back through just what each of them
   tab = open_small()
   tab.click("Last resort")
   tab.reload()
-  sliders = [slider, "Wait before clause 3 relaxes", resort_slider]
+  sliders = [slider, third, resort_slider]
   var rng = random.new(each(1, 2)), settings = List<List<Text>>()
   note(tab, edit settings)
   for _ in 0..40 {
