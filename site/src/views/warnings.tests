@@ -23,3 +23,14 @@ test "a warning names the regions, if only some of the callers are stranded" wit
     "The essential clauses leave nobody to take French claims calls (Prairies, Atlantic); Cree roadside calls.",
   ]
 }
+
+test "language that is essential for one topic gets a warning that asks for all" with test_tabs {
+  tab = open_tab("/")
+  tab.type("Topic of clause 1", "claims")
+  expect tab.texts(css(".figure"))[0] == "378"
+  expect tab.texts(css(".alert")) == [
+    "A caller in English or French or Cree may get an agent who doesn't speak it. Make language essential for all calls about anything to prevent that.",
+  ]
+  tab.type("Topic of clause 1", "anything")
+  expect tab.count(css(".alert")) == 0 and tab.texts(css(".figure"))[0] == "373"
+}
