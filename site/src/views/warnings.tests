@@ -1,4 +1,5 @@
 import test_tabs { css, open_tab }
+import ../rules/people { Language, Topic }
 
 test "a draft that strands callers, or lets language relax, gets a warning" with test_tabs {
   tab = open_tab("/")
@@ -33,4 +34,23 @@ test "language that is essential for one topic gets a warning that asks for all"
   ]
   tab.type("Topic of clause 1", "anything")
   expect tab.count(css(".alert")) == 0 and tab.texts(css(".figure"))[0] == "373"
+}
+
+test "the language warning asks for just the wording of a clause that ends it" with test_tabs {
+  set_time_limit(120s)
+  tab = open_tab("/")
+  tab.click("Draft C: Anyone who's free")
+  var asked = Set<Text>(), ending = List<Text>()
+  for callers in Language.all.map(it => "{it.label} calls") + ["all calls"] {
+    tab.type("Callers of clause 1", callers)
+    for topic in Topic.all.map(it => "{it.name}") + ["anything"] {
+      tab.type("Topic of clause 1", topic)
+      match tab.texts(css(".alert.warning")).first() {
+        some(warning) => asked.add(warning.cut_text("speak it. ").1 else "")
+        none => ending.push("Make language essential for {callers} about {topic} to prevent that.")
+      }
+    }
+  }
+
+  expect ending.size == 1 and asked.keys() == ending
 }
