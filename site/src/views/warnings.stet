@@ -14,7 +14,7 @@ pub view Warnings() {
   if not @at_risk.is_empty() {
     <p class="alert warning" role="status">
       "A caller in {@at_risk.join(" or ")} may get an agent who doesn't speak it. "
-      "Make language essential for all calls to prevent that."
+      "Make language essential for all calls about anything to prevent that."
     </p>
   }
 }

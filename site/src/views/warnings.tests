@@ -9,7 +9,7 @@ test "a draft that strands callers, or lets language relax, gets a warning" with
     == ["The essential clauses leave nobody to take Cree roadside calls."]
   tab.type("Callers of clause 1", "English calls")
   expect tab.texts(css(".alert")) == [
-    "A caller in French or Cree may get an agent who doesn't speak it. Make language essential for all calls to prevent that.",
+    "A caller in French or Cree may get an agent who doesn't speak it. Make language essential for all calls about anything to prevent that.",
   ]
 }
 
