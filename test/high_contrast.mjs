@@ -1,5 +1,6 @@
 #!/usr/bin/env node
 // Looks at the built site with forced colors, in both themes. Stet's test tabs can't force them.
+import assert from "node:assert/strict"
 import { writeFileSync } from "node:fs"
 import { findChromium, withSite } from "./lib/chromium.mjs"
 import { commonest, contrast, emulate, inkOf, legibility, pixelsOf } from "./lib/pixels.mjs"
@@ -7,6 +8,17 @@ import { commonest, contrast, emulate, inkOf, legibility, pixelsOf } from "./lib
 if (!findChromium()) {
   writeFileSync(process.env.SKIP_FILE, "it needs Chromium")
   process.exit(0)
+}
+
+// Each screen, and something that it shows once it's ready.
+const screens = {
+  "Replay": ".needle",
+  "Who may answer": ".circle",
+  "Who waits": ".dot",
+  "Who's overworked": ".talk",
+  "Compare drafts": ".bar",
+  "Targets": "#targets:not(:has(progress)) .strip",
+  "Team": "#team",
 }
 
 let tab, theme
@@ -23,9 +35,9 @@ function click(selector, text) {
   }, selector, text)
 }
 
-async function show(screen, sign) {
+async function show(screen) {
   await click("[role=tab]", screen)
-  await tab.waitFor(sign)
+  await tab.waitFor(screens[screen])
 }
 
 // A legend's swatches are plain to see, all differ, and have the colors of their marks.
@@ -50,7 +62,7 @@ async function checkDrafts() {
 }
 
 async function checkReplay() {
-  await show("Replay", ".needle")
+  await show("Replay")
   const [needle] = await inkOf(tab, ".needle")
   expect(needle.length >= 80, "the needle is plain to see")
   const hangUps = await inkOf(tab, ".hang-up")
@@ -67,7 +79,7 @@ async function checkReplay() {
 }
 
 async function checkWaits() {
-  await show("Who waits", ".dot")
+  await show("Who waits")
   const french = outcome => inkOf(tab, `figure:nth-child(2) .was-${outcome}`, ".dot")
   const [answered, abandoned] = [await french("answered"), await french("abandoned")]
   expect(answered.length === 102 && abandoned.length === 10, "102 French calls are answered, and 10 abandoned")
@@ -83,24 +95,60 @@ async function checkWaits() {
 }
 
 async function checkLoads() {
-  await show("Who's overworked", ".talk")
+  await show("Who's overworked")
   const kinds = [".speaks-english", ".speaks-french", ".speaks-cree", ".outage"]
   await checkLegend(Object.fromEntries(kinds.map(it => [it, `rect${it}`])))
 }
 
 async function checkPool() {
-  await show("Who may answer", ".circle")
+  await show("Who may answer")
   const areas = (await inkOf(tab, ".circle span")).map(ink => ink.length)
   const shares = areas.map(area => Math.round((11 * area) / areas.at(-1)))
   expect(`${shares}` === "3,6,8,11", "the circles show 3, 6, 8 and 11 agents")
+}
+
+// Runs in the page, in its usual look. A mark is an empty element that's drawn as a background.
+function tagMarksAndWords() {
+  for (const element of document.querySelectorAll(".app *")) {
+    const { x, y, width, height } = element.getBoundingClientRect()
+    const isInView = document.elementsFromPoint(x + width / 2, y + height / 2).includes(element)
+    const style = getComputedStyle(element)
+    if (Math.min(width, height) < 2 || !(isInView || style.pointerEvents === "none")) continue
+    const hasBackground = style.backgroundColor !== "rgba(0, 0, 0, 0)" || style.backgroundImage !== "none"
+    const hasWords = [...element.childNodes].some(it => it.nodeType === Node.TEXT_NODE && it.data.trim())
+    if (element.closest(":disabled")) continue
+    if (hasWords) element.dataset.words = element.textContent
+    else if (hasBackground && !element.firstElementChild && !element.matches("input")) {
+      element.dataset.mark = `${element.localName} in .${element.closest("[class]").classList[0]}`
+    }
+  }
+}
+
+// Whatever a screen draws in its usual look, it still draws with forced colors.
+async function checkEverything(screen) {
+  await emulate(tab, "none", theme)
+  await show(screen)
+  await tab.run(tagMarksAndWords)
+  await emulate(tab, "active", theme)
+  const named = async (tag, isLost) => {
+    const names = await tab.run(tag => [...document.querySelectorAll(`[data-${tag}]`)].map(it => it.dataset[tag]), tag)
+    return [...new Set(names.filter((_, at) => isLost[at]))]
+  }
+  const marks = await named("mark", (await inkOf(tab, "[data-mark]")).map(ink => ink.length === 0))
+  expect(marks.length === 0, `${screen} keeps these marks: ${marks.join(", ")}`)
+  const words = await named("words", (await pixelsOf(tab, "[data-words]")).map(pixels => legibility(pixels) < 4.5))
+  expect(words.length === 0, `${screen} keeps these words: ${words.join(", ")}`)
 }
 
 await withSite(process.env.SITE, async openTab => {
   tab = await openTab()
   await tab.send("Emulation.setDeviceMetricsOverride", { width: 1280, height: 1200, deviceScaleFactor: 1, mobile: false })
   await tab.waitFor(".draft")
+  const shown = await tab.run(() => [...document.querySelectorAll("[role=tab]")].map(it => it.textContent))
+  assert.deepEqual(shown, Object.keys(screens))
   for (theme of ["light", "dark"]) {
     await emulate(tab, "active", theme)
     for (const check of [checkDrafts, checkReplay, checkWaits, checkLoads, checkPool]) await check()
+    for (const screen of Object.keys(screens)) await checkEverything(screen)
   }
 })

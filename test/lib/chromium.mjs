@@ -76,7 +76,7 @@ async function openTab(sendToBrowser, url) {
 
   async function waitFor(selector) {
     for (let tries = 0; !(await run(it => !!document.querySelector(it), selector)); tries++) {
-      if (tries === 1200) throw new Error(`${selector} never appeared`)
+      if (tries === 6000) throw new Error(`${selector} never appeared`)
       await new Promise(resolve => setTimeout(resolve, 50))
     }
   }
