@@ -5,7 +5,7 @@ A page for the supervisor of twelve home agents across rural Canada. You write c
 It's written in Stet, whose pages are experimental, and has only been tried in Chromium.
 
     stet run --watch    # serves it at http://127.0.0.1:8080, with Node 22.15 or later
-    stet test           # some of the tests need Chromium
+    stet test           # some of the tests need Chromium, and --scripts adds high contrast
     stet prove
     stet release        # writes the site to site/dist
 
@@ -34,6 +34,8 @@ Mornings are numbered. A first visit shows morning 1, and *New calls* goes on to
 - **Compare drafts** puts up to six drafts side by side, and marks the best in each row. A draft with any call in the wrong language on that morning gets no mark, and the rest are marked as if it weren't there. A notice above the figures names it, and counts those calls.
 - **Targets** judges every draft against your service targets, over twenty mornings.
 - **Team** lets you change an agent's languages, training or line.
+
+**With forced colors,** or high contrast, the chosen draft has the system's highlight, and the map follows the theme. Marks keep colors of their own, which their swatches share. On Who waits, an answered call is a small dot, an abandoned one is a diamond, and one that's still waiting is a thick ring.
 
 Something to try: in draft A, French callers hang up far more often than the rest. See if a clause can help them.
 
@@ -108,7 +110,7 @@ The rules on the left are proved for any clauses, team and shift. The claims are
 
 **Checked as it runs.** Whatever makes a shift, it's refused if its calls are out of order or after the close, if a caller has no patience, or if an agent's outages overlap. A saved workspace that makes no sense, or has a target or a last resort out of range, is set aside for the examples, with a warning. At the next save, its text moves to `workspace.unread` in the browser's storage.
 
-**How it's tested.** The replay, the loads and most of the page's figures are compared with a plain switchboard in rules/model.tests, which calls none of the rules' functions. It plays whole mornings, and the little shifts of rules/drawn.tests, whose topics, towns, lines, languages and outages all vary, with and without a last resort. The targets' findings are compared with a plain judge in rules/report.tests, which uses that switchboard. Small cases are worked by hand. The page is also opened on generated workspaces, and its controls are tried against a second tab's saves, both heard and missed. Saving is compared with a plain account in state/unsaved.tests, over long runs of edits, full storage and another tab's saves. The tests only simulate the workers that replay the twenty mornings. Real ones were tried by hand, and so was the page doing that work itself when it's offline.
+**How it's tested.** The replay, the loads and most of the page's figures are compared with a plain switchboard in rules/model.tests, which calls none of the rules' functions. It plays whole mornings, and the little shifts of rules/drawn.tests, whose topics, towns, lines, languages and outages all vary, with and without a last resort. The targets' findings are compared with a plain judge in rules/report.tests, which uses that switchboard. Small cases are worked by hand. The page is also opened on generated workspaces, and its controls are tried against a second tab's saves, both heard and missed. Saving is compared with a plain account in state/unsaved.tests, over long runs of edits, full storage and another tab's saves. The tests only simulate the workers that replay the twenty mornings. Real ones were tried by hand, and so was the page doing that work itself when it's offline. test/high_contrast.mjs measures pictures of every screen of the built site, with forced colors in both themes. Those are Chromium's emulation, and a real Windows theme hasn't been tried.
 
 ## What the brief left open
 

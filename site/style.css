@@ -108,6 +108,7 @@ h3 { font-size: 1.15rem; }
   height: 0.65rem;
   border-radius: 50%;
   background: var(--swatch, var(--language));
+  forced-color-adjust: none; /* It keeps the color of the marks that it explains. */
 }
 
 .axis {

@@ -41,14 +41,14 @@ async function show(screen) {
 }
 
 // A legend's swatches are plain to see, all differ, and have the colors of their marks.
-async function checkLegend(marksOf) {
+async function checkLegend(marksOf, allMarks) {
   const colors = []
   for (const [swatch, marks] of Object.entries(marksOf)) {
     const [ink] = await inkOf(tab, `.legend ${swatch}`)
     colors.push(commonest(ink))
     expect(ink.length >= 8, `the swatch ${swatch} is plain to see`)
     if (!marks) continue
-    const color = commonest((await inkOf(tab, marks)).flat())
+    const color = commonest((await inkOf(tab, marks, allMarks)).flat())
     expect(color !== undefined && color === commonest(ink), `${marks} matches its swatch`)
   }
   expect(new Set(colors).size === colors.length, `the swatches ${Object.keys(marksOf)} all differ`)
@@ -72,10 +72,10 @@ async function checkReplay() {
   // No Cree caller is on the map at 9:27:30, and a waiting caller's ring has their language's color.
   await checkLegend({
     ".ring": null,
-    ".speaks-english": ".ringing.speaks-english circle:not(.ripple)",
-    ".speaks-french": ".ringing.speaks-french circle:not(.ripple)",
+    ".speaks-english": ".map .speaks-english circle:not(.ripple)",
+    ".speaks-french": ".map .speaks-french circle:not(.ripple)",
     ".speaks-cree": null,
-  })
+  }, ".thread, .ringing")
 }
 
 async function checkWaits() {
@@ -91,6 +91,13 @@ async function checkWaits() {
   await tab.waitFor(".dot.was-waiting")
   const outcomes = [".was-answered", ".was-abandoned", ".was-waiting"]
   await checkLegend(Object.fromEntries(outcomes.map(it => [it, `.dot${it}`])))
+  for (const outcome of outcomes) {
+    const [swatch, dot] = await tab.run(selectors => selectors.map(selector => {
+      const { borderRadius, rotate, boxShadow } = getComputedStyle(document.querySelector(selector))
+      return `${borderRadius} ${rotate} ${boxShadow}`
+    }), [`.legend ${outcome}`, `.dot${outcome}`])
+    expect(swatch === dot, `.dot${outcome} has its swatch's shape`)
+  }
   await click(".draft", "Widen in steps")
 }
 

@@ -19,3 +19,8 @@
 @container (max-width: 36rem) {
   .bar { display: none; }
 }
+
+@media (forced-colors: active) {
+  .bar span { background: CanvasText; opacity: 0.55; }
+  .best .bar span { background: CanvasText; }
+}

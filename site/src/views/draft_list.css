@@ -23,3 +23,9 @@ section { --gap: 0.5rem; }
 
 small { color: var(--muted-foreground); }
 .buttons { --gap: 0; }
+
+@media (forced-colors: active) {
+  .draft[aria-pressed="true"] { background: Highlight; box-shadow: none; color: HighlightText; }
+  .draft[aria-pressed="true"] .token { background: none; color: inherit; }
+  .draft[aria-pressed="true"] small { color: inherit; }
+}

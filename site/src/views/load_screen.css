@@ -37,3 +37,7 @@ svg[role="img"] {
 .overworked { color: var(--alarm); }
 .track { height: 4px; border-radius: 2px; background: var(--accent); }
 .track span { display: block; height: 100%; border-radius: inherit; background: currentColor; }
+
+@media (forced-colors: active) {
+  .track span { background: CanvasText; }
+}

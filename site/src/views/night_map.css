@@ -48,3 +48,14 @@ text {
 
 @keyframes connect { from { stroke-dashoffset: 1; } }
 @keyframes ripple { to { scale: 0.85; } }
+
+@media (forced-colors: active) {
+  .land { fill: Canvas; stroke: GrayText; stroke-width: 0.5; }
+  .thread path { opacity: 1; }
+  .ripple { fill: none; }
+  .walls { fill: Canvas; }
+  .walls, .is-busy .walls { stroke: CanvasText; }
+  .door { fill: CanvasText; }
+  text { fill: CanvasText; stroke: Canvas; }
+  .ring { color: CanvasText; }
+}

@@ -64,3 +64,8 @@ li {
   li { grid-template-columns: 1fr 2.5rem; }
   li > div { grid-column: 1 / -1; }
 }
+
+@media (forced-colors: active) {
+  .circle span { background: CanvasText; }
+  .left-out .circle { --border: CanvasText; forced-color-adjust: none; border-color: CanvasText; }
+}

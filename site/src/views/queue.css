@@ -36,3 +36,7 @@ h3 { margin: 0; }
 @container (min-width: 50rem) {
   .callers { height: clamp(6.3rem, 25dvh - 6rem, 12rem); }
 }
+
+@media (forced-colors: active) {
+  .caller[aria-pressed="true"] { background: Highlight; color: HighlightText; }
+}

@@ -20,3 +20,8 @@
     height: clamp(29.25rem, 100dvh - 15.95rem, 66cqw);
   }
 }
+
+/* The night is gone, so the marks take the colors that suit the theme. */
+@media (forced-colors: active) {
+  .stage { color-scheme: light dark; }
+}

@@ -32,3 +32,8 @@ input {
 
 input::-webkit-slider-thumb { width: 1px; height: 5rem; border: 0; }
 input::-moz-range-thumb { width: 1px; height: 5rem; border: 0; }
+
+@media (forced-colors: active) {
+  .hang-up, .needle { forced-color-adjust: none; }
+  .needle { background: CanvasText; }
+}

@@ -53,3 +53,13 @@ figcaption {
 @media (prefers-reduced-motion: no-preference) {
   .dot { transition: bottom 0.3s; }
 }
+
+/* Each outcome has its own shape and color, which its swatch shares. */
+@media (forced-colors: active) {
+  .dot { forced-color-adjust: none; border: 0; }
+  .was-answered { --swatch: light-dark(#2b7f76, #62d6bf); }
+  .dot:not(.was-answered) { width: 0.65rem; height: 0.65rem; }
+  .was-abandoned { box-shadow: 0 0 0 1px Canvas; }
+  .legend .was-abandoned { border-radius: 0; }
+  .was-waiting { --swatch: Canvas; box-shadow: inset 0 0 0 3px CanvasText; }
+}
