@@ -40,7 +40,7 @@ h3 { font-size: 1.15rem; }
 }
 
 /* The toasts keep clear of the notice, which is two lines high on a phone. */
-.app:has(.save-notice) .toasts { --toasts-inset: auto 1rem 5.75rem auto; }
+.app.unsaved .toasts { --toasts-inset: auto 1rem 5.75rem auto; }
 
 .alert { margin: 0; }
 .hint { margin: 0; color: var(--muted-foreground); font-size: 0.82rem; }

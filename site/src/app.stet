@@ -30,6 +30,7 @@ view Page() {
 
   <div
     class="app"
+    class.unsaved={plan.is_unsaved}
     on.keydown={if @listener.press(event, commands.all) is some(id) { commands.perform(id) }}
   >
     <Masthead/>
