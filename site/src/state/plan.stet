@@ -18,15 +18,13 @@ import ../rules/workspace { Workspace }
 live saved = storage.slot("workspace", Workspace {}, on.outside_change: hear_other_tab())
 live writer = storage.slot("workspace", Workspace {}, shows_notice: false)
 
-// The version that this tab couldn't save, which it shows in place of the saved one.
-var unsaved: Workspace? = none
+// What was saved when this tab last looked. The history and any unsaved edits rest on it.
+var last_seen = @saved.value
 
-live current = @unsaved else @saved.value
+// The version on show. It's the last one seen, with any changes that couldn't be saved.
+var current = @saved.value
 
 var history = undo.History<Workspace>.new(max_steps: 1000)
-
-// What was saved when this tab last looked. The history and any unsaved edits rest on it.
-var last_seen = Workspace {}
 
 // The version before the step that's under way. On a slider, that's a whole drag or press of a key.
 var step_start: Workspace? = none
@@ -38,9 +36,11 @@ data Pick { place: Size, drafts: List<Draft> }
 var picked: Pick? = none
 
 pub live is_unreadable = @saved.is_unreadable
-pub live is_unsaved = @unsaved is not none
+pub live is_unsaved = @current != @last_seen
+
 pub live can_undo =
   @history.can_undo() or (@step_start is some(start) and not @current.has_same_work(start))
+
 pub live can_redo = @history.can_redo()
 
 pub live drafts = @current.drafts
@@ -65,14 +65,14 @@ pub live loads = load.loads(@played)
 // Choosing a draft isn't an edit.
 fn hear_other_tab() {
   if @saved.value == @last_seen { return }
-  has_unsaved_edits = @unsaved is some(version) and not version.has_same_work(@last_seen)
+  has_unsaved_edits = not @current.has_same_work(@last_seen)
   is_edited = not @saved.value.has_same_work(@last_seen)
   @last_seen = @saved.value
 
   // If the storage has been cleared, there's no saved work to give way to.
   if has_unsaved_edits and (not is_edited or @saved.found is none) { return }
   if has_unsaved_edits { say_edits_were_dropped() }
-  @unsaved = none
+  @current = @saved.value
   drop_stale_pick()
   if is_edited {
     @history.clear()
@@ -104,28 +104,20 @@ task catch_up_when_shown {
 // Every save goes through here. A tab that was frozen may have missed another's save, and then what
 // the person picked could be another draft or clause. So it catches up instead, and returns false.
 fn save(make_change: pure fn(edit Workspace)) -> ignorable Bool {
-  var version = copy @current
+  shown = @current
   catch_up()
-  if @current != version {
+  if @current != shown {
     ask_to_try_again()
     return false
   }
 
-  make_change(edit version)
-  write(version)
-  true
-}
-
-fn write(take version: Workspace) {
-  @unsaved = none
-  if version == @saved.value { return }
-  @writer.set(version)
-  if @writer.has_failed {
-    @unsaved = version
-  } else {
-    @last_seen = version
-    catch_up()
+  make_change(edit @current)
+  if @is_unsaved {
+    @writer.set(@current)
+    if not @writer.has_failed { @last_seen = @current }
   }
+
+  true
 }
 
 fn ask_to_try_again() {
