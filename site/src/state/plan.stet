@@ -24,6 +24,8 @@ var last_seen = @saved.value
 // The version on show. It's the last one seen, with any changes that couldn't be saved.
 var current = @saved.value
 
+live has_unsaved_edits = not @current.has_same_work(@last_seen)
+
 var history = undo.History<Workspace>.new(max_steps: 1000)
 
 // The version before the step that's under way. On a slider, that's a whole drag or press of a key.
@@ -65,13 +67,13 @@ pub live loads = load.loads(@played)
 // Choosing a draft isn't an edit.
 fn hear_other_tab() {
   if @saved.value == @last_seen { return }
-  has_unsaved_edits = not @current.has_same_work(@last_seen)
+  had_edits = @has_unsaved_edits
   is_edited = not @saved.value.has_same_work(@last_seen)
   @last_seen = @saved.value
 
   // If the storage has been cleared, there's no saved work to give way to.
-  if has_unsaved_edits and (not is_edited or @saved.found is none) { return }
-  if has_unsaved_edits { say_edits_were_dropped() }
+  if had_edits and (not is_edited or @saved.found is none) { return }
+  if had_edits { say_edits_were_dropped() }
   @current = @saved.value
   drop_stale_pick()
   if is_edited {
@@ -104,9 +106,9 @@ task catch_up_when_shown {
 // Every save goes through here. A tab that was frozen may have missed another's save, and then what
 // the person picked could be another draft or clause. So it catches up instead, and returns false.
 fn save(make_change: pure fn(edit Workspace)) -> ignorable Bool {
-  shown = @current
+  (shown, had_edits) = (@current, @has_unsaved_edits)
   catch_up()
-  if @current != shown {
+  if @current != shown or @has_unsaved_edits != had_edits {
     ask_to_try_again()
     return false
   }

@@ -109,6 +109,14 @@ test "of two tabs with unsaved edits, the first to save wins" {
   expect_everywhere([first, second], "A of 3: 369, 18")
 }
 
+test "Undo doesn't erase another tab's edit that's just like the unsaved one" {
+  first = open_with_unsaved_copy()
+  in_second_tab(first, :frozen, second => second.click("Duplicate"))
+  first.click("Undo")
+  expect first.is_visible(dropped) and first.is_disabled("Undo")
+  expect_everywhere([first], "D of 4: 371, 16")
+}
+
 test "a dialog about an unsaved draft changes nothing once another tab's edit has won" {
   tab = open_with_unsaved_copy()
   tab.click("Delete draft")
