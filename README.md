@@ -140,3 +140,4 @@ It uses Stet's look, icons, avatar, data_table, undo, tabs, menus, dialog, toast
 - zoomable, since the map is a sketch with no more detail to find.
 - combobox and MultiSelect, since no field has more than nine choices but a target's wait, and those are times in order, which a plain select finds as you type.
 - diff_view, since drafts are compared by their results.
+- A slot's own notice of a failed save, since it would stay up after the tab had caught up with another. The page draws one in the same words.
