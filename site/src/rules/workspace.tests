@@ -7,6 +7,19 @@ test "a workspace from before there were targets gets the usual four, and keeps 
   expect json.decode<Workspace>(text).targets == usual_targets
 }
 
+test "a workspace is saved under the names that it has always had" {
+  workspace = Workspace {
+    drafts: [Draft { name: "Hiver", clauses: [], last_resort: 90 }],
+    morning: :storm,
+    seed: 7,
+    team: usual_team[..1],
+    targets: [:overwork(3)],
+  }
+
+  expect json.encode(workspace)
+    == `{"drafts":[{"name":"Hiver","clauses":[],"last_resort":90}],"chosen":0,"morning":"storm","seed":7,"team":[{"name":"Hazel","home":"dawson_city","languages":["english"],"skills":{"billing":"basic","claims":"specialist","roadside":"basic"},"line":"satellite"}],"targets":[{"overwork":3}]}`
+}
+
 test "any targets read back as they were saved" (targets: Targets) {
   expect json.decode<Workspace>(json.encode(Workspace { targets })).targets == targets
 }

@@ -211,6 +211,23 @@ fn use(tab: BrowserTab, control: Control) {
   }
 }
 
+// Switching the last resort of a draft with no clauses is a quick edit, since nothing is replayed.
+test "just the last 1,000 steps can be undone" {
+  set_time_limit(5m)
+  tab = open_blank_tab()
+  bare = Workspace { ..small, drafts: [Draft { name: "Bare", clauses: [] }] }
+  tab.store(:local, "workspace", json.encode(bare))
+  tab.visit("/")
+  tab.click("Team")
+  for _ in 0..2 { tab.click("New calls") }
+  tab.focus("Last resort")
+  for _ in 0..999 { tab.press("space") }
+  for _ in 0..999 { tab.press("control+z") }
+  expect tab.is_visible("Morning 3") and not tab.is_checked("Last resort")
+  tab.click("Undo")
+  expect tab.is_visible("Morning 2") and tab.is_disabled("Undo")
+}
+
 type Elsewhere = chose | deleted | removed | upgraded | retargeted
 
 fn version_after(elsewhere: Elsewhere) -> Workspace {
@@ -370,6 +387,22 @@ test "a saved workspace that makes no sense is set aside for the examples, with 
   expect tab.count(css(".rules .alert")) == 1 and tab.stored(:local, "workspace") == text
   tab.click("Duplicate")
   expect tab.count(css(".rules .alert")) == 0 and tab.stored(:local, "workspace.unread") == text
+}
+
+test "a saved clause may have a wait between the slider's steps, but a last resort may not" {
+  var draft = copy drafts.examples[0]
+  draft.clauses[1].hold = 47
+  text = json.encode(Workspace { drafts: [draft] })
+  tab = open_blank_tab()
+  tab.store(:local, "workspace", text)
+  tab.visit("/")
+  expect tab.texts(css(".when"))[1] == "Relaxes at 0:47" and tab.count(css(".draft")) == 1
+  expect tab.texts(css(".figure"))[..2] == ["371", "16"]
+
+  tab.store(:local, "workspace", text.replace(`"clauses":`, `"last_resort":47,"clauses":`))
+  tab.reload()
+  expect tab.texts(css(".when"))[1] == "Relaxes at 0:30" and tab.count(css(".draft")) == 3
+  expect tab.screen().contains("Your saved drafts couldn't be read")
 }
 
 test "the page says so if it can't read the saved drafts" {

@@ -57,6 +57,36 @@ test "nothing is marked for a caller whose own clauses aren't cut short, and Nev
   expect tab.texts(shown) == ["At once", "Last resort", "Never"]
 }
 
+test "a last resort of 0:00 leaves one step, and changes neither Never nor the warning" {
+  tab = open_tab("/")
+  tab.click("Draft B: Hold out for the best")
+  tab.click("Who may answer")
+  lasting = css(".alert, .left-out .agent")
+  without = tab.texts(lasting)
+  tab.click("Last resort")
+  tab.type(resort_slider, "0")
+  expect tab.texts(css(".figure"))[..3] == ["324", "61", "2"]
+  expect tab.texts(css(".wait, .pool-size, .change .badge"))
+    == ["At once", "4 of 12 may answer", "Last resort", "Never"]
+  expect tab.texts(css(".left-out .agent b"))
+    == ["Gurpreet", "Tom", "Odile", "Dale", "Mary", "Gilles", "Renée", "Cyril"]
+  expect tab.texts(css(".alert"))
+    == ["The essential clauses leave nobody to take Cree roadside calls."]
+  expect tab.texts(lasting) == without
+}
+
+test "a clause about rest makes a step that nobody joins, and a note says why" {
+  note = "This takes every agent to have had their minute's rest."
+  tab = open_tab("/")
+  tab.click("Who may answer")
+  expect not tab.is_visible(note)
+  tab.click("Add clause")
+  tab.click("Must have had a minute's rest")
+  expect tab.texts(css("li:nth-child(3) :is(.wait, .pool-size, .relaxing .token, s, .agents)"))
+    == ["1:00", "6 of 12 may answer", "5", "must have had a minute's rest", "Nobody joins."]
+  expect tab.texts(css("ol + .hint")) == [note]
+}
+
 fn bars_of(tab: BrowserTab, name: Str) -> List<Text> {
   place = tab.texts(css(".left-out .agent b")).find(name) else panic("{name} isn't under Never")
   tab.texts(css(".left-out .agent:nth-child({place + 1}) .kept-out"))

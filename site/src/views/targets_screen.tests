@@ -78,6 +78,54 @@ test "a first visit judges three drafts, whichever morning and draft are on show
   expect column_of(tab, 'D') == first_b
 }
 
+// This is the worked example in README.md.
+test "keeping agents for French callers helps them, and meets one more target" {
+  set_time_limit(120s)
+  tab = open_tab("/")
+  french = css("#groups tr:nth-child(2) td")
+  tab.click("Who waits")
+  before = tab.texts(css(".figure"))
+  expect before[..2] == ["373", "14"] and before[4] == "2"
+  expect tab.texts(french)[..4] == ["French", "112", "102", "10 (8.9%)"]
+  tab.click("Targets")
+  finish(tab)
+  expect scores(tab)[0] == "Meets 2 of 4"
+
+  tab.click("Add clause")
+  tab.click("Must not be kept for French callers")
+  expect tab.texts(css(".when"))[4] == "Relaxes at 1:00"
+  after = tab.texts(css(".figure"))
+  expect after[..2] == ["374", "13"] and after[4] == "0"
+  tab.click("Who waits")
+  expect tab.texts(french)[..4] == ["French", "112", "105", "7 (6.3%)"]
+  tab.click("Targets")
+  finish(tab)
+  expect scores(tab)[0] == "Meets 3 of 4"
+  expect cell(tab, 3, 'A').starts_with("Missed, 12.8%, 88 of 688,")
+  expect cell(tab, 4, 'A').starts_with("Met, Luc, overworked on 7,")
+}
+
+fn strip_label(tab: BrowserTab, target: Int, draft: Char) -> Text? {
+  tab.attribute(css("{cell_at(target, draft)} .strip"), "aria-label")
+}
+
+fn tip(tab: BrowserTab, target: Int, draft: Char, part: Str) -> Text? {
+  tab.attribute(css("{cell_at(target, draft)} {part}"), "data-tip")
+}
+
+test "a strip and a worst morning are described in the words of their kind of target" {
+  set_time_limit(120s)
+  tab = open_judged()
+  expect strip_label(tab, 1, 'A')
+    == "Met on 1, 4, 5, 6, 9, 10, 11, 12, 13, 15, 16, 17, 19, 20. Missed on 2, 3, 7, 8, 14, 18."
+  expect tip(tab, 1, 'A', ".strip i:nth-child(3)") == "Morning 3: Missed"
+  expect tip(tab, 1, 'A', ".worst") == "Open Who waits for draft A on morning 7"
+  expect strip_label(tab, 4, 'C')
+    == "Not overworked on 3, 6, 14, 20. Overworked on 1, 2, 4, 5, 7, 8, 9, 10, 11, 12, 13, 15, 16, 17, 18, 19."
+  expect tip(tab, 4, 'C', ".strip i:nth-child(3)") == "Morning 3: Not overworked"
+  expect tip(tab, 4, 'C', ".worst") == "Open Who's overworked for draft C on morning 7"
+}
+
 test "an edit to a target is judged at once, by exact counts" {
   set_time_limit(120s)
   tab = open_judged()
@@ -141,6 +189,24 @@ test "a draft with calls in the wrong language keeps its figures, and gets no ve
   tab.click("Targets")
   finish(tab)
   expect scores(tab)[0] == "No verdicts: 6 calls in the wrong language"
+}
+
+test "one call in the wrong language takes away the verdicts, though it isn't on the morning shown" {
+  set_time_limit(120s)
+  tab = open_judged(morning: "Quiet Sunday")
+  tab.click("Draft C: Anyone who's free")
+  tab.click("Clause 1 is essential")
+  tab.type("Wait before clause 1 relaxes", "300")
+  finish(tab)
+  expect scores(tab)[2] == "No verdicts: 4 calls in the wrong language"
+
+  tab.click("Add clause")
+  tab.click("Must speak the caller's language")
+  tab.type("Topic of clause 2", "roadside")
+  finish(tab)
+  expect scores(tab)[2] == "No verdicts: 1 call in the wrong language"
+  tab.click("Compare drafts")
+  expect tab.is_visible("Morning 1") and tab.count(css(".left-out")) == 0
 }
 
 // Drags the slider leftward, a pixel at a time, until it shows this wait.

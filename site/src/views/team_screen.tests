@@ -22,6 +22,23 @@ test "changes to the team are replayed, until it's reset" {
   expect tab.is_disabled("Gilles speaks French") and not tab.is_disabled("Luc speaks French")
 }
 
+test "each change to the team is one step to undo, and so is resetting it" {
+  tab = open_tab("/")
+  tab.click("Team")
+  tab.click("Dale speaks French")
+  expect tab.texts(css(".figure"))[0] == "376"
+  tab.type("Dale's claims training", "Specialist")
+  expect tab.texts(css(".figure"))[0] == "378"
+  tab.click("Reset the team")
+  expect tab.texts(css(".figure"))[0] == "373"
+  for wanted in ["378", "376", "373"] {
+    tab.click("Undo")
+    expect tab.texts(css(".figure"))[0] == wanted
+  }
+
+  expect tab.is_disabled("Undo")
+}
+
 test "with no Cree speaker, no Cree caller is ever put through" {
   tab = open_tab("/")
   tab.click("Team")
