@@ -2,6 +2,7 @@
 import widgets/shortcuts { Command, Keys }
 import widgets/toasts
 import ../rules/reasons { Holdup }
+import ./figures
 import ./plan
 import ./playback
 import ./screen
@@ -33,7 +34,7 @@ pub fn perform(wanted: Action) {
 fn skip_to_holdup() {
   // If no call is explained then none is waiting, so there's none to skip in this second.
   shown = Holdup { time: playback.time, call: playback.explained else 0 }
-  match reasons.next_holdup(plan.played, shown) {
+  match reasons.next_holdup(figures.played, shown) {
     some(holdup) => playback.inspect(holdup.call, holdup.time)
     none => toasts.show("There are no more holdups in this shift.")
   }

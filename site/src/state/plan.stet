@@ -1,17 +1,14 @@
-// The workspace, which is saved in the browser, and the replay of its chosen draft.
+// The workspace, which is saved in the browser.
 import storage
 import tab
 import extra/undo
 import widgets/toasts
 import ../rules/clauses { Clause, Need }
 import ../rules/drafts { Draft, LastResort }
-import ../rules/load
 import ../rules/mornings { Morning }
 import ../rules/people { Agent }
-import ../rules/replay { Replay }
 import ../rules/targets { Target }
 import ../rules/team { usual_team }
-import ../rules/waits { Tally }
 import ../rules/workspace { Workspace }
 
 // A slot whose save has failed stops hearing other tabs, so the one that reads never writes.
@@ -56,12 +53,6 @@ pub live morning = @current.morning
 pub live seed = @current.seed
 pub live team = @current.team
 pub live targets = @current.targets
-
-pub live shift = @morning.shift(@seed, @team)
-pub live played = Replay(@shift, @applied_clauses)
-pub live results = waits.results(@played)
-pub live tally = Tally(@results)
-pub live loads = load.loads(@played)
 
 // Another tab's edit wins over unsaved ones, and clears the history, since Undo would erase it.
 // Choosing a draft isn't an edit.

@@ -1,6 +1,7 @@
 // Which of the results is on show.
 import widgets/toasts
 import ../rules/reasons
+import ./figures
 import ./plan
 import ./playback
 
@@ -23,8 +24,8 @@ pub fn show(wanted: Screen) {
 
 // Opens the replay at this call.
 pub fn watch(call: Size) {
-  ticket = plan.played.tickets[call]
-  playback.inspect(call, reasons.moment_to_watch(plan.played, call))
+  ticket = figures.played.tickets[call]
+  playback.inspect(call, reasons.moment_to_watch(figures.played, call))
   @shown = :replay
   Window.focus("play")
 

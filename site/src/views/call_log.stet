@@ -3,7 +3,7 @@ import fields
 import extra/data_table { FilterOption, column }
 import ../rules/replay { Replay }
 import ../rules/waits { Outcome, Result }
-import ../state/plan
+import ../state/figures
 import ../state/screen
 import ./words
 
@@ -61,7 +61,7 @@ table tone(outcome: Outcome) -> Literal {
 }
 
 pub view CallLog() {
-  live rows = plan.results.map(ended => row_of(ended, plan.played))
+  live rows = figures.results.map(ended => row_of(ended, figures.played))
   live table = data_table.table(@rows, row => "{row.number}", columns, default_sort: "-waited")
 
   <section class="stack" aria-label="Every call">

@@ -4,6 +4,7 @@ import icons { Icon }
 import extra/data_table { column }
 import ../rules/replay { Replay }
 import ../rules/scorecard { Measure, Scorecard, Unit }
+import ../state/figures
 import ../state/plan
 import ./words
 
@@ -15,8 +16,9 @@ MeasureRow is fields.Fields
 live other_drafts = plan.drafts[..plan.chosen] + plan.drafts[plan.chosen + 1..]
 
 pub view CompareScreen() {
-  live others = @other_drafts.map(draft => Scorecard(Replay(plan.shift, draft.applied_clauses())))
-  live cards = @others[..plan.chosen] + [Scorecard(plan.played)] + @others[plan.chosen..]
+  live others =
+    @other_drafts.map(draft => Scorecard(Replay(figures.shift, draft.applied_clauses())))
+  live cards = @others[..plan.chosen] + [Scorecard(figures.played)] + @others[plan.chosen..]
   live draft_columns = List.filled_by(plan.drafts.size, place => {
     column("{place}", "{words.letter(place)}: {plan.drafts[place].name}", has_data: false)
   })
@@ -29,7 +31,7 @@ pub view CompareScreen() {
   )
 
   <p class="hint">
-    "Every draft gets the same {plan.shift.calls.size} calls and the same dropped lines. "
+    "Every draft gets the same {figures.shift.calls.size} calls and the same dropped lines. "
     "The waits include callers who hung up. "
     "A small lead may be luck, so try New calls and the other mornings too."
   </p>

@@ -3,6 +3,7 @@ import ../rules/clauses { allow, rest_needed }
 import ../rules/desk { AgentStatus }
 import ../rules/reasons { Bystander, Reason }
 import ../rules/ticket { Ticket }
+import ../state/figures
 import ../state/plan
 import ../state/playback
 import ./words
@@ -18,8 +19,8 @@ pub view Explanation() {
 }
 
 view WaitingCall(call: Size) {
-  ticket = plan.played.tickets.get(call) else return
-  idle = reasons.bystanders(plan.played, call, playback.time)
+  ticket = figures.played.tickets.get(call) else return
+  idle = reasons.bystanders(figures.played, call, playback.time)
 
   <hgroup>
     <h3>"Why is call {call + 1} waiting?"</h3>
@@ -78,15 +79,15 @@ fn future(ticket: Ticket) -> Text {
     return "{plan.team[next.agent].name} will answer at {words.exact_clock(next.span.from)}."
   }
 
-  leaves =
-    ticket.hung_up_at(plan.played.last_second()) else return "Will still be waiting at the close."
+  leaves = ticket.hung_up_at(figures.played.last_second())
+    else return "Will still be waiting at the close."
   "Will hang up at {words.exact_clock(leaves)}."
 }
 
 // The agents whom the clauses would allow, once free and rested.
 fn pool(ticket: Ticket) -> Text {
   waited = ticket.waited_by(playback.time)
-  desks = plan.played.desks.filter(
+  desks = figures.played.desks.filter(
     desk => allow(plan.applied_clauses, ticket.call.caller(), waited, desk.agent, rest_needed)
   )
   if desks.is_empty() { return "Nobody on the team." }

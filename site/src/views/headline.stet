@@ -1,36 +1,37 @@
 // The chosen draft's main figures, for the whole shift.
 import ../rules/load { overwork_percent }
+import ../state/figures
 import ../state/plan
 import ./words
 
 pub view Headline() {
-  live calls = plan.tally.calls()
+  live calls = figures.tally.calls()
 
   <p id="whose-figures" class="whose">
     <b>"Draft {words.letter(plan.chosen)} on morning {plan.seed}"</b>
     <span>" · {plan.morning.label} · {plan.name}"</span>
   </p>
   <dl aria-labelledby="whose-figures">
-    <Figure label="Answered" figure="{plan.tally.answered}" note="of {@calls} calls"/>
+    <Figure label="Answered" figure="{figures.tally.answered}" note="of {@calls} calls"/>
     <Figure
       label="Abandoned"
-      figure="{plan.tally.abandoned}"
-      note="{words.share(plan.tally.abandoned, @calls)} hung up"
+      figure="{figures.tally.abandoned}"
+      note="{words.share(figures.tally.abandoned, @calls)} hung up"
     />
     <Figure
       label="Still waiting"
-      figure="{plan.tally.waiting}"
-      note="at the {words.clock(plan.shift.length)} close"
+      figure="{figures.tally.waiting}"
+      note="at the {words.clock(figures.shift.length)} close"
     />
     <Figure
       label="Median wait"
-      figure={words.minutes_or_dash(plan.tally.wait_of(50))}
-      note="9 in 10 within {words.minutes_or_dash(plan.tally.wait_of(90))}"
+      figure={words.minutes_or_dash(figures.tally.wait_of(50))}
+      note="9 in 10 within {words.minutes_or_dash(figures.tally.wait_of(90))}"
     />
     <Figure
       label="Overworked"
-      figure="{plan.loads.count(it => it.is_overworked())}"
-      note="of {plan.loads.size}, at {overwork_percent}% or more"
+      figure="{figures.loads.count(it => it.is_overworked())}"
+      note="of {figures.loads.size}, at {overwork_percent}% or more"
     />
   </dl>
 }

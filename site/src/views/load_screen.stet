@@ -6,6 +6,7 @@ import ../rules/desk { Desk }
 import ../rules/load { Load, overwork_percent }
 import ../rules/people { Language }
 import ../rules/shift { Span }
+import ../state/figures
 import ../state/plan
 import ./words
 
@@ -23,8 +24,8 @@ const columns = [
 ]
 
 pub view LoadScreen() {
-  live rows = List.filled_by(plan.loads.size, place => {
-    worked = plan.loads[place]
+  live rows = List.filled_by(figures.loads.size, place => {
+    worked = figures.loads[place]
     AgentRow { place, name: plan.team[place].name, percent: worked.percent(), load: worked }
   })
 
@@ -40,7 +41,7 @@ pub view LoadScreen() {
     view cell(row, field) {
       match field {
         "name" => <Who place={row.place}/>
-        "strip" => <Strip desk={plan.played.desks[row.place]}/>
+        "strip" => <Strip desk={figures.played.desks[row.place]}/>
         "percent" => <Gauge worked={row.load}/>
         "load.longest_run" => "{row.load.longest_run / 60} min"
         else => "{@table.cell_text(row, field)}"
@@ -65,20 +66,20 @@ view Who(place: Size) {
 
 view Strip(desk: Desk) {
   <svg
-    viewBox="0 0 {plan.shift.length} 10"
+    viewBox="0 0 {figures.shift.length} 10"
     preserveAspectRatio="none"
     role="img"
-    aria-label="{desk.agent.name} from {words.clock(0)} to {words.clock(plan.shift.length)}"
+    aria-label="{desk.agent.name} from {words.clock(0)} to {words.clock(figures.shift.length)}"
   >
     for place, made in desk.connections key place {
-      <Block span={made.span} class="talk speaks-{plan.shift.calls[made.call].language.name}"/>
+      <Block span={made.span} class="talk speaks-{figures.shift.calls[made.call].language.name}"/>
     }
     for place, outage in desk.outages key place { <Block span={outage} class="outage"/> }
   </svg>
 }
 
 view Block(span: Span, ...rect) {
-  <rect x="{span.from}" width="{span.seconds_before(plan.shift.length)}" height="10" .../>
+  <rect x="{span.from}" width="{span.seconds_before(figures.shift.length)}" height="10" .../>
 }
 
 view Gauge(worked: Load) {

@@ -1,7 +1,7 @@
 // The agents' homes on a map of Canada, with a thread to each from the caller who is on the line.
 import ../rules/desk { AgentStatus, Desk }
 import ../rules/people { Language }
-import ../state/plan
+import ../state/figures
 import ../state/playback
 import ./atlas
 
@@ -13,15 +13,15 @@ pub view NightMap() {
     aria-label="Map of the agents"
   >
     <path class="land" d={atlas.land}/>
-    for place, desk in plan.played.desks key place { <Thread desk={desk}/> }
+    for place, desk in figures.played.desks key place { <Thread desk={desk}/> }
     for call in playback.queue { <Ringing call={call}/> }
-    for place, desk in plan.played.desks key place { <Home desk={desk}/> }
+    for place, desk in figures.played.desks key place { <Home desk={desk}/> }
   </svg>
   <Legend/>
 }
 
 view Thread(desk: Desk) {
-  live call = desk.call_at(playback.time).map(place => plan.shift.calls[place])
+  live call = desk.call_at(playback.time).map(place => figures.shift.calls[place])
 
   if @call is some(call) {
     from = atlas.locate(call.town)
@@ -33,7 +33,7 @@ view Thread(desk: Desk) {
 }
 
 view Ringing(call: Size) {
-  caller = plan.shift.calls.get(call) else return
+  caller = figures.shift.calls.get(call) else return
   at = atlas.locate(caller.town)
 
   <g
@@ -83,7 +83,7 @@ table describe(status: AgentStatus) -> Str {
 view Legend() {
   <div class="legend">
     for status in AgentStatus.all {
-      count = plan.played.desks.count(desk => desk.status_at(playback.time) == status)
+      count = figures.played.desks.count(desk => desk.status_at(playback.time) == status)
       <span class="head-count">
         <svg viewBox="-11 -12 22 22" width="15" aria-hidden="true"><House status={status}/></svg>
         "{count} {describe(status)}"

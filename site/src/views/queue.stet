@@ -1,5 +1,5 @@
 import browser
-import ../state/plan
+import ../state/figures
 import ../state/playback
 import ./words
 
@@ -30,7 +30,7 @@ fn scroll_to_explained() {
 }
 
 view WaitingCall(call: Size) {
-  ticket = plan.played.tickets.get(call) else return
+  ticket = figures.played.tickets.get(call) else return
 
   <button
     class="plain caller speaks-{ticket.call.language.name}"

@@ -1,6 +1,6 @@
 // A chart of the queue through the shift, which is also the slider that moves the clock.
 import ../rules/reasons
-import ../state/plan
+import ../state/figures
 import ../state/playback
 import ./words
 
@@ -8,11 +8,11 @@ import ./words
 const least_scale = 5
 
 pub view Timeline() {
-  live length = plan.shift.length
+  live length = figures.shift.length
   live queues =
-    List.filled_by(@length / 60, minute => reasons.queue_at(plan.played, minute * 60).size)
+    List.filled_by(@length / 60, minute => reasons.queue_at(figures.played, minute * 60).size)
   live scale = max(least_scale, @queues.max() else 0)
-  live hang_ups = plan.played.tickets.filter_map(it => it.hung_up_at(@length - 1))
+  live hang_ups = figures.played.tickets.filter_map(it => it.hung_up_at(@length - 1))
 
   <div class="timeline">
     <div class="chart">

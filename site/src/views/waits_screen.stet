@@ -3,7 +3,7 @@ import fields
 import extra/data_table { column }
 import ../rules/mornings
 import ../rules/waits { Group, Grouping, Outcome, Result, Tally }
-import ../state/plan
+import ../state/figures
 import ../state/screen
 import ./call_log { CallLog }
 import ./words
@@ -84,10 +84,10 @@ view Plot(group: Group) {
           "{seconds / 60} min"
         </span>
       }
-      for ended in group.among(plan.results) { <Dot ended={ended}/> }
+      for ended in group.among(figures.results) { <Dot ended={ended}/> }
     </div>
     <div class="axis">
-      for time in 0..=plan.shift.length by mornings.hour { <span>{words.clock(time)}</span> }
+      for time in 0..=figures.shift.length by mornings.hour { <span>{words.clock(time)}</span> }
     </div>
   </figure>
 }
@@ -99,14 +99,14 @@ view Dot(ended: Result) {
     tabindex="-1"
     aria-label="Call {ended.place + 1}"
     data-tip="Call {ended.place + 1}: {ended.outcome.label} after {words.minutes(ended.waited)}"
-    style.left="{words.percent(ended.call.arrives, plan.shift.length).round_to(1)}%"
+    style.left="{words.percent(ended.call.arrives, figures.shift.length).round_to(1)}%"
     style.bottom="{words.percent(ended.waited, mornings.most_patience).round_to(1)}%"
     on.click={screen.watch(ended.place)}
   ></button>
 }
 
 view GroupTable() {
-  live rows = @grouping.groups().map(group => row_of(group, plan.results))
+  live rows = @grouping.groups().map(group => row_of(group, figures.results))
   live table = data_table.table(@rows, row => row.label, columns)
 
   <data_table.Table id="groups" class="in-pane" table={@table} label="Waits by group">
