@@ -6,7 +6,7 @@ import widgets/toasts
 import widgets/tooltips
 import ./rules/workspace { Workspace }
 import ./state/commands
-import ./state/plan
+import ./state/saving
 import ./state/screen { Screen }
 import ./views/clause_list { ClauseList }
 import ./views/compare_screen { CompareScreen }
@@ -30,7 +30,7 @@ view Page() {
 
   <div
     class="app"
-    class.unsaved={plan.is_unsaved}
+    class.unsaved={saving.has_unsaved_changes}
     on.keydown={if @listener.press(event, commands.all) is some(id) { commands.perform(id) }}
   >
     <Masthead/>
@@ -45,7 +45,7 @@ view Page() {
         <Screens/>
       </div>
     </main>
-    if plan.is_unsaved { <SaveNotice/> }
+    if saving.has_unsaved_changes { <SaveNotice/> }
     <dialog.ConfirmDialog/>
     <toasts.ToastList/>
     <tooltips.Tooltips/>

@@ -3,7 +3,7 @@ import widgets/shortcuts { Command, Keys }
 import widgets/toasts
 import ../rules/reasons { Holdup }
 import ./figures
-import ./plan
+import ./history
 import ./playback
 import ./screen
 
@@ -26,8 +26,8 @@ pub fn perform(wanted: Action) {
     :back => playback.seek(playback.time - 5)
     :forward => playback.seek(playback.time + 5)
     :next_holdup => skip_to_holdup()
-    :undo => plan.undo_change()
-    :redo => plan.redo_change()
+    :undo => history.undo_step()
+    :redo => history.redo_step()
   }
 }
 

@@ -1,5 +1,8 @@
 import json
 import test_tabs { BrowserTab, becomes_true, css, open_blank_tab, open_tab }
+import ../rules/drafts { Draft }
+import ../rules/team { usual_team }
+import ../rules/workspace { Workspace }
 
 with test_tabs
 

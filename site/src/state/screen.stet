@@ -1,6 +1,7 @@
 // Which of the results is on show.
 import widgets/toasts
 import ../rules/reasons
+import ./edits
 import ./figures
 import ./plan
 import ./playback
@@ -37,7 +38,7 @@ pub fn watch(call: Size) {
 
 // Opens a screen at one draft's morning. The person may have scrolled far down the screen before.
 pub fn open_morning(wanted: Screen, draft: Size, number: Int) {
-  if not plan.go_to_morning(draft, number) { return }
+  if not edits.go_to_morning(draft, number) { return }
   show(wanted)
   Window.focus("screens-tab")
   Window.scroll_to("screens")

@@ -3,6 +3,7 @@ import icons { Icon }
 import widgets/menus
 import ../rules/clauses { Clause, Need }
 import ../rules/people { Language }
+import ../state/edits
 import ../state/plan
 import ./call_fields { CallFields }
 import ./last_resort { LastResortCard }
@@ -31,7 +32,7 @@ pub view ClauseList() {
 }
 
 fn add(need: Need) {
-  plan.add_clause(need)
+  edits.add_clause(need)
   Window.focus("need-{plan.clauses.size}")
 }
 
@@ -53,7 +54,7 @@ view ClauseCard(place: Size, clause: Clause) {
           id="need-{@number}"
           aria-label="Requirement of clause {@number}"
           value={clause.need}
-          on.change={plan.set_clause(place, Clause { ..clause, need: value })}
+          on.change={edits.set_clause(place, Clause { ..clause, need: value })}
         >
           for need in Need.all { <option value={need.name}>{need.demand}</option> }
         </select>
@@ -79,14 +80,14 @@ view Audience(place: Size, clause: Clause) {
       owner="clause {place + 1}"
       language={clause.language}
       topic={clause.topic}
-      on.language={plan.set_clause(place, Clause { ..clause, language: value })}
-      on.topic={plan.set_clause(place, Clause { ..clause, topic: value })}
+      on.language={edits.set_clause(place, Clause { ..clause, language: value })}
+      on.topic={edits.set_clause(place, Clause { ..clause, topic: value })}
     />
     // By the second half of a double click, the next clause has moved up into this card.
     <button
       class="ghost icon small remove"
       aria-label="Remove clause {place + 1}"
-      on.click={if event.click_count <= 1 { plan.remove_clause(place) }}
+      on.click={if event.click_count <= 1 { edits.remove_clause(place) }}
     >
       <Icon name={icons.x}/>
     </button>
@@ -103,7 +104,7 @@ view Strength(place: Size, clause: Clause) {
         role="switch"
         aria-label="Clause {place + 1} is essential"
         checked={clause.is_essential}
-        on.change={plan.set_clause(place, Clause { ..clause, is_essential: checked })}
+        on.change={edits.set_clause(place, Clause { ..clause, is_essential: checked })}
       />
       "Essential"
     </label>
@@ -115,7 +116,7 @@ view Strength(place: Size, clause: Clause) {
         aria-label="Wait before clause {place + 1} relaxes"
         aria-valuetext="{clause.hold} seconds"
         value={clause.hold}
-        on.input={plan.slide_clause(place, Clause { ..clause, hold: value })}
+        on.input={edits.slide_clause(place, Clause { ..clause, hold: value })}
       />
       <span class="when">
         if clause.hold == 0 {

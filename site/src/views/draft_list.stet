@@ -2,13 +2,16 @@ import icons { Icon }
 import unicode
 import widgets/dialog
 import ../rules/workspace { most_drafts }
+import ../state/edits
+import ../state/picking { Pick }
 import ../state/plan
+import ../state/saving
 import ./words
 
 pub view DraftList() {
   <section class="stack" aria-label="Drafts">
     <header class="row"><h2>"Drafts"</h2><DraftButtons/></header>
-    if plan.is_unreadable {
+    if saving.is_unreadable {
       <p class="alert warning" role="status">
         "Your saved drafts couldn't be read, so these are the examples. "
         "Choosing or changing one saves them in place of yours."
@@ -20,7 +23,7 @@ pub view DraftList() {
           class="plain draft"
           aria-label="Draft {words.letter(place)}: {draft.name}"
           aria-pressed={place == plan.chosen}
-          on.click={plan.choose(place)}
+          on.click={edits.choose(place)}
         >
           <span class="token">{words.letter(place)}</span>
           <span class="draft-name">{draft.name}</span>
@@ -32,19 +35,14 @@ pub view DraftList() {
 }
 
 view DraftButtons() {
-  var is_renaming = false
-
-  fn ask_for_name() {
-    plan.pick_draft()
-    @is_renaming = true
-  }
+  var renaming: Pick? = none
 
   <div class="row end buttons">
     <button
       class="ghost small"
       disabled={plan.drafts.size == most_drafts}
       data-tip="Start a new draft from this one. You can have {most_drafts}."
-      on.click={plan.copy_draft()}
+      on.click={edits.copy_draft()}
     >
       <Icon name={icons.copy_plus}/>"Duplicate"
     </button>
@@ -52,7 +50,7 @@ view DraftButtons() {
       class="ghost small icon"
       aria-label="Rename draft"
       data-tip="Rename"
-      on.click={ask_for_name()}
+      on.click={@renaming = picking.pick_chosen()}
     >
       <Icon name={icons.pencil}/>
     </button>
@@ -66,23 +64,23 @@ view DraftButtons() {
       <Icon name={icons.trash}/>
     </button>
   </div>
-  if @is_renaming { <RenameDialog on.close={@is_renaming = false}/> }
+  if @renaming is some(pick) { <RenameDialog pick={pick} on.close={@renaming = none}/> }
 }
 
 action ask_to_delete() {
   skip if running
 
-  plan.pick_draft()
+  pick = picking.pick_chosen()
   question = "Delete draft {words.letter(plan.chosen)}, “{plan.name}”?"
-  if await dialog.confirm(question, accept: "Delete", is_destructive: true) { plan.delete_picked() }
+  if await dialog.confirm(question, accept: "Delete", is_destructive: true) { picking.delete(pick) }
 }
 
-view RenameDialog(on.close) {
+view RenameDialog(pick: Pick, on.close) {
   var typed = plan.name
   live name = unicode.trim(@typed)
 
   fn rename() {
-    plan.rename_picked(@name)
+    picking.rename(pick, @name)
     on.close()
   }
 

@@ -1,5 +1,6 @@
 // The switch and the slider for the chosen draft's last resort.
 import ../rules/drafts { last_resort_step }
+import ../state/edits
 import ../state/plan
 import ./wait_slider { WaitSlider }
 import ./words
@@ -12,7 +13,7 @@ pub view LastResortCard() {
           type="checkbox"
           role="switch"
           checked={plan.last_resort is not none}
-          on.change={plan.switch_last_resort(checked)}
+          on.change={edits.switch_last_resort(checked)}
         />
         "Last resort"
       </label>
@@ -22,7 +23,7 @@ pub view LastResortCard() {
           aria-label="Wait before the last resort"
           aria-valuetext="{wait} seconds"
           value={wait}
-          on.input={plan.slide_last_resort(value)}
+          on.input={edits.slide_last_resort(value)}
         />
         <b class="resort-wait">"At {words.minutes(wait)}"</b>
       } else {

@@ -1,5 +1,7 @@
 import icons { Icon }
 import ../rules/mornings { Morning }
+import ../state/edits
+import ../state/history
 import ../state/plan
 import ./help { Help }
 
@@ -17,8 +19,8 @@ pub view Masthead() {
         class="icon"
         aria-label="Undo"
         data-tip="Undo"
-        disabled={not plan.can_undo}
-        on.click={plan.undo_change()}
+        disabled={not history.can_undo}
+        on.click={history.undo_step()}
       >
         <Icon name={icons.undo_2}/>
       </button>
@@ -26,19 +28,19 @@ pub view Masthead() {
         class="icon"
         aria-label="Redo"
         data-tip="Redo"
-        disabled={not plan.can_redo}
-        on.click={plan.redo_change()}
+        disabled={not history.can_redo}
+        on.click={history.redo_step()}
       >
         <Icon name={icons.redo_2}/>
       </button>
-      <select aria-label="Morning" value={plan.morning} on.change={plan.set_morning(value)}>
+      <select aria-label="Morning" value={plan.morning} on.change={edits.set_morning(value)}>
         for morning in Morning.all { <option value={morning.name}>{morning.label}</option> }
       </select>
       <b class="morning-number" aria-live="polite">"Morning {plan.seed}"</b>
       <button
         aria-label="New calls"
         data-tip="Go on to the next morning of this kind, for every draft"
-        on.click={plan.deal_new_calls()}
+        on.click={edits.deal_new_calls()}
       >
         <Icon name={icons.dices}/><span class="wide-only">"New calls"</span>
       </button>

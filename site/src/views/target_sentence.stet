@@ -4,6 +4,7 @@ import widgets/menus
 import widgets/shortcuts
 import ../rules/targets { CallTarget, Mornings, Target, Wait, mornings_judged, most_targets }
 import ../state/commands
+import ../state/edits
 import ../state/plan
 import ./call_fields { CallFields }
 import ./words
@@ -22,7 +23,7 @@ pub view AddTarget() {
 }
 
 fn add(target: Target) {
-  plan.add_target(target)
+  edits.add_target(target)
   Window.focus("target-{plan.targets.size}")
 }
 
@@ -42,7 +43,7 @@ pub view TargetSentence(place: Size) {
     <button
       class="ghost icon small"
       aria-label="Remove target {place + 1}"
-      on.click={if event.click_count <= 1 { plan.remove_target(place) }}
+      on.click={if event.click_count <= 1 { edits.remove_target(place) }}
     >
       <Icon name={icons.x}/>
     </button>
@@ -71,7 +72,7 @@ view Phrase(children: view()) {
 }
 
 view CallWords(place: Size, target: CallTarget) {
-  fn set(changed: CallTarget) { plan.set_target(place, :calls(changed)) }
+  fn set(changed: CallTarget) { edits.set_target(place, :calls(changed)) }
 
   if target.counted == :hang_ups { "At most" } else { "At least" }
   <span>
@@ -118,7 +119,7 @@ view OverworkWords(place: Size, most: Mornings) {
     max="{mornings_judged}"
     aria-label="Mornings of target {place + 1}"
     value={most}
-    on.change={plan.set_target(place, :overwork(value))}
+    on.change={edits.set_target(place, :overwork(value))}
   />
   "of the {mornings_judged} mornings"
 }

@@ -4,6 +4,7 @@ import fields
 import extra/data_table { column }
 import ../rules/people { Agent, Language, Line, Topic, Training }
 import ../rules/team { usual_team }
+import ../state/edits
 import ../state/plan
 
 data TeamRow { place: Size, name: Text }
@@ -25,7 +26,7 @@ pub view TeamScreen() {
       "A call takes {Training.basic.pace - 100}% longer than a specialist's with basic training, "
       "and {Training.untrained.pace - 100}% longer with none. Satellite drops most, and fibre least."
     </p>
-    <button class="small" disabled={plan.team == usual_team} on.click={plan.reset_team()}>
+    <button class="small" disabled={plan.team == usual_team} on.click={edits.reset_team()}>
       "Reset the team"
     </button>
   </header>
@@ -60,7 +61,7 @@ view LanguageFields(place: Size, agent: Agent) {
           aria-label="{agent.name} speaks {language.label}"
           checked={agent.speaks(language)}
           disabled={agent.languages == [language]}
-          on.change={plan.set_agent(place, agent.with_language(language, checked))}
+          on.change={edits.set_agent(place, agent.with_language(language, checked))}
         />
         {language.label}
       </label>
@@ -73,7 +74,7 @@ view TrainingField(place: Size, agent: Agent, topic: Topic) {
     class="level-{agent.skills.of(topic).name}"
     aria-label="{agent.name}'s {topic.name} training"
     value={agent.skills.of(topic)}
-    on.change={plan.set_agent(place, agent.with_training(topic, value))}
+    on.change={edits.set_agent(place, agent.with_training(topic, value))}
   >
     for training in Training.all { <option value={training.name}>{training.label}</option> }
   </select>
@@ -83,7 +84,7 @@ view LineField(place: Size, agent: Agent) {
   <select
     aria-label="{agent.name}'s line"
     value={agent.line}
-    on.change={plan.set_agent(place, Agent { ..agent, line: value })}
+    on.change={edits.set_agent(place, Agent { ..agent, line: value })}
   >
     for line in Line.all { <option value={line.name}>{line.label}</option> }
   </select>

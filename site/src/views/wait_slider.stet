@@ -1,6 +1,6 @@
 // A slider for a wait, on which one drag or one press of a key is one step to undo.
 import ../rules/clauses { longest_hold }
-import ../state/plan
+import ../state/history
 
 const moving_keys: List<Text> = [
   "ArrowLeft", "ArrowRight", "ArrowUp", "ArrowDown", "PageUp", "PageDown", "Home", "End",
@@ -12,7 +12,7 @@ type Grip = nothing | pointer | key(Text)
 var grip = Grip.nothing
 
 fn change_grip(take next: Grip) {
-  plan.end_step()
+  history.end_step()
   @grip = next
 }
 

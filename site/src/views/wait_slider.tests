@@ -104,6 +104,18 @@ test "Undo can be used while the key is still down, and the rest of the press is
   expect tab.value(slider) == "30" and tab.is_disabled("Undo")
 }
 
+test "if another tab edits while the key is down, Undo goes back just to that tab's version" {
+  tab = open_small()
+  hold(tab, slider, "right", 3)
+  open_tab("/").click("Remove clause 4")
+  expect tab.value(slider) == "45" and tab.is_disabled("Undo")
+  for _ in 0..2 { tab.key_repeat("right") }
+  tab.key_up("right")
+  expect tab.value(slider) == "55"
+  tab.click("Undo")
+  expect tab.value(slider) == "45" and tab.count(css(".clause")) == 3 and tab.is_disabled("Undo")
+}
+
 type Gesture =
   | press
   | long_press
