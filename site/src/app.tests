@@ -1,6 +1,6 @@
-import json
-import test_tabs { css, open_blank_tab, open_tab }
+import test_tabs { css, open_tab }
 import ./expected { first_clauses, first_shift }
+import ./helpers { open_on, store }
 import ./rules/drafts { Draft }
 import ./rules/model { Model }
 import ./rules/mornings { Morning }
@@ -34,10 +34,7 @@ test "a long name doesn't push the figures down, or their label off a phone" {
   tab = open_tab("/")
   tab.resize(360, 740)
   label = tab.bounding_box(css(".whose"))
-  tab.store(:local, "workspace", json.encode(Workspace {
-    drafts: [Draft { name: "Hiver ".repeat(40), clauses: [] }],
-  }))
-
+  store(tab, Workspace { drafts: [Draft { name: "Hiver ".repeat(40), clauses: [] }] })
   expect tab.has_text(css(".whose"), "Hiver") and not tab.overflows_horizontally(css("html"))
   expect tab.bounding_box(css(".whose")).height == label.height
 }
@@ -101,18 +98,14 @@ test "any workspace that can be read shows on every screen, and gets new calls" 
   workspace: Workspace,
 ) {
   set_time_limit(120s)
-  tab = open_blank_tab()
-  tab.store(:local, "workspace", json.encode(workspace))
-  tab.visit("/")
+  tab = open_on(workspace)
   tab.click("New calls")
   expect tab.is_enabled("Undo") and tab.count(css(".draft")) == workspace.drafts.size
   for shown in Screen.all { tab.click(shown.label) }
 }
 
 test "every agent of a large saved team can be reached" {
-  tab = open_blank_tab()
-  tab.store(:local, "workspace", json.encode(Workspace { team: List.filled(26, usual_team[0]) }))
-  tab.visit("/")
+  tab = open_on(Workspace { team: List.filled(26, usual_team[0]) })
   tab.click(each("Team", "Who's overworked"))
   expect tab.count(css("tbody tr")) == 25 and tab.is_visible("Next page")
   tab.click("Next page")

@@ -1,13 +1,13 @@
 import json
-import test_tabs { BrowserTab, becomes_true, css, open_blank_tab, open_tab }
+import test_tabs { BrowserTab, becomes_true, css, open_tab }
+import ../helpers {
+  chosen_name, delete_chosen, enter, open_on, open_on_text, slider, small, store, store_text,
+  stored, stored_text, try_again,
+}
 import ../rules/drafts { Draft }
-import ../rules/team { usual_team }
 import ../rules/workspace { Workspace }
 
 with test_tabs
-
-pub const slider = "Wait before clause 2 relaxes"
-pub const try_again = "Another tab has changed the workspace. Please try that again."
 
 test "the drafts and the morning outlast a reload" {
   tab = open_tab("/")
@@ -26,9 +26,9 @@ test "undo goes back to the draft that was changed, and redo goes forward" {
   expect tab.is_disabled("Undo")
   tab.click("Remove clause 2")
   tab.click("Draft C: Anyone who's free")
-  use(tab, :delete)
+  delete_chosen(tab)
   tab.click("Undo")
-  expect tab.texts(css("[aria-pressed=true] .draft-name")) == ["Anyone who's free"]
+  expect chosen_name(tab) == "Anyone who's free"
   tab.click("Undo")
   expect tab.count(css(".clause")) == 4 and tab.is_disabled("Undo")
   tab.click("Redo")
@@ -38,12 +38,12 @@ test "undo goes back to the draft that was changed, and redo goes forward" {
 test "undoing a deletion shows that draft, and undoing new calls stays on the one that's shown" {
   tab = open_tab("/")
   tab.click("New calls")
-  use(tab, :delete)
+  delete_chosen(tab)
   tab.click("Undo")
-  expect tab.texts(css("[aria-pressed=true] .draft-name")) == ["Widen in steps"]
+  expect chosen_name(tab) == "Widen in steps"
   tab.click("Draft C: Anyone who's free")
   tab.click("Undo")
-  expect tab.texts(css("[aria-pressed=true] .draft-name")) == ["Anyone who's free"]
+  expect chosen_name(tab) == "Anyone who's free"
 }
 
 type Edit = morning | calls | team | essential | duplicate | rename
@@ -61,8 +61,7 @@ test "each kind of edit is one step to undo and redo" {
     :duplicate => tab.click("Duplicate")
     :rename => {
       tab.click("Rename draft")
-      tab.type("Name of the draft", "Hiver")
-      tab.press("enter")
+      enter(tab, "Name of the draft", "Hiver")
     }
   }
 
@@ -137,25 +136,25 @@ test "two tabs keep each other's edits, and neither can undo the other's" {
 
 test "a deleted draft can still be brought back after a look at another in a second tab" {
   first = open_tab("/")
-  use(first, :delete)
+  delete_chosen(first)
   open_tab("/").click("Draft B: Anyone who's free")
   expect first.is_enabled("Undo")
   first.click("Undo")
-  expect first.texts(css("[aria-pressed=true] .draft-name")) == ["Widen in steps"]
+  expect chosen_name(first) == "Widen in steps"
 }
 
 test "a tab that missed another's choice of draft doesn't relax that draft's essential clause" {
   tab = open_tab("/")
-  tab.store(:local, "workspace", `{"chosen":1}`, is_heard: false)
+  store_text(tab, `{"chosen":1}`, is_heard: false)
   tab.type(slider, "45")
-  expect tab.texts(css("[aria-pressed=true] .draft-name")) == ["Hold out for the best"]
+  expect chosen_name(tab) == "Hold out for the best"
   expect tab.texts(css(".when")) == ["Never relaxes", "Never relaxes", "Relaxes at 2:00"]
 }
 
 test "a tab that missed another's edit can't undo it" {
   tab = open_tab("/")
   tab.click("New calls")
-  tab.store(:local, "workspace", `{"seed":2,"morning":"storm"}`, is_heard: false)
+  store_text(tab, `{"seed":2,"morning":"storm"}`, is_heard: false)
   tab.click("Undo")
   expect tab.value("Morning") == "storm" and tab.is_disabled("Redo")
 }
@@ -174,14 +173,9 @@ type Control =
   | undo
   | redo
 
-// One agent on a quiet morning is quick to replay.
-pub const small = Workspace { morning: :quiet, team: usual_team[..1] }
-
 // It shows draft A of three, with a step to undo and one to redo.
 fn open_with_every_control() -> BrowserTab {
-  tab = open_blank_tab()
-  tab.store(:local, "workspace", json.encode(small))
-  tab.visit("/")
+  tab = open_on(small)
   tab.click("Team")
   for _ in 0..2 { tab.click("New calls") }
   tab.click("Undo")
@@ -199,10 +193,7 @@ fn use(tab: BrowserTab, control: Control) {
       tab.click("Must be on fibre")
     }
     :duplicate => tab.click("Duplicate")
-    :delete => {
-      tab.click("Delete draft")
-      tab.click("Delete")
-    }
+    :delete => delete_chosen(tab)
     :choose => tab.click("Draft B: Hold out for the best")
     :team => tab.click("Hazel speaks French")
     :target => {
@@ -217,10 +208,7 @@ fn use(tab: BrowserTab, control: Control) {
 // Switching the last resort of a draft with no clauses is a quick edit, since nothing is replayed.
 test "just the last 1,000 steps can be undone" {
   set_time_limit(5m)
-  tab = open_blank_tab()
-  bare = Workspace { ..small, drafts: [Draft { name: "Bare", clauses: [] }] }
-  tab.store(:local, "workspace", json.encode(bare))
-  tab.visit("/")
+  tab = open_on(Workspace { ..small, drafts: [Draft { name: "Bare", clauses: [] }] })
   tab.click("Team")
   for _ in 0..2 { tab.click("New calls") }
   tab.focus("Last resort")
@@ -250,13 +238,13 @@ test "no control saves over a version that its tab hasn't shown" {
   set_time_limit(120s)
   tab = open_with_every_control()
   newer = version_after(Elsewhere.all[each(0..Elsewhere.all.size)])
-  tab.store(:local, "workspace", json.encode(newer), is_heard: false)
+  store(tab, newer, is_heard: false)
 
   // Delete has a dialog, and those are tried below.
   controls = Control.all.filter(control => control != :delete)
   use(tab, controls[each(0..controls.size)])
-  expect tab.stored(:local, "workspace") == json.encode(newer)
-  expect tab.texts(css("[aria-pressed=true] .draft-name")) == [newer.draft().name]
+  expect stored_text(tab) == json.encode(newer)
+  expect chosen_name(tab) == newer.draft().name
   expect tab.is_visible(try_again)
 }
 
@@ -277,15 +265,11 @@ test "a step stays there to undo just as long as no other tab edits anything" {
 test "an undo that's refused over a missed choice of draft can be tried again" {
   tab = open_tab("/")
   tab.type("Morning", "Quiet Sunday")
-  tab.store(:local, "workspace", `{"morning":"quiet","chosen":1}`, is_heard: false)
+  store_text(tab, `{"morning":"quiet","chosen":1}`, is_heard: false)
   tab.click("Undo")
   expect tab.value("Morning") == "quiet" and tab.is_enabled("Undo")
   tab.click("Undo")
   expect tab.value("Morning") == "ordinary"
-}
-
-pub fn stored(tab: BrowserTab) -> Workspace {
-  json.try_decode<Workspace>(tab.stored(:local, "workspace") else "") else panic("nothing is saved")
 }
 
 table Question | button: Str {
@@ -336,7 +320,7 @@ test "a dialog goes by the same rule if its tab missed the save, and can then be
   question = each(Question.rename, :delete)
   ask(tab, question)
   elsewhere = Elsewhere.all[each(0..Elsewhere.all.size)]
-  tab.store(:local, "workspace", json.encode(version_after(elsewhere)), is_heard: false)
+  store(tab, version_after(elsewhere), is_heard: false)
   if elsewhere is :deleted | :removed {
     confirm(tab, question, is_refused: true)
     ask(tab, question)
@@ -354,7 +338,7 @@ test "a dialog is refused after a change that was undone, but not one from befor
   tab = open_tab("/")
   question = each(Question.rename, :delete)
   ask(tab, question)
-  use(other, :delete)
+  delete_chosen(other)
   use(other, :undo)
   confirm(tab, question, is_refused: true)
 
@@ -384,10 +368,10 @@ test "edits that a full device can't save are kept, and saved once there's room"
 test "a saved workspace that makes no sense is set aside for the examples, with a warning" {
   tab = open_tab("/")
   text = each("[", `{"drafts":[]}`, `{"chosen":7}`, `{"team":[]}`, `{"morning":"flood"}`)
-  tab.store(:local, "workspace", text)
+  store_text(tab, text)
   if each(true, false) { tab.reload() }
   expect tab.count(css(".draft")) == 3 and tab.count(css(".home")) == 12
-  expect tab.count(css(".rules .alert")) == 1 and tab.stored(:local, "workspace") == text
+  expect tab.count(css(".rules .alert")) == 1 and stored_text(tab) == text
   tab.click("Duplicate")
   expect tab.count(css(".rules .alert")) == 0 and tab.stored(:local, "workspace.unread") == text
 }
@@ -396,28 +380,24 @@ test "a saved clause may have a wait between the slider's steps, but a last reso
   var draft = copy drafts.examples[0]
   draft.clauses[1].hold = 47
   text = json.encode(Workspace { drafts: [draft] })
-  tab = open_blank_tab()
-  tab.store(:local, "workspace", text)
-  tab.visit("/")
+  tab = open_on_text(text)
   expect tab.texts(css(".when"))[1] == "Relaxes at 0:47" and tab.count(css(".draft")) == 1
   expect tab.texts(css(".figure"))[..2] == ["371", "16"]
 
-  tab.store(:local, "workspace", text.replace(`"clauses":`, `"last_resort":47,"clauses":`))
+  store_text(tab, text.replace(`"clauses":`, `"last_resort":47,"clauses":`))
   tab.reload()
   expect tab.texts(css(".when"))[1] == "Relaxes at 0:30" and tab.count(css(".draft")) == 3
   expect tab.screen().contains("Your saved drafts couldn't be read")
 }
 
 test "the page says so if it can't read the saved drafts" {
-  tab = open_blank_tab()
-  tab.store(:local, "workspace", `{"drafts":[{"name":"Hiver","clauses":[{"need":"senior"}]}]}`)
-  tab.visit("/")
+  tab = open_on_text(`{"drafts":[{"name":"Hiver","clauses":[{"need":"senior"}]}]}`)
   expect tab.screen().contains("Your saved drafts couldn't be read")
 }
 
 test "there are new calls after the largest seed" {
   tab = open_tab("/")
-  tab.store(:local, "workspace", json.encode(Workspace { ..small, seed: Int.max_value() }))
+  store(tab, Workspace { ..small, seed: Int.max_value() })
   figures = tab.texts(css(".figure"))
   tab.click("New calls")
   expect tab.texts(css(".figure")) != figures

@@ -1,9 +1,8 @@
 // What becomes of edits that a tab couldn't save.
-import json
 import random
 import test_tabs { BrowserTab, css, open_blank_tab, open_tab, wait }
+import ../helpers { open_on, slider, small, store, store_text, stored, stored_text, try_again }
 import ../rules/workspace { Workspace }
-import ./plan { slider, small, stored, try_again }
 
 with test_tabs
 
@@ -36,9 +35,7 @@ type Attention = shown | hidden | frozen
 // carried over unheard.
 fn in_second_tab(first: BrowserTab, attention: Attention, steps: fn(BrowserTab)) {
   second = open_blank_tab(browser: if attention == :frozen { "other" } else { "tab" })
-  if attention == :frozen {
-    second.store(:local, "workspace", first.stored(:local, "workspace"))
-  }
+  if attention == :frozen { store_text(second, stored_text(first)) }
 
   if attention == :hidden { first.hide() }
   second.visit("/")
@@ -47,7 +44,7 @@ fn in_second_tab(first: BrowserTab, attention: Attention, steps: fn(BrowserTab))
   match attention {
     :shown => {}
     :hidden => first.show()
-    :frozen => first.store(:local, "workspace", second.stored(:local, "workspace"), is_heard: false)
+    :frozen => store_text(first, stored_text(second), is_heard: false)
   }
 }
 
@@ -120,16 +117,16 @@ test "Undo doesn't erase another tab's edit that's just like the unsaved one" {
 test "a dialog about an unsaved draft changes nothing once another tab's edit has won" {
   tab = open_with_unsaved_copy()
   tab.click("Delete draft")
-  tab.store(:local, "workspace", `{"seed":2}`, is_heard: each(true, false))
+  store_text(tab, `{"seed":2}`, is_heard: each(true, false))
   tab.click("Delete")
   expect tab.is_visible(dropped) and tab.is_visible(try_again)
-  expect tab.count(css(".draft")) == 3 and tab.stored(:local, "workspace") == `{"seed":2}`
+  expect tab.count(css(".draft")) == 3 and stored_text(tab) == `{"seed":2}`
 }
 
 test "unsaved edits outlast storage that's cleared to make room, or is damaged" {
   tab = open_with_unsaved_copy()
   text: Str? = if each(true, false) { "[" } else { none }
-  tab.store(:local, "workspace", text, is_heard: each(true, false))
+  store_text(tab, text, is_heard: each(true, false))
   tab.type(slider, "60")
   expect not tab.is_visible(dropped) and tab.stored(:local, "workspace.unread") == text
   expect_everywhere([tab], "D of 4: 370, 17")
@@ -146,7 +143,7 @@ test "a notice that was dismissed comes back if saving fails again after catchin
   tab = open_with_unsaved_copy()
   tab.click("Dismiss")
   expect not says_it_cannot_save(tab)
-  tab.store(:local, "workspace", `{"seed":2}`)
+  store_text(tab, `{"seed":2}`)
   tab.set_storage_full(true)
   tab.click("Duplicate")
   expect says_it_cannot_save(tab)
@@ -156,7 +153,7 @@ test "on a phone, the word of dropped edits doesn't cover a later notice" {
   set_time_limit(120s)
   tab = open_with_unsaved_copy()
   tab.resize(360, 700)
-  tab.store(:local, "workspace", `{"seed":2}`)
+  store_text(tab, `{"seed":2}`)
   tab.set_storage_full(true)
   tab.click("Duplicate")
   toast = tab.bounding_box(css("[data-kind=warning]"))
@@ -241,19 +238,15 @@ fn make_move(tab: BrowserTab, edit account: Account, move: Move, draft: Size, is
       }
 
       newer = Workspace { ..small, seed: account.saved.morning, chosen: account.saved.chosen }
-      tab.store(:local, "workspace", json.encode(newer), is_heard: is_heard)
+      store(tab, newer, is_heard: is_heard)
       if is_heard { account.catch_up() }
     }
   }
 }
 
-fn on_show(tab: BrowserTab) -> Text { tab.texts(css(".whose b"))[0] }
-
 test "in any order of edits, full storage and another tab's saves, no work is lost unsaid" {
   set_time_limit(5m)
-  tab = open_blank_tab()
-  tab.store(:local, "workspace", json.encode(small))
-  tab.visit("/")
+  tab = open_on(small)
   tab.click("Who may answer")
   var rng = random.new(each(1, 2, 3)), account = Account {}, others_edits = 0, drops = 0
   moves = List.filled(3, Move.new_calls) + Move.all
@@ -268,7 +261,7 @@ test "in any order of edits, full storage and another tab's saves, no work is lo
 
     expect Version { morning: saved.seed, chosen: saved.chosen } == account.saved
     letter = ["A", "B", "C"][account.shown.chosen]
-    expect on_show(tab) == "Draft {letter} on morning {account.shown.morning}"
+    expect tab.texts(css(".whose b")) == ["Draft {letter} on morning {account.shown.morning}"]
     expect says_it_cannot_save(tab) == (account.shown != account.seen)
     expect tab.is_enabled("Undo") == not account.to_undo.is_empty()
     expect tab.is_visible(dropped) == account.has_dropped

@@ -1,9 +1,7 @@
 import json
-import test_tabs { css, open_blank_tab, open_tab }
+import test_tabs { css, open_tab }
 import ../expected { first_clauses, first_shift }
-import ../rules/team { usual_team }
-import ../rules/workspace { Workspace }
-import ./last_resort { open_relaxed, resort_slider }
+import ../helpers { open_on, open_relaxed, resort_slider, slider, small, stored_text }
 
 with test_tabs
 
@@ -11,7 +9,7 @@ test "each clause says when it relaxes" {
   tab = open_tab("/")
   expect tab.texts(css(".when"))
     == ["Never relaxes", "Relaxes at 0:30", "Relaxes at 1:30", "Relaxes at 2:30"]
-  tab.type("Wait before clause 2 relaxes", "0")
+  tab.type(slider, "0")
   expect tab.texts(css(".when"))[1] == "Has no effect"
 }
 
@@ -31,7 +29,7 @@ test "a clause that the last resort cuts short says so, and keeps its own wait" 
 
 test "an essential clause isn't cut short, and nor is one with no wait" {
   tab = open_tab("/")
-  tab.type("Wait before clause 2 relaxes", "0")
+  tab.type(slider, "0")
   tab.click("Clause 4 is essential")
   tab.click("Last resort")
   tab.type(resort_slider, "0")
@@ -78,7 +76,7 @@ test "a clause that's made essential and back again keeps its wait" {
   tab.click("Clause 2 is essential")
   expect tab.texts(css(".figure")) == expected.headline(first_shift(), strict)
   tab.click("Clause 2 is essential")
-  expect tab.value("Wait before clause 2 relaxes") == "30"
+  expect tab.value(slider) == "30"
 }
 
 test "removing a clause leaves the others, and the other drafts" {
@@ -109,18 +107,15 @@ test "a double click on Remove takes just that clause" {
 // The list is long enough to scroll, so at its end the cards above move down under the pointer.
 test "a double click on any Remove saves just what one click would, whatever moves into its place" {
   set_time_limit(120s)
-  var workspace = Workspace { morning: :quiet, team: usual_team[..1] }
+  var workspace = small
   workspace.draft().clauses = (Need.all[..] + [Need.fibre]).map(need => Clause { need })
-  tab = open_blank_tab()
-  tab.store(:local, "workspace", json.encode(workspace))
-  tab.resize(1280, 720)
-  tab.visit("/")
+  tab = open_on(workspace, window: (1280, 720))
   expect tab.bounding_box("Remove clause 10").y > 720
 
   place = each(0..10)
   tab.double_click("Remove clause {place + 1}")
   workspace.draft().clauses.remove(place)
-  expect tab.stored(:local, "workspace") == json.encode(workspace)
+  expect stored_text(tab) == json.encode(workspace)
 }
 
 test "two separate presses of Remove take two clauses" {

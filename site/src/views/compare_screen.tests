@@ -1,6 +1,6 @@
-import json
-import test_tabs { BrowserTab, css, open_blank_tab, open_tab, role, wait }
+import test_tabs { BrowserTab, css, open_tab, role, wait }
 import ../expected { covering, first_shift }
+import ../helpers { delete_chosen, open_on }
 import ../rules/clauses { Clause }
 import ../rules/drafts { Draft }
 import ../rules/model { Model }
@@ -72,10 +72,7 @@ test "the best of each row is marked, unless there's nothing to compare it with"
   tab.click("Compare drafts")
   abandoned = tab.texts(css("tr:nth-child(2) .amount")).filter_map(text => text.to_int())
   expect tab.texts(css("tr:nth-child(2) .best .amount")) == ["{abandoned.min() else -1}"]
-  for _ in 0..2 {
-    tab.click("Delete draft")
-    tab.click("Delete")
-  }
+  for _ in 0..2 { delete_chosen(tab) }
 
   expect tab.texts(css("th")) == ["Measure", "A: Anyone who's free"]
   expect tab.count(css(".best")) == 0
@@ -151,10 +148,7 @@ test "one call in the wrong language leaves a draft out, but only on the morning
 
 fn compare_six(name: Str, width: Int) -> BrowserTab {
   six = List.filled(6, Draft { name, clauses: [] })
-  tab = open_blank_tab()
-  tab.store(:local, "workspace", json.encode(Workspace { drafts: six, morning: :quiet }))
-  tab.resize(width, 900)
-  tab.visit("/")
+  tab = open_on(Workspace { drafts: six, morning: :quiet }, window: (width, 900))
   tab.click("Compare drafts")
   tab
 }

@@ -1,4 +1,5 @@
 import test_tabs { BrowserTab, css, open_tab }
+import ../helpers { chosen_name, delete_chosen, enter, stored_text, try_again }
 
 with test_tabs
 
@@ -6,7 +7,7 @@ test "a duplicate starts with the same results, and is edited by itself" {
   tab = open_tab("/")
   figures = tab.texts(css(".figure"))
   tab.click("Duplicate")
-  expect tab.texts(css("[aria-pressed=true] .draft-name")) == ["Widen in steps (copy)"]
+  expect chosen_name(tab) == "Widen in steps (copy)"
   expect tab.texts(css(".figure")) == figures
   tab.click("Remove clause 2")
   expect tab.texts(css(".draft small")) == ["4 clauses", "3 clauses", "1 clause", "3 clauses"]
@@ -17,14 +18,12 @@ test "a duplicate starts with the same results, and is edited by itself" {
 test "a name can't be blank, and one that's abandoned is forgotten" {
   tab = open_tab("/")
   tab.click("Rename draft")
-  tab.type("Name of the draft", "  ")
-  tab.press("enter")
+  enter(tab, "Name of the draft", "  ")
   expect tab.is_disabled("Rename")
   tab.press("escape")
   tab.click("Rename draft")
   expect tab.value("Name of the draft") == "Widen in steps"
-  tab.type("Name of the draft", " Hiver ")
-  tab.press("enter")
+  enter(tab, "Name of the draft", " Hiver ")
   expect tab.is_visible("Draft A: Hiver")
 }
 
@@ -37,16 +36,11 @@ test "a new name goes to the draft that it was typed for, though another tab has
   expect first.texts(css(".draft-name")) == ["Hiver", "Hold out for the best", "Anyone who's free"]
 }
 
-fn delete_chosen(tab: BrowserTab) {
-  tab.click("Delete draft")
-  tab.click("Delete")
-}
-
 test "deleting a draft chooses its neighbor, until one is left" {
   tab = open_tab("/")
   tab.click("Draft B: Hold out for the best")
   delete_chosen(tab)
-  expect tab.texts(css("[aria-pressed=true] .draft-name")) == ["Anyone who's free"]
+  expect chosen_name(tab) == "Anyone who's free"
   delete_chosen(tab)
   expect tab.texts(css(".draft-name")) == ["Widen in steps"] and tab.is_disabled("Delete draft")
 }
@@ -71,7 +65,7 @@ test "a new name doesn't go to the twin of a draft that another tab has deleted"
   delete_chosen(open_tab("/"))
   tab.click("Rename")
   expect copies(tab) == ["Widen in steps (copy)", "3 clauses"]
-  expect tab.screen().contains("Please try that again.")
+  expect tab.is_visible(try_again)
 }
 
 test "a new name goes to the twin that it was typed for, if another tab only chooses a draft" {
@@ -102,11 +96,11 @@ test "Cancel, Escape or a second Enter deletes nothing, and leaves Undo and Redo
   tab = open_tab("/")
   tab.click("Duplicate")
   tab.click("Undo")
-  saved = tab.stored(:local, "workspace")
+  saved = stored_text(tab)
   tab.press_in("Delete draft", "enter")
   expect tab.is_visible("Delete draft A, “Widen in steps”?")
   if each(true, false) { tab.click("Cancel") } else { tab.press(each("escape", "enter")) }
-  expect tab.count(css("dialog")) == 0 and tab.stored(:local, "workspace") == saved
+  expect tab.count(css("dialog")) == 0 and stored_text(tab) == saved
   expect tab.is_disabled("Undo") and tab.is_enabled("Redo")
 }
 
@@ -116,7 +110,7 @@ test "Delete doesn't take the twin of a draft that another tab has deleted" {
   delete_chosen(open_tab("/"))
   tab.click("Delete")
   expect copies(tab) == ["Widen in steps (copy)", "3 clauses"]
-  expect tab.screen().contains("Please try that again.")
+  expect tab.is_visible(try_again)
 }
 
 test "Delete takes the draft that it asked about, and leaves another tab's choice alone" {
@@ -126,5 +120,5 @@ test "Delete takes the draft that it asked about, and leaves another tab's choic
   expect tab.is_visible("Delete draft D, “Widen in steps (copy)”?")
   tab.click("Delete")
   expect copies(tab) == ["Widen in steps (copy)", "3 clauses"]
-  expect tab.texts(css("[aria-pressed=true] .draft-name")) == ["Hold out for the best"]
+  expect chosen_name(tab) == "Hold out for the best"
 }

@@ -1,9 +1,9 @@
 import test_tabs { BrowserTab, css, in_row, open_tab }
 import ../expected { first_shift }
+import ../helpers { open_relaxed, slider }
 import ../rules/drafts
 import ../rules/model { Model }
 import ../rules/team { usual_team }
-import ./last_resort { open_relaxed }
 
 with test_tabs
 
@@ -63,7 +63,7 @@ test "a resting agent's reason counts down to the end of their rest, or of the c
   expect notes_on(tab, "Renée") == ["rested in 0:33"]
   expect tab.has_text(css(".story"), "Renée will answer at 8:11:34.")
 
-  tab.type("Wait before clause 2 relaxes", "20")
+  tab.type(slider, "20")
   expect notes_on(tab, "Renée") == ["relaxes in 0:20"]
   expect tab.has_text(css(".story"), "Renée will answer at 8:11:21.")
 }

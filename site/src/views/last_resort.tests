@@ -1,24 +1,11 @@
-import test_tabs { BrowserTab, css, open_blank_tab, open_tab }
+import test_tabs { BrowserTab, css, open_tab }
 import ../expected { first_clauses, first_shift }
-
-with test_tabs
-
-pub const resort_slider = "Wait before the last resort"
-
-// In this draft A no clause is essential, and they relax at 5:00, 0:30, 1:30 and 2:30.
-pub fn open_relaxed(last_resort: Int? = none) -> BrowserTab {
-  tab = open_tab("/")
-  tab.click("Clause 1 is essential")
-  tab.type("Wait before clause 1 relaxes", "300")
-  if last_resort is some(wait) {
-    tab.click("Last resort")
-    tab.type(resort_slider, "{wait}")
-  }
-
-  tab
+import ../helpers {
+  answered, open_on_text, open_relaxed, resort_of, resort_slider, store_text, stored_text,
+  try_again,
 }
 
-pub fn resort_of(tab: BrowserTab) -> Text { tab.texts(css(".resort-wait")).join("") }
+with test_tabs
 
 test "it's off in the examples, and is switched on for just the chosen draft" {
   tab = open_tab("/")
@@ -44,13 +31,9 @@ test "it goes from 0:00 to 5:00 in five-second steps, and always starts at 2:00"
 }
 
 test "a workspace from before there was one keeps its drafts and targets, and has none" {
-  tab = open_blank_tab()
-  tab.store(
-    :local,
-    "workspace",
-    `{"drafts":[{"name":"Hiver","clauses":[{"need":"fibre","hold":200}]}],"targets":[{"overwork":3}]}`,
+  tab = open_on_text(
+    `{"drafts":[{"name":"Hiver","clauses":[{"need":"fibre","hold":200}]}],"targets":[{"overwork":3}]}`
   )
-  tab.visit("/")
   tab.click("Targets")
   expect tab.texts(css(".draft-name, .when")) == ["Hiver", "Relaxes at 3:20"]
   expect tab.count(css(".target")) == 1 and tab.value("Mornings of target 1") == "3"
@@ -119,11 +102,11 @@ test "setting it in a second tab stops a Rename, and both tabs keep it through a
   second.click("Last resort")
   second.type(resort_slider, "90")
   first.click("Rename")
-  expect first.is_visible("Another tab has changed the workspace. Please try that again.")
+  expect first.is_visible(try_again)
   for tab in [first, second] {
     for _ in 0..2 {
       expect tab.texts(css(".draft-name"))[0] == "Widen in steps"
-      expect resort_of(tab) == "At 1:30" and tab.texts(css(".figure"))[0] == "375"
+      expect resort_of(tab) == "At 1:30" and answered(tab) == "375"
       tab.reload()
     }
   }
@@ -132,9 +115,9 @@ test "setting it in a second tab stops a Rename, and both tabs keep it through a
 test "a tab that missed its being switched off doesn't slide it back on" {
   tab = open_tab("/")
   tab.click("Last resort")
-  tab.store(:local, "workspace", "\{}", is_heard: false)
+  store_text(tab, "\{}", is_heard: false)
   tab.press_in(resort_slider, "right")
-  expect resort_of(tab) == "Off" and tab.stored(:local, "workspace") == "\{}"
+  expect resort_of(tab) == "Off" and stored_text(tab) == "\{}"
 }
 
 test "the help explains it" {

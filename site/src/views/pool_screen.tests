@@ -1,5 +1,5 @@
 import test_tabs { BrowserTab, css, open_tab }
-import ./last_resort { open_relaxed, resort_slider }
+import ../helpers { open_relaxed, resort_slider }
 
 with test_tabs
 

@@ -1,31 +1,16 @@
 import json
-import test_tabs { BrowserTab, css, open_blank_tab, wait }
+import test_tabs { BrowserTab, css, wait }
+import ../helpers { enter, open_on, open_on_text, small, store, stored, stored_text }
 import ../rules/drafts
 import ../rules/targets { usual_targets }
-import ../rules/team { usual_team }
 import ../rules/workspace { Workspace }
 
 with test_tabs
 
-// One draft and one agent on quiet mornings are quick to replay.
-const small = Workspace { drafts: drafts.examples[2..], morning: :quiet, team: usual_team[..1] }
-
 fn open_targets() -> BrowserTab {
-  tab = open_blank_tab()
-  tab.store(:local, "workspace", json.encode(small))
-  tab.visit("/")
+  tab = open_on(small)
   tab.click("Targets")
   tab
-}
-
-fn saved(tab: BrowserTab) -> List<Target> {
-  text = tab.stored(:local, "workspace") else panic("nothing is saved")
-  (json.try_decode<Workspace>(text) else panic("it can't be read")).targets
-}
-
-pub fn enter(tab: BrowserTab, field: Str, text: Str) {
-  tab.type(field, text)
-  tab.press("enter")
 }
 
 test "each target reads as a sentence" {
@@ -49,10 +34,10 @@ test "a target that's built on the page is the one that's saved, with a step to 
   tab.type("Wait of target 5", "1:00")
   enter(tab, "Mornings of target 4", "16")
   added = CallTarget { counted: :in_time(60), percent: 80, language: :cree, topic: :claims }
-  expect saved(tab) == usual_targets[..3] + [Target.overwork(16), :calls(added)]
+  expect stored(tab).targets == usual_targets[..3] + [Target.overwork(16), :calls(added)]
 
   for _ in 0..6 { tab.click("Undo") }
-  expect saved(tab) == usual_targets and tab.is_disabled("Undo")
+  expect stored(tab).targets == usual_targets and tab.is_disabled("Undo")
   for _ in 0..2 { tab.click("Redo") }
   expect tab.value("Percentage of target 5") == "80"
 }
@@ -62,7 +47,7 @@ test "a number that's out of range, or isn't whole, can't be set" {
   for text in ["101", "7.5", "-1", ""] { enter(tab, "Percentage of target 1", text) }
   for text in ["21", "7.5", "-1", ""] { enter(tab, "Mornings of target 4", text) }
   tab.focus("Wait of target 1")
-  expect saved(tab) == usual_targets and tab.is_disabled("Undo")
+  expect stored(tab).targets == usual_targets and tab.is_disabled("Undo")
   expect tab.value("Percentage of target 1") == "70" and tab.value("Mornings of target 4") == "10"
 }
 
@@ -71,14 +56,14 @@ test "the keys undo and redo an entry from inside its field, and leave typing to
   tab.click("Remove target 4")
   enter(tab, "Percentage of target 1", "74")
   tab.press("control+z")
-  expect saved(tab) == usual_targets[..3] and tab.value("Percentage of target 1") == "70"
+  expect stored(tab).targets == usual_targets[..3] and tab.value("Percentage of target 1") == "70"
   tab.press("control+shift+z")
-  expect saved(tab) != usual_targets[..3] and tab.value("Percentage of target 1") == "74"
+  expect stored(tab).targets != usual_targets[..3] and tab.value("Percentage of target 1") == "74"
 
-  entered = saved(tab)
+  entered = stored(tab).targets
   tab.type("Percentage of target 1", "8")
   tab.press("control+z")
-  expect saved(tab) == entered and tab.value("Percentage of target 1") == "74"
+  expect stored(tab).targets == entered and tab.value("Percentage of target 1") == "74"
 }
 
 test "the ends of each range can be set" {
@@ -87,8 +72,8 @@ test "the ends of each range can be set" {
     enter(tab, "Percentage of target 1", "{percent}")
     tab.type("Wait of target 1", wait)
     enter(tab, "Mornings of target 4", "{most}")
-    expect saved(tab)[0] == :calls(CallTarget { counted: :in_time(seconds), percent })
-    expect saved(tab)[3] == :overwork(most)
+    expect stored(tab).targets[0] == :calls(CallTarget { counted: :in_time(seconds), percent })
+    expect stored(tab).targets[3] == :overwork(most)
   }
 
   expect tab.count(css("[aria-label='Wait of target 1'] option")) == 121
@@ -97,19 +82,18 @@ test "the ends of each range can be set" {
 test "a double click on Remove takes just that target, and one Undo brings it back" {
   tab = open_targets()
   tab.double_click("Remove target 2")
-  expect saved(tab) == usual_targets[..1] + usual_targets[2..] and tab.count(css(".target")) == 3
+  expect stored(tab).targets == usual_targets[..1] + usual_targets[2..]
+    and tab.count(css(".target")) == 3
   tab.click("Undo")
-  expect saved(tab) == usual_targets and tab.is_disabled("Undo")
+  expect stored(tab).targets == usual_targets and tab.is_disabled("Undo")
 }
 
 // The table is long enough to scroll, so at its end the rows above move down under the pointer.
 test "a double click on any Remove saves just what one click would, whatever moves into its place" {
   set_time_limit(120s)
-  var workspace = Workspace { ..small, targets: List.filled_by(8, most => Target.overwork(most)) }
-  tab = open_blank_tab()
-  tab.store(:local, "workspace", json.encode(workspace))
-  tab.resize(1280, 720)
-  tab.visit("/")
+  eight = List.filled_by(8, most => Target.overwork(most))
+  var workspace = Workspace { ..small, drafts: drafts.examples[2..], targets: eight }
+  tab = open_on(workspace, window: (1280, 720))
   tab.click("Targets")
   wait(1s)
   expect tab.bounding_box("Remove target 8").y > 720 and tab.count(css(".worst")) == 8
@@ -117,7 +101,7 @@ test "a double click on any Remove saves just what one click would, whatever mov
   place = each(0, 3, 6, 7)
   tab.double_click("Remove target {place + 1}")
   workspace.targets.remove(place)
-  expect tab.stored(:local, "workspace") == json.encode(workspace)
+  expect stored_text(tab) == json.encode(workspace)
 }
 
 test "targets that are all removed stay gone, and the screen invites another" {
@@ -129,7 +113,7 @@ test "targets that are all removed stay gone, and the screen invites another" {
   expect tab.is_visible("You have no targets. Add one to see which drafts meet it.")
   tab.click("Add target")
   tab.click("Calls that hang up")
-  expect saved(tab) == [Target.calls(CallTarget { counted: :hang_ups, percent: 10 })]
+  expect stored(tab).targets == [Target.calls(CallTarget { counted: :hang_ups, percent: 10 })]
 }
 
 test "there's no ninth target" {
@@ -147,19 +131,15 @@ test "a half-typed number doesn't go to the target that another tab has moved in
   tab.type("Percentage of target 2", "55")
   var newer = small
   newer.remove_target(1)
-  tab.store(:local, "workspace", json.encode(newer), is_heard: each(true, false))
+  store(tab, newer, is_heard: each(true, false))
   tab.press("enter")
-  expect saved(tab) == newer.targets and tab.value("Percentage of target 2") == "10"
+  expect stored(tab).targets == newer.targets and tab.value("Percentage of target 2") == "10"
 }
 
 test "a workspace from before there were targets opens with its own work, and the usual four" {
-  tab = open_blank_tab()
-  tab.store(
-    :local,
-    "workspace",
-    `{"drafts":[{"name":"Hiver","clauses":[{"need":"fibre","is_essential":false,"hold":45}]}],"chosen":0,"morning":"quiet","seed":7,"team":[{"name":"Hazel","home":"dawson_city","languages":["english"],"skills":{"billing":"basic","claims":"specialist","roadside":"basic"},"line":"satellite"}]}`,
+  tab = open_on_text(
+    `{"drafts":[{"name":"Hiver","clauses":[{"need":"fibre","is_essential":false,"hold":45}]}],"chosen":0,"morning":"quiet","seed":7,"team":[{"name":"Hazel","home":"dawson_city","languages":["english"],"skills":{"billing":"basic","claims":"specialist","roadside":"basic"},"line":"satellite"}]}`
   )
-  tab.visit("/")
   tab.click("Targets")
   expect tab.texts(css(".draft-name, .when")) == ["Hiver", "Relaxes at 0:45"]
   expect tab.value("Morning") == "quiet" and tab.is_visible("Morning 7")

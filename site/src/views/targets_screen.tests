@@ -1,9 +1,11 @@
 import json
-import test_tabs { BrowserTab, becomes_true, css, in_row, open_blank_tab, open_tab, role, wait }
+import test_tabs { BrowserTab, becomes_true, css, in_row, open_tab, role, wait }
+import ../helpers {
+  delete_chosen, enter, open_on, open_relaxed, resort_of, resort_slider, store, store_text,
+  stored_text,
+}
 import ../rules/drafts { Draft }
 import ../rules/workspace { Workspace }
-import ./last_resort { open_relaxed, resort_of, resort_slider }
-import ./target_sentence { enter }
 
 with test_tabs
 
@@ -277,9 +279,7 @@ test "a quiet morning may have nobody overworked, and no calls of a kind" {
 test "no figure of one kind of morning shows once another is chosen, here or in a second tab" {
   set_time_limit(120s)
   (played, is_here) = each((0, true), (19, true), (10, false))
-  tab = open_blank_tab()
-  tab.store(:local, "workspace", json.encode(Workspace { drafts: drafts.examples[..1] }))
-  tab.visit("/")
+  tab = open_on(Workspace { drafts: drafts.examples[..1] })
   chooser = if is_here { tab } else { open_tab("/") }
   tab.click("Targets")
   wait(10ms * played + 1ms)
@@ -301,8 +301,7 @@ test "figures go as soon as another tab edits their draft, and follow their draf
   set_time_limit(120s)
   tab = open_judged()
   other = open_tab("/")
-  other.click("Delete draft")
-  other.click("Delete")
+  delete_chosen(other)
   expect column_of(tab, 'A') == first_b and column_of(tab, 'B') == first_c
   other.click("Remove clause 2")
   expect column_of(tab, 'A') == ["", "", "", ""] and column_of(tab, 'B') == first_c
@@ -325,8 +324,7 @@ fn press_worst(tab: BrowserTab, target: Int, draft: Char) {
   tab.click(css("{cell_at(target, draft)} .worst"))
 }
 
-// The screen, the draft and the morning that are on show.
-fn on_show(tab: BrowserTab) -> List<Text> {
+fn screen_draft_and_morning(tab: BrowserTab) -> List<Text> {
   [
     "[role=tab][aria-selected=true]",
     ".draft[aria-pressed=true] .token",
@@ -339,21 +337,23 @@ test "a worst morning opens for its own draft, and is one step to undo" {
   tab = open_judged()
   tab.click("Draft C: Anyone who's free")
   press_worst(tab, 3, 'A')
-  expect on_show(tab) == ["Who waits", "A", "Morning 14"] and tab.is_visible("of 383 calls")
+  expect screen_draft_and_morning(tab) == ["Who waits", "A", "Morning 14"]
+    and tab.is_visible("of 383 calls")
   expect tab.texts(css("#groups tr:nth-child(3) td"))[..4] == ["Cree", "41", "26", "15 (36.6%)"]
   tab.click("Undo")
-  expect on_show(tab) == ["Who waits", "A", "Morning 1"] and tab.is_disabled("Undo")
+  expect screen_draft_and_morning(tab) == ["Who waits", "A", "Morning 1"]
+    and tab.is_disabled("Undo")
 
   tab.click("Targets")
   expect_first_table(tab)
   press_worst(tab, 4, 'C')
-  expect on_show(tab) == ["Who's overworked", "C", "Morning 7"]
+  expect screen_draft_and_morning(tab) == ["Who's overworked", "C", "Morning 7"]
   expect tab.texts(in_row("Odile", css(".percent b"))) == ["94%"]
 
   // The morning stays the same here, so there's no second step.
   tab.click("Targets")
   press_worst(tab, 1, 'B')
-  expect on_show(tab) == ["Who waits", "B", "Morning 7"]
+  expect screen_draft_and_morning(tab) == ["Who waits", "B", "Morning 7"]
   tab.click("Undo")
   expect tab.is_visible("Morning 1") and tab.is_disabled("Undo")
 }
@@ -361,10 +361,11 @@ test "a worst morning opens for its own draft, and is one step to undo" {
 test "a tab that missed the deletion of a draft doesn't open another draft's morning for it" {
   set_time_limit(120s)
   tab = open_judged(morning: "Quiet Sunday")
-  newer = json.encode(Workspace { drafts: drafts.examples[1..], morning: :quiet })
-  tab.store(:local, "workspace", newer, is_heard: false)
+  newer = Workspace { drafts: drafts.examples[1..], morning: :quiet }
+  store(tab, newer, is_heard: false)
   press_worst(tab, 1, 'A')
-  expect on_show(tab) == ["Targets", "A", "Morning 1"] and tab.stored(:local, "workspace") == newer
+  expect screen_draft_and_morning(tab) == ["Targets", "A", "Morning 1"]
+  expect stored_text(tab) == json.encode(newer)
   expect scores(tab) == ["Meets 1 of 4", "Meets 4 of 4"]
 }
 
@@ -374,7 +375,7 @@ test "a worst morning from far down the table opens at the top of its screen" {
   tab = open_judged(morning: "Quiet Sunday")
   tab.resize(width, height)
   press_worst(tab, 3, 'C')
-  expect on_show(tab)[..2] == ["Who waits", "C"] and tab.is_focused("Who waits")
+  expect screen_draft_and_morning(tab)[..2] == ["Who waits", "C"] and tab.is_focused("Who waits")
   expect -1.0 < tab.bounding_box("Who waits").y < 100.0
 }
 
@@ -382,14 +383,14 @@ test "the second half of a double click on a worst morning presses nothing on th
   set_time_limit(120s)
   tab = open_judged(morning: "Quiet Sunday")
   tab.double_click(css("{cell_at(3, 'C')} .worst"))
-  expect on_show(tab) == ["Who waits", "C", "Morning 14"]
+  expect screen_draft_and_morning(tab) == ["Who waits", "C", "Morning 14"]
 }
 
 test "a tab that slept through another's edit has no old figures when it's shown again" {
   set_time_limit(120s)
   tab = open_judged(morning: "Quiet Sunday")
   tab.hide()
-  tab.store(:local, "workspace", `{"morning":"storm"}`, is_heard: false)
+  store_text(tab, `{"morning":"storm"}`, is_heard: false)
   tab.show()
   expect tab.value("Morning") == "storm" and tab.count(css(".result")) == 0
   expect tab.is_disabled("Undo")
@@ -399,10 +400,7 @@ test "six drafts with long names are readable on a laptop and a phone, and nothi
   set_time_limit(120s)
   name = "WWWWWW".repeat(10) + " Hiver".repeat(10)
   six = List.filled(6, Draft { ..drafts.examples[1], name })
-  tab = open_blank_tab()
-  tab.store(:local, "workspace", json.encode(Workspace { drafts: six }))
-  tab.resize(1280, 720)
-  tab.visit("/")
+  tab = open_on(Workspace { drafts: six }, window: (1280, 720))
   tab.click("Targets")
   waiting = tab.bounding_boxes(css(".target"))
   finish(tab)

@@ -1,5 +1,6 @@
 import test_tabs { css, open_tab }
 import ../expected { first_clauses, first_shift }
+import ../helpers { answered }
 import ../rules/mornings { Morning }
 
 with test_tabs
@@ -26,14 +27,14 @@ test "each change to the team is one step to undo, and so is resetting it" {
   tab = open_tab("/")
   tab.click("Team")
   tab.click("Dale speaks French")
-  expect tab.texts(css(".figure"))[0] == "376"
+  expect answered(tab) == "376"
   tab.type("Dale's claims training", "Specialist")
-  expect tab.texts(css(".figure"))[0] == "378"
+  expect answered(tab) == "378"
   tab.click("Reset the team")
-  expect tab.texts(css(".figure"))[0] == "373"
+  expect answered(tab) == "373"
   for wanted in ["378", "376", "373"] {
     tab.click("Undo")
-    expect tab.texts(css(".figure"))[0] == wanted
+    expect answered(tab) == wanted
   }
 
   expect tab.is_disabled("Undo")

@@ -1,8 +1,6 @@
-import json
 import random
-import test_tabs { BrowserTab, css, open_blank_tab, open_tab }
-import ../state/plan { slider, small }
-import ./last_resort { resort_of, resort_slider }
+import test_tabs { BrowserTab, css, open_tab }
+import ../helpers { answered, delete_chosen, open_on, resort_of, resort_slider, slider, small }
 
 with test_tabs
 
@@ -18,15 +16,6 @@ fn hold(tab: BrowserTab, target: Str, key: Str, notches: Int) {
 fn hold_and_let_go(tab: BrowserTab, target: Str, key: Str, notches: Int) {
   hold(tab, target, key, notches)
   tab.key_up(key)
-}
-
-fn answered(tab: BrowserTab) -> Text { tab.texts(css(".figure"))[0] }
-
-fn open_small() -> BrowserTab {
-  tab = open_blank_tab()
-  tab.store(:local, "workspace", json.encode(small))
-  tab.visit("/")
-  tab
 }
 
 test "a held key is one step to undo, and separate presses are separate steps" {
@@ -71,11 +60,10 @@ test "so it is on the last resort, and leaving a slider ends the step" {
 
 test "a deleted draft comes back after a slider has been run from end to end 18 times" {
   set_time_limit(5m)
-  tab = open_small()
+  tab = open_on(small)
   tab.click("Who may answer")
   tab.click("Draft B: Hold out for the best")
-  tab.click("Delete draft")
-  tab.click("Delete")
+  delete_chosen(tab)
   tab.click("Draft A: Widen in steps")
   for _ in 0..9 {
     for (pressed, reached) in [("right", "300"), ("left", "0")] {
@@ -92,7 +80,7 @@ test "a deleted draft comes back after a slider has been run from end to end 18 
 }
 
 test "Undo can be used while the key is still down, and the rest of the press is a new step" {
-  tab = open_small()
+  tab = open_on(small)
   hold(tab, slider, "right", 3)
   expect tab.is_enabled("Undo")
   tab.press("control+z")
@@ -105,7 +93,7 @@ test "Undo can be used while the key is still down, and the rest of the press is
 }
 
 test "if another tab edits while the key is down, Undo goes back just to that tab's version" {
-  tab = open_small()
+  tab = open_on(small)
   hold(tab, slider, "right", 3)
   open_tab("/").click("Remove clause 4")
   expect tab.value(slider) == "45" and tab.is_disabled("Undo")
@@ -191,7 +179,7 @@ fn make_gesture(
 
 test "after any presses and drags, Undo goes back through just what each of them left" {
   set_time_limit(5m)
-  tab = open_small()
+  tab = open_on(small)
   tab.click("Last resort")
   tab.reload()
   sliders = [slider, third, resort_slider]

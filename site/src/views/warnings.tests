@@ -1,4 +1,5 @@
 import test_tabs { css, open_tab }
+import ../helpers { answered }
 import ../rules/people { Language, Topic }
 
 test "a draft that strands callers, or lets language relax, gets a warning" with test_tabs {
@@ -28,12 +29,12 @@ test "a warning names the regions, if only some of the callers are stranded" wit
 test "language that is essential for one topic gets a warning that asks for all" with test_tabs {
   tab = open_tab("/")
   tab.type("Topic of clause 1", "claims")
-  expect tab.texts(css(".figure"))[0] == "378"
+  expect answered(tab) == "378"
   expect tab.texts(css(".alert")) == [
     "A caller in English or French or Cree may get an agent who doesn't speak it. Make language essential for all calls about anything to prevent that.",
   ]
   tab.type("Topic of clause 1", "anything")
-  expect tab.count(css(".alert")) == 0 and tab.texts(css(".figure"))[0] == "373"
+  expect tab.count(css(".alert")) == 0 and answered(tab) == "373"
 }
 
 test "the language warning asks for just the wording of a clause that ends it" with test_tabs {
