@@ -74,3 +74,66 @@ fn only_text(tab: BrowserTab, selector: Str) -> Text {
   [text] = tab.texts(css(selector)) else panic("{selector} doesn't match just one element")
   text
 }
+
+// Each kind of control that saves something.
+pub type Control =
+  | slide
+  | essential
+  | last_resort
+  | remove
+  | add
+  | duplicate
+  | delete
+  | choose
+  | team
+  | target
+  | undo
+  | redo
+
+// It shows draft A of three, with a step to undo and one to redo.
+pub fn open_with_every_control() -> BrowserTab {
+  tab = open_on(small)
+  tab.click("Team")
+  for _ in 0..2 { tab.click("New calls") }
+  tab.click("Undo")
+  tab
+}
+
+pub fn use(tab: BrowserTab, control: Control) {
+  match control {
+    :slide => tab.press_in(slider, "right")
+    :essential => tab.click("Clause 1 is essential")
+    :last_resort => tab.click("Last resort")
+    :remove => tab.click("Remove clause 2")
+    :add => {
+      tab.click("Add clause")
+      tab.click("Must be on fibre")
+    }
+    :duplicate => tab.click("Duplicate")
+    :delete => delete_chosen(tab)
+    :choose => tab.click("Draft B: Hold out for the best")
+    :team => tab.click("Hazel speaks French")
+    :target => {
+      tab.click("Targets")
+      tab.click("Remove target 2")
+    }
+    :undo => tab.click("Undo")
+    :redo => tab.click("Redo")
+  }
+}
+
+// What another tab may have done to the small workspace.
+pub type Elsewhere = chose | deleted | removed | upgraded | retargeted
+
+pub fn version_after(elsewhere: Elsewhere) -> Workspace {
+  var newer = small
+  match elsewhere {
+    :chose => newer.choose(2)
+    :deleted => newer.delete_draft(0)
+    :removed => newer.draft().remove_clause(0)
+    :upgraded => newer.team[0].line = :fibre
+    :retargeted => newer.remove_target(0)
+  }
+
+  newer
+}

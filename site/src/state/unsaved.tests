@@ -95,6 +95,24 @@ test "with no second tab, the next edit saves them" {
   expect_everywhere([tab], "D of 4: 370, 17")
 }
 
+test "edits that a full device can't save are kept, and saved once there's room" {
+  tab = open_tab("/")
+  tab.set_storage_full(true)
+  tab.click("Duplicate")
+  tab.click("Remove clause 4")
+  tab.hide()
+  tab.show()
+  tab.click("Rename draft")
+  tab.type("Name of the draft", "Hiver")
+  tab.click("Rename")
+  expect tab.has_text(css("[role=alert]"), "couldn't be saved")
+  tab.set_storage_full(false)
+  tab.click("Remove clause 3")
+  tab.reload()
+  expect tab.texts(css(".draft small")) == ["4 clauses", "3 clauses", "1 clause", "2 clauses"]
+  expect tab.is_visible("Draft D: Hiver")
+}
+
 test "of two tabs with unsaved edits, the first to save wins" {
   (first, second) = (open_tab("/"), open_tab("/"))
   for tab in [first, second] { tab.set_storage_full(true) }

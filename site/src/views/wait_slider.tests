@@ -6,6 +6,51 @@ with test_tabs
 
 const third = "Wait before clause 3 relaxes"
 
+fn drag_slider(tab: BrowserTab, path: [F64]) {
+  tab.point_at(slider, path[0], 8)
+  tab.pointer_down()
+  for x in path[1..] { tab.point_at(slider, x, 8) }
+  tab.pointer_up()
+}
+
+test "each drag of a slider is one step to undo" {
+  tab = open_tab("/")
+  tab.type(slider, "45")
+  drag_slider(tab, [20.0, 40.0, 60.0, 80.0])
+  expect tab.value(slider) != "45"
+  tab.click("Undo")
+  expect tab.value(slider) == "45"
+  tab.click("Undo")
+  expect tab.value(slider) == "30"
+}
+
+test "a drag that ends where it began isn't a step, and leaves what there was to redo" {
+  tab = open_tab("/")
+  drag_slider(tab, [60.0])
+  tab.reload()
+  tab.click("Duplicate")
+  tab.click("Undo")
+  drag_slider(tab, [60.0, 90.0, 60.0])
+  expect tab.is_disabled("Undo") and tab.is_enabled("Redo")
+}
+
+test "undo goes back through just the waits that a slider's drags changed it from" {
+  set_time_limit(120s)
+  tab = open_tab("/")
+  var waits: List<Text> = [tab.value(slider)]
+  for end in [30.0, each(30.0, 60.0), each(30.0, 60.0)] {
+    drag_slider(tab, [90.0, end])
+    if waits.last() != tab.value(slider) { waits.push(tab.value(slider)) }
+  }
+
+  for wait in waits.reversed()[1..] {
+    tab.click("Undo")
+    expect tab.value(slider) == wait
+  }
+
+  expect tab.is_disabled("Undo")
+}
+
 // Presses a key on the slider, and keeps it down.
 fn hold(tab: BrowserTab, target: Str, key: Str, notches: Int) {
   tab.focus(target)
