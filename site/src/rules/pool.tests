@@ -85,6 +85,22 @@ test "a last resort folds just the steps for longer waits, and is marked just if
   expect folded == unfolded.filter(step => step.wait < last_resort) + marked
 }
 
+test "a last resort changes neither who is kept out for good nor the warnings" (
+  clauses: List<Clause>,
+  last_resort: LastResort,
+  caller: Caller,
+) {
+  applied = Draft { name: "", clauses, last_resort }.applied_clauses()
+  for agent in usual_team {
+    expect kept_out_by(applied, caller, agent) == kept_out_by(clauses, caller, agent)
+    expect (joins_after(applied, caller, agent) is none)
+      == (joins_after(clauses, caller, agent) is none)
+  }
+
+  expect gaps(applied, usual_team) == gaps(clauses, usual_team)
+  expect languages_at_risk(applied, usual_team) == languages_at_risk(clauses, usual_team)
+}
+
 test "the warnings name just the callers who can be stranded or misunderstood" (seed: u32) {
   it = Drawn(seed)
   team = it.shift.seats.map(seat => seat.agent)

@@ -6,10 +6,12 @@ pub live drafts = saving.current.drafts
 pub live chosen = saving.current.chosen
 pub live chosen_draft = saving.current.draft()
 pub live name = saving.current.draft().name
-pub live clauses = saving.current.draft().clauses
 pub live last_resort = saving.current.draft().last_resort
-pub live applied_clauses = saving.current.draft().applied_clauses()
 pub live morning = saving.current.morning
 pub live seed = saving.current.seed
 pub live team = saving.current.team
 pub live targets = saving.current.targets
+
+// The clauses that calls are routed by, with the last resort worked in. Every screen goes by these.
+// Only the editor wants the draft's own, which keep the waits that were set.
+pub live applied_clauses = saving.current.draft().applied_clauses()

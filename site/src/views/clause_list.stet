@@ -10,6 +10,9 @@ import ./last_resort { LastResortCard }
 import ./wait_slider { WaitSlider }
 import ./words
 
+// An edit to an applied clause would save the last resort's wait in place of the one that was set.
+live own_clauses = plan.chosen_draft.clauses
+
 pub view ClauseList() {
   <section class="stack" aria-label="Clauses" tabindex="-1">
     <header class="row">
@@ -22,10 +25,10 @@ pub view ClauseList() {
       </menus.Menu>
     </header>
     <LastResortCard/>
-    for place, clause in plan.clauses key place {
+    for place, clause in @own_clauses key place {
       <ClauseCard place={place} clause={clause}/>
     }
-    if plan.clauses.is_empty() {
+    if @own_clauses.is_empty() {
       <p class="empty">"With no clauses, any agent may take any call."</p>
     }
   </section>
@@ -33,7 +36,7 @@ pub view ClauseList() {
 
 fn add(need: Need) {
   edits.add_clause(need)
-  Window.focus("need-{plan.clauses.size}")
+  Window.focus("need-{@own_clauses.size}")
 }
 
 view ClauseCard(place: Size, clause: Clause) {

@@ -9,7 +9,8 @@ import ./words
 var caller = Caller { language: :english, topic: :claims, region: :prairies }
 
 pub view PoolScreen() {
-  live left_out = plan.team.filter(agent => pool.joins_after(plan.clauses, @caller, agent) is none)
+  live left_out =
+    plan.team.filter(agent => pool.joins_after(plan.applied_clauses, @caller, agent) is none)
 
   <CallerPicker/>
   <ol>
@@ -25,7 +26,7 @@ pub view PoolScreen() {
       </li>
     }
   </ol>
-  if plan.clauses.any(clause => clause.need == :rested) {
+  if plan.applied_clauses.any(clause => clause.need == :rested) {
     <p class="hint">"This takes every agent to have had their minute's rest."</p>
   }
 }
@@ -62,7 +63,7 @@ view Rung(step: Step) {
         if step.is_last_resort(plan.chosen_draft) {
           <span class="badge warning">"Last resort"</span>
         }
-        for place, clause in plan.clauses if step.relaxing.has(place) key place {
+        for place, clause in plan.applied_clauses if step.relaxing.has(place) key place {
           <span class="relaxing">
             <span class="token">"{place + 1}"</span>" "<s>"must {clause.need.demand}"</s>
           </span>
@@ -87,7 +88,7 @@ view Agents(agents: [Agent]) {
 }
 
 view Bars(agent: Agent) {
-  places = pool.kept_out_by(plan.clauses, @caller, agent)
+  places = pool.kept_out_by(plan.applied_clauses, @caller, agent)
 
   if places.is_empty() { return }
 
@@ -95,7 +96,7 @@ view Bars(agent: Agent) {
     for place in places {
       <span class="kept-out">
         <span class="token locked" data-tip="Clause {place + 1}">"{place + 1}"</span>
-        " {plan.clauses[place].need.lack}"
+        " {plan.applied_clauses[place].need.lack}"
       </span>
     }
   </span>

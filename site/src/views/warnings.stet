@@ -3,8 +3,9 @@ import ../rules/pool { Gap }
 import ../state/plan
 
 pub view Warnings() {
-  live gaps = pool.gaps(plan.clauses, plan.team)
-  live at_risk = pool.languages_at_risk(plan.clauses, plan.team).map(language => language.label)
+  live gaps = pool.gaps(plan.applied_clauses, plan.team)
+  live at_risk =
+    pool.languages_at_risk(plan.applied_clauses, plan.team).map(language => language.label)
 
   if not @gaps.is_empty() {
     <p class="alert danger" role="status">
