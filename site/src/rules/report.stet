@@ -1,13 +1,22 @@
 // How one draft does against each target, given the logbooks of its mornings.
 import ./counting { Count, count_calls, is_counted, is_covered, is_met, pooled }
+import ./load { Load }
 import ./logbook { Logbook }
 import ./overwork { has_one_team, most_overworked, times_overworked }
 import ./targets { CallTarget, Target }
 
-// How a morning does when it's judged alone.
-pub type Mark = met | missed | no_calls
+// What a strip says of one morning. A target about calls judges it alone, and has the first three.
+// One about overwork has the last two, which are about the agent whom it names.
+pub table Mark   | label: Str {
+  met            | "Met"
+  missed         | "Missed"
+  no_calls       | "No such calls"
+  not_overworked | "Not overworked"
+  overworked     | "Overworked"
+}
 
-pub data Verdict { is_met: Bool, strip: List<Mark> }
+// There's no strip if nobody is ever overworked.
+pub data Verdict { is_met: Bool, strip: List<Mark>? }
 
 pub type Figure =
   | share(count: Count, tenths: Int?)
@@ -88,17 +97,18 @@ fn judge_calls(target: CallTarget, books: [Logbook]) -> Finding {
 
   // Each morning is judged alone, and one with no such calls is neither met nor missed.
   claim result.verdict is some(verdict)
-    and verdict.strip.size == books.size
+    and verdict.strip is some(marks)
+    and marks.size == books.size
     and every place, book in books {
       spec has_calls = any call in book.calls { is_covered(target, call) }
-      (verdict.strip[place] == :no_calls) == not has_calls
-        and (verdict.strip[place] == :met)
-          == (has_calls and is_met(target, count_calls(target, book)))
+      marks[place] is :met | :missed | :no_calls
+        and (marks[place] == :no_calls) == not has_calls
+        and (marks[place] == :met) == (has_calls and is_met(target, count_calls(target, book)))
     }
 
   counts = books.map(book => count_calls(target, book))
   count = pooled(counts)
-  strip = counts.map(it => if it.whole == 0 { Mark.no_calls } else { mark(is_met(target, it)) })
+  strip = counts.map(it => calls_mark(target, it))
   Finding {
     figure: :share(count, counting.tenths(target, count)),
     worst: counting.worst_share(target, counts),
@@ -106,13 +116,18 @@ fn judge_calls(target: CallTarget, books: [Logbook]) -> Finding {
   }
 }
 
+fn calls_mark(target: CallTarget, count: Count) -> Mark {
+  if count.whole == 0 { return :no_calls }
+  if is_met(target, count) { :met } else { :missed }
+}
+
 fn judge_overwork(most: Int, books: [Logbook]) -> Finding {
   found = most_overworked(books) else {
-    verdict = Verdict { is_met: true, strip: [] }
+    verdict = Verdict { is_met: true, strip: none }
     return Finding { figure: :nobody_overworked, worst: none, verdict }
   }
 
-  strip = books.map(book => mark(not book.loads[found.agent].is_overworked()))
+  strip = books.map(book => overwork_mark(book.loads[found.agent]))
   Finding {
     figure: :overworked(found.agent, found.mornings),
     worst: found.worst,
@@ -120,6 +135,6 @@ fn judge_overwork(most: Int, books: [Logbook]) -> Finding {
   }
 }
 
-fn mark(was_met: Bool) -> Mark {
-  if was_met { :met } else { :missed }
+fn overwork_mark(load: Load) -> Mark {
+  if load.is_overworked() { :overworked } else { :not_overworked }
 }

@@ -73,7 +73,7 @@ fn plain_overwork(most: Int, mornings: [Modelled]) -> Finding {
     for agent in 0..mornings[0].shift.seats.size {
       loads = mornings.map(morning => morning.load(agent))
       if loads.count(load => load >= 85) != times { continue }
-      strip = loads.map(load => if load >= 85 { Mark.missed } else { Mark.met })
+      strip = loads.map(load => if load >= 85 { Mark.overworked } else { Mark.not_overworked })
       return Finding {
         figure: :overworked(agent, times),
         worst: loads.find_where(load => loads.all(other => other <= load)),
@@ -82,7 +82,11 @@ fn plain_overwork(most: Int, mornings: [Modelled]) -> Finding {
     }
   }
 
-  Finding { figure: :nobody_overworked, worst: none, verdict: Verdict { is_met: true, strip: [] } }
+  Finding {
+    figure: :nobody_overworked,
+    worst: none,
+    verdict: Verdict { is_met: true, strip: none },
+  }
 }
 
 fn plain_report(targets: [Target], shifts: [Shift], clauses: [Clause]) -> Report {

@@ -20,7 +20,11 @@
 
 .strip { display: flex; gap: 1px; max-width: 11rem; height: 1rem; }
 .strip i { flex: 1; }
-.mark-met { background: linear-gradient(var(--primary-text) 50%, transparent 0); }
-.mark-missed { background: linear-gradient(transparent 50%, var(--alarm) 0); }
+
+.mark-met, .mark-not_overworked {
+  background: linear-gradient(var(--primary-text) 50%, transparent 0);
+}
+
+.mark-missed, .mark-overworked { background: linear-gradient(transparent 50%, var(--alarm) 0); }
 .mark-no_calls { background: linear-gradient(var(--input) 0 0) center / 100% 2px no-repeat; }
 .strip i { forced-color-adjust: none; print-color-adjust: exact; }

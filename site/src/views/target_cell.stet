@@ -1,7 +1,7 @@
 // How one draft does against one target.
 import icons { Icon }
 import ../rules/replay { places_where }
-import ../rules/report { Figure, Finding, Mark }
+import ../rules/report { Finding, Mark }
 import ../state/plan
 import ../state/screen { Screen }
 import ./words
@@ -13,15 +13,7 @@ pub view TargetCell(draft: Size, finding: Finding?) {
       if finding?.verdict is some(verdict) { <Badge is_met={verdict.is_met}/> }
     </div>
     if finding is some(found) {
-      <Figures figure={found.figure}/>
-      is_of_calls = found.figure is :share(..)
-      if found.verdict is some(verdict) and not verdict.strip.is_empty() {
-        <Strip marks={verdict.strip} is_of_calls={is_of_calls}/>
-        if is_of_calls { <span class="met-on">{met_on(verdict.strip)}</span> }
-      }
-      if found.worst is some(worst) {
-        <Worst draft={draft} number={worst + 1} opens={if is_of_calls { :waits } else { :load }}/>
-      }
+      <Details draft={draft} finding={found}/>
     } else {
       <span class="muted">"Replaying…"</span>
     }
@@ -34,6 +26,31 @@ view Badge(is_met: Bool) {
   </b>
 }
 
+view Details(draft: Size, finding: Finding) {
+  match finding.figure {
+    :share(count, tenths) => {
+      <b class="result">{tenths.map(it => "{it / 10}.{it % 10}%") else "No such calls"}</b>
+      <span class="counts">"{count.part} of {count.whole}"</span>
+      if finding.verdict?.strip is some(marks) {
+        <Strip marks={marks}/>
+        <span class="met-on">{met_on(marks)}</span>
+      }
+      if finding.worst is some(worst) {
+        <Worst draft={draft} number={worst + 1} opens={:waits}/>
+      }
+    }
+    :overworked(agent, mornings) => {
+      <b class="result">{plan.team[agent].name}</b>
+      <span class="counts">"overworked on {mornings}"</span>
+      if finding.verdict?.strip is some(marks) { <Strip marks={marks}/> }
+      if finding.worst is some(worst) {
+        <Worst draft={draft} number={worst + 1} opens={:load}/>
+      }
+    }
+    :nobody_overworked => <span class="counts">"Nobody is ever overworked"</span>
+  }
+}
+
 view Worst(draft: Size, number: Int, opens: Screen) {
   <button
     class="link worst"
@@ -44,44 +61,20 @@ view Worst(draft: Size, number: Int, opens: Screen) {
   </button>
 }
 
-view Figures(figure: Figure) {
-  match figure {
-    :share(count, tenths) => {
-      <b class="result">{tenths.map(it => "{it / 10}.{it % 10}%") else "No such calls"}</b>
-      <span class="counts">"{count.part} of {count.whole}"</span>
-    }
-    :overworked(agent, mornings) => {
-      <b class="result">{plan.team[agent].name}</b>
-      <span class="counts">"overworked on {mornings}"</span>
-    }
-    :nobody_overworked => <span class="counts">"Nobody is ever overworked"</span>
-  }
-}
-
-// A bar goes up if the morning met the target, and down if it missed.
-view Strip(marks: [Mark], is_of_calls: Bool) {
-  <div class="strip" role="img" aria-label={describe(marks, is_of_calls)}>
+// A bar goes up for a good morning, and down for a bad one.
+view Strip(marks: [Mark]) {
+  <div class="strip" role="img" aria-label={describe(marks)}>
     for place, mark in marks key place {
-      <i class="mark-{mark.name}" data-tip="Morning {place + 1}: {label(mark, is_of_calls)}"></i>
+      <i class="mark-{mark.name}" data-tip="Morning {place + 1}: {mark.label}"></i>
     }
   </div>
 }
 
-table label(mark: Mark, is_of_calls: Bool) -> Str {
-  :met      | true  => "Met"
-  :missed   | true  => "Missed"
-  :met      | false => "Not overworked"
-  :missed   | false => "Overworked"
-  :no_calls | _     => "No such calls"
-}
-
-fn describe(marks: [Mark], is_of_calls: Bool) -> Text {
+fn describe(marks: [Mark]) -> Text {
   var sentences = List<Text>()
   for wanted in Mark.all {
     numbers = places_where(marks, mark => mark == wanted).map(place => "{place + 1}")
-    if not numbers.is_empty() {
-      sentences.push("{label(wanted, is_of_calls)} on {numbers.join(", ")}.")
-    }
+    if not numbers.is_empty() { sentences.push("{wanted.label} on {numbers.join(", ")}.") }
   }
 
   sentences.join(" ")

@@ -68,7 +68,7 @@ test "a first visit judges three drafts, whichever morning and draft are on show
   expect_first_table(tab)
   expect tab.count(css("{cell_at(3, 'A')} .strip i")) == 20
   expect tab.count(css("{cell_at(3, 'A')} .mark-met")) == 9
-  expect tab.count(css("{cell_at(4, 'C')} .mark-missed")) == 16
+  expect tab.count(css("{cell_at(4, 'C')} .mark-overworked")) == 16
 
   // None of these needs a new wait.
   tab.click("New calls")
