@@ -6,6 +6,7 @@ import ../rules/replay { Replay }
 import ../rules/scorecard { Measure, Scorecard, Unit }
 import ../state/figures
 import ../state/plan
+import ./draft_columns
 import ./words
 
 data MeasureRow { measure: Measure }
@@ -19,11 +20,7 @@ pub view CompareScreen() {
   live others =
     @other_drafts.map(draft => Scorecard(Replay(figures.shift, draft.applied_clauses())))
   live cards = @others[..plan.chosen] + [Scorecard(figures.played)] + @others[plan.chosen..]
-  live draft_columns = List.filled_by(plan.drafts.size, place => {
-    column("{place}", "{words.letter(place)}: {plan.drafts[place].name}", has_data: false)
-  })
-
-  live columns = [column("measure", "Measure", sortable: false)] + @draft_columns
+  live columns = [column("measure", "Measure", sortable: false)] + draft_columns.all
   live table = data_table.table(
     Measure.all.map(measure => MeasureRow { measure }),
     row => row.measure.name,
@@ -52,7 +49,7 @@ pub view CompareScreen() {
       }
     }
     view cell(row, field) {
-      if field.to_int() is some(place) {
+      if draft_columns.draft_of(field) is some(place) {
         <Score measure={row.measure} cards={@cards} place={place}/>
       } else {
         {row.measure.label}
@@ -68,7 +65,7 @@ view LeftOut(cards: [Scorecard]) {
     for place, card in cards if card.is_left_out() key place {
       <p>
         "Draft {words.letter(place)} is left out of the Best marks, since it had "
-        "{card.misunderstood.with_noun("call", "calls")} taken in the wrong language."
+        "{words.calls(card.misunderstood)} taken in the wrong language."
       </p>
     }
   </div>

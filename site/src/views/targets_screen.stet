@@ -4,6 +4,7 @@ import extra/data_table { column }
 import ../rules/targets { mornings_judged, most_targets }
 import ../state/judging
 import ../state/plan
+import ./draft_columns
 import ./target_cell { TargetCell }
 import ./target_sentence { AddTarget, TargetSentence }
 import ./words
@@ -36,16 +37,12 @@ pub view TargetsScreen() {
 
 view TargetTable() {
   live rows = List.filled_by(plan.targets.size, place => TargetRow { place })
-  live draft_columns = List.filled_by(plan.drafts.size, place => {
-    column("{place}", "{words.letter(place)}: {plan.drafts[place].name}", has_data: false)
-  })
-
-  live columns = [column("target", "Target", has_data: false)] + @draft_columns
+  live columns = [column("target", "Target", has_data: false)] + draft_columns.all
   live table = data_table.table(@rows, row => "{row.place}", @columns)
 
   <data_table.Table id="targets" cards={false} table={@table} label="Drafts against targets">
     view header(_, heading) {
-      if heading.field.to_int() is some(draft) {
+      if draft_columns.draft_of(heading.field) is some(draft) {
         <th scope="col">
           <span class="heading" data-tip={heading.label}>{heading.label}</span>
           <Standing draft={draft}/>
@@ -55,7 +52,7 @@ view TargetTable() {
       }
     }
     view cell(row, field) {
-      if field.to_int() is some(draft) {
+      if draft_columns.draft_of(field) is some(draft) {
         report = judging.reports.get(draft) else return
         <TargetCell draft={draft} finding={report?.findings.get(row.place)}/>
       } else {
@@ -73,9 +70,8 @@ view Standing(draft: Size) {
       if report.score() is some(met) {
         <b>"Meets {met} of {report.findings.size}"</b>
       } else {
-        calls = if report.misunderstood == 1 { "call" } else { "calls" }
         <span class="warning">
-          "No verdicts: {report.misunderstood} {calls} in the wrong language"
+          "No verdicts: {words.calls(report.misunderstood)} in the wrong language"
         </span>
       }
     } else {
