@@ -2,7 +2,6 @@
 import ./load { Load }
 import ./people { Language, Topic }
 import ./replay { Replay }
-import ./scorecard { was_misunderstood }
 import ./waits { Outcome }
 
 pub data LoggedCall {
@@ -38,7 +37,7 @@ pub fn Logbook.new(replay: Replay) -> Logbook {
     topic: it.call.topic,
     outcome: it.outcome,
     waited: it.waited,
-    was_misunderstood: was_misunderstood(replay, replay.tickets[it.place]),
+    was_misunderstood: waits.was_misunderstood(replay, replay.tickets[it.place]),
   })
 
   Logbook { calls, loads: load.loads(replay) }

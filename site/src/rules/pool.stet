@@ -2,10 +2,10 @@
 // here depends on a shift, so every agent is taken to be rested.
 import ./clauses { Clause, allow, longest_hold, rest_needed }
 import ./drafts { Draft }
+import ./lists { places_where }
 import ./mornings { towns_of }
 import ./people { Agent, Caller, Language, Topic }
 import ./places { Region }
-import ./replay { places_where }
 
 // The wait at which an agent joins the caller's pool, or none if they never do.
 pub fn joins_after(clauses: [Clause], caller: Caller, agent: Agent) -> Int? {

@@ -1,19 +1,7 @@
 import ./clauses { Clause }
-import ./samples { call_at, seat }
-import ./shift { Shift, Span }
-
-// Ada takes the first call. The second rings at 10, and goes to Cy at 40.
-fn sample() -> Replay {
-  seats = [
-    seat("Ada"),
-    seat("Bo", language: :french, claims: :basic),
-    seat("Cy", claims: :basic),
-    seat("Di", outages: [Span { from: 0, to: 500 }]),
-  ]
-
-  clauses = [Clause { need: :language, is_essential: true }, Clause { need: :specialist, hold: 30 }]
-  Replay(Shift { length: 300, seats, calls: [call_at(0), call_at(10), call_at(50)] }, clauses)
-}
+import ./queue { queue_at }
+import ./samples { call_at, seat, three_calls }
+import ./shift { Shift }
 
 test "each idle agent has every reason, and the nearest to being let in is first" {
   not_yet = Reason {
@@ -24,8 +12,8 @@ test "each idle agent has every reason, and the nearest to being let in is first
   }
 
   not_ever = Reason { clause: 0, need: :language, is_essential: true, countdown: none }
-  expect queue_at(sample(), 22) == [1]
-  expect bystanders(sample(), 1, 22) == [
+  expect queue_at(three_calls(), 22) == [1]
+  expect bystanders(three_calls(), 1, 22) == [
     Bystander { agent: 2, reasons: [not_yet] },
     Bystander { agent: 1, reasons: [not_ever, not_yet] },
   ]
@@ -63,16 +51,4 @@ test "a reason is put down to the last resort only if that ends it sooner than a
 
   expect endings
     == ["last resort 15", "rested 20", "rested 20", "last resort 10", "relaxed 15", "relaxed 15"]
-}
-
-test "the holdups come one after another, and then run out" {
-  expect next_holdup(sample(), Holdup { time: 0, call: 0 }) == Holdup { time: 10, call: 1 }
-  expect next_holdup(sample(), Holdup { time: 10, call: 1 }) == Holdup { time: 50, call: 2 }
-  expect next_holdup(sample(), Holdup { time: 50, call: 2 }) is none
-}
-
-test "a wait isn't a holdup if every agent is busy" {
-  replay = Replay(Shift { length: 300, seats: [seat("Ada")], calls: [call_at(0), call_at(10)] }, [])
-  expect queue_at(replay, 10) == [1]
-  expect next_holdup(replay, Holdup { time: 0, call: 0 }) is none
 }

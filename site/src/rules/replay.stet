@@ -2,6 +2,7 @@
 // first, by whichever agent in their pool has gone longest without a call.
 import ./clauses { Clause, allow }
 import ./desk { Desk }
+import ./lists { is_ascending, places_where }
 import ./people { Agent }
 import ./shift { Call, Connection, Shift, Span }
 import ./ticket { Ticket }
@@ -260,27 +261,5 @@ fn Replay.connection(self, call: Size, agent: Size, now: Int) -> Connection {
     waited: ticket.waited_by(now),
     rest: desk.rest_at(now),
     work_left,
-  }
-}
-
-pub fn places_where<T>(items: [T], is_wanted: pure fn(T) -> Bool) -> List<Size> {
-  claim every place, item in items {
-    if is_wanted(item) { result.has(place) }
-  }
-
-  claim every place in result { place < items.size and is_wanted(items[place]) }
-  claim is_ascending(result)
-
-  var places = List<Size>()
-  for place, item in items {
-    if is_wanted(item) { places.push(place) }
-  }
-
-  places
-}
-
-pub spec fn is_ascending(places: [Size]) -> Bool {
-  every later in 0..places.size {
-    every earlier in 0..later { places[earlier] < places[later] }
   }
 }

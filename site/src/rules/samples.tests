@@ -1,6 +1,8 @@
 // Small shifts whose results can be worked out by hand.
+import ./clauses { Clause }
 import ./people { Agent, Language, Skills, Training }
-import ./shift { Call, Seat, Span }
+import ./replay { Replay }
+import ./shift { Call, Seat, Shift, Span }
 
 pub fn seat(
   name: Str,
@@ -26,4 +28,17 @@ pub fn call_at(
   language: Language = :english,
 ) -> Call {
   Call { language, topic: :claims, town: :hearst, arrives, work, patience }
+}
+
+// Ada takes the first call. The second rings at 10, and goes to Cy at 40.
+pub fn three_calls() -> Replay {
+  seats = [
+    seat("Ada"),
+    seat("Bo", language: :french, claims: :basic),
+    seat("Cy", claims: :basic),
+    seat("Di", outages: [Span { from: 0, to: 500 }]),
+  ]
+
+  clauses = [Clause { need: :language, is_essential: true }, Clause { need: :specialist, hold: 30 }]
+  Replay(Shift { length: 300, seats, calls: [call_at(0), call_at(10), call_at(50)] }, clauses)
 }

@@ -55,11 +55,7 @@ fn reached_specialist(replay: Replay, ended: Result) -> Bool {
 }
 
 fn count_misunderstood(replay: Replay) -> Size {
-  replay.tickets.count(ticket => was_misunderstood(replay, ticket))
-}
-
-pub fn was_misunderstood(replay: Replay, ticket: Ticket) -> Bool {
-  ticket.connections.any(made => not replay.desks[made.agent].agent.speaks(ticket.call.language))
+  replay.tickets.count(ticket => waits.was_misunderstood(replay, ticket))
 }
 
 // One draft's column of the comparison. `misunderstood` counts its calls in the wrong language.

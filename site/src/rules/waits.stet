@@ -27,6 +27,11 @@ pub fn outcome_of(ticket: Ticket, end: Int) -> Outcome {
   }
 }
 
+// Any agent who had the call counts, even one who was cut off.
+pub fn was_misunderstood(replay: Replay, ticket: Ticket) -> Bool {
+  ticket.connections.any(made => not replay.desks[made.agent].agent.speaks(ticket.call.language))
+}
+
 // How one call stood when the shift ended. `place` is its place in the shift.
 pub data Result { key place: Size, call: Call, outcome: Outcome, waited: Int }
 

@@ -1,7 +1,7 @@
 // What the keyboard can do.
 import widgets/shortcuts { Command, Keys }
 import widgets/toasts
-import ../rules/reasons { Holdup }
+import ../rules/holdups { Holdup }
 import ./figures
 import ./history
 import ./playback
@@ -34,7 +34,7 @@ pub fn perform(wanted: Action) {
 fn skip_to_holdup() {
   // If no call is explained then none is waiting, so there's none to skip in this second.
   shown = Holdup { time: playback.time, call: playback.explained else 0 }
-  match reasons.next_holdup(figures.played, shown) {
+  match holdups.next_holdup(figures.played, shown) {
     some(holdup) => playback.inspect(holdup.call, holdup.time)
     none => toasts.show("There are no more holdups in this shift.")
   }

@@ -1,6 +1,6 @@
 // The moment of the shift that's on show. It stays put when the draft changes, so that the same
 // moment can be seen under each.
-import ../rules/reasons
+import ../rules/queue { queue_at }
 import ./figures
 
 // The page opens in the thick of the morning, where there's something to see.
@@ -21,7 +21,7 @@ var picked: Size? = none
 // How often a call has been picked, so that picking the same one again can be noticed.
 pub var picks = 0
 
-pub live queue = reasons.queue_at(figures.played, @time)
+pub live queue = queue_at(figures.played, @time)
 
 // The call that's explained is the one that was picked, for as long as it's waiting.
 pub live explained = @queue.first_where(call => @picked == call) else @queue.first()

@@ -1,6 +1,6 @@
 // Which of the results is on show.
 import widgets/toasts
-import ../rules/reasons
+import ../rules/holdups
 import ./edits
 import ./figures
 import ./plan
@@ -26,7 +26,7 @@ pub fn show(wanted: Screen) {
 // Opens the replay at this call.
 pub fn watch(call: Size) {
   ticket = figures.played.tickets[call]
-  playback.inspect(call, reasons.moment_to_watch(figures.played, call))
+  playback.inspect(call, holdups.moment_to_watch(figures.played, call))
   @shown = :replay
   Window.focus("play")
 

@@ -3,10 +3,10 @@ import ../expected { covering, first_shift }
 import ../helpers { delete_chosen, open_on }
 import ../rules/clauses { Clause }
 import ../rules/drafts { Draft }
+import ../rules/lists { places_where }
 import ../rules/model { Model }
 import ../rules/mornings { Morning }
 import ../rules/people { Language }
-import ../rules/replay { places_where }
 import ../rules/shift { Shift }
 import ../rules/team { usual_team }
 import ../rules/workspace { Workspace }

@@ -1,6 +1,6 @@
 // How one draft does against one target.
 import icons { Icon }
-import ../rules/replay { places_where }
+import ../rules/lists { places_where }
 import ../rules/report { Finding, Mark }
 import ../state/plan
 import ../state/screen { Screen }

@@ -1,5 +1,5 @@
 // A chart of the queue through the shift, which is also the slider that moves the clock.
-import ../rules/reasons
+import ../rules/queue { queue_at }
 import ../state/figures
 import ../state/playback
 import ./words
@@ -9,8 +9,7 @@ const least_scale = 5
 
 pub view Timeline() {
   live length = figures.shift.length
-  live queues =
-    List.filled_by(@length / 60, minute => reasons.queue_at(figures.played, minute * 60).size)
+  live queues = List.filled_by(@length / 60, minute => queue_at(figures.played, minute * 60).size)
   live scale = max(least_scale, @queues.max() else 0)
   live hang_ups = figures.played.tickets.filter_map(it => it.hung_up_at(@length - 1))
 

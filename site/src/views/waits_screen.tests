@@ -1,8 +1,8 @@
 import test_tabs { css, open_tab }
 import ../expected { covering, first_shift }
 import ../rules/drafts
+import ../rules/lists { places_where }
 import ../rules/model { Model }
-import ../rules/replay { places_where }
 import ../rules/shift { Call }
 
 with test_tabs
