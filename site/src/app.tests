@@ -3,7 +3,7 @@ import ./expected { first_clauses, first_shift }
 import ./helpers { open_on, store }
 import ./rules/drafts { Draft }
 import ./rules/model { Model }
-import ./rules/mornings { Morning }
+import ./rules/mornings { MorningKind }
 import ./rules/team { usual_team }
 import ./rules/workspace { Workspace }
 
@@ -55,10 +55,10 @@ test "another morning, or new calls, are replayed at once" {
   tab = open_tab("/")
   tab.type("Morning", "Ice storm")
   expect tab.texts(css(".figure"))
-    == expected.headline(Morning.storm.shift(1, usual_team), first_clauses())
+    == expected.headline(MorningKind.storm.shift(1, usual_team), first_clauses())
   tab.click("New calls")
   expect tab.texts(css(".figure"))
-    == expected.headline(Morning.storm.shift(2, usual_team), first_clauses())
+    == expected.headline(MorningKind.storm.shift(2, usual_team), first_clauses())
 }
 
 test "the morning's number starts at 1, and goes on with New calls" {

@@ -2,11 +2,11 @@
 import ./rules/clauses { Clause }
 import ./rules/drafts
 import ./rules/model { Model }
-import ./rules/mornings { Morning }
+import ./rules/mornings { MorningKind }
 import ./rules/shift { Shift }
 import ./rules/team { usual_team }
 
-pub fn first_shift() -> Shift { Morning.ordinary.shift(1, usual_team) }
+pub fn first_shift() -> Shift { MorningKind.ordinary.shift(1, usual_team) }
 
 pub fn first_clauses() -> List<Clause> { drafts.examples[0].clauses }
 

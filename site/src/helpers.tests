@@ -9,7 +9,7 @@ pub const resort_slider = "Wait before the last resort"
 pub const try_again = "Another tab has changed the workspace. Please try that again."
 
 // One agent on a quiet morning is quick to replay.
-pub const small = Workspace { morning: :quiet, team: usual_team[..1] }
+pub const small = Workspace { morning_kind: :quiet, team: usual_team[..1] }
 
 // Opens the page with this workspace already saved. `window` is a width and a height.
 pub fn open_on(workspace: Workspace, window: (Int, Int)? = none) -> BrowserTab {

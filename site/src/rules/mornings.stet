@@ -1,4 +1,5 @@
-// Makes up a morning's calls and outages. The same seed always gives the same morning.
+// Makes up a morning's calls and outages. A morning has a kind, such as an ice storm, and a number.
+// The same kind and number always give the same morning.
 import random { Rng }
 import ./people { Agent, Language, Line, Topic }
 import ./places { Town }
@@ -11,7 +12,7 @@ pub const most_patience = 600
 
 // Calls come at `quiet_rate` an hour as the shift begins and ends, and at `peak_rate` in the
 // middle. Half of them are about the `main_topic`. `weather` multiplies how often lines drop.
-pub table Morning | label: Str | quiet_rate: F64 | peak_rate: F64 | main_topic: Topic
+pub table MorningKind | label: Str | quiet_rate: F64 | peak_rate: F64 | main_topic: Topic
     | weather: F64 {
   ordinary | "Ordinary Tuesday" | 70.0  | 160.0 | :claims   | 1.0
   quiet    | "Quiet Sunday"     | 40.0  | 80.0  | :roadside | 1.0
@@ -36,21 +37,21 @@ pub table towns_of(language: Language) -> List<Town> {
 
 // The calls and each agent's outages have random numbers of their own, so a change to one agent
 // leaves the rest of the morning as it was.
-pub fn Morning.shift(self, seed: Int, team: [Agent]) -> Shift {
+pub fn MorningKind.shift(self, morning_number: Int, team: [Agent]) -> Shift {
   claim result.length == shift_length and result.seats.map(seat => seat.agent) == team
 
   var seats = List<Seat>()
   for index, agent in team {
     rate = drops_an_hour(agent.line) * @weather
-    var outage_rng = random.stream(seed, index + 1)
+    var outage_rng = random.stream(morning_number, index + 1)
     seats.push(Seat { agent, outages: make_outages(edit outage_rng, rate) })
   }
 
-  var call_rng = random.stream(seed, 0)
+  var call_rng = random.stream(morning_number, 0)
   Shift { length: shift_length, seats, calls: @calls(edit call_rng) }
 }
 
-fn Morning.calls(self, edit rng: Rng) -> List<Call> {
+fn MorningKind.calls(self, edit rng: Rng) -> List<Call> {
   claim are_in_order(result) and every call in result { call.arrives < shift_length }
 
   var calls = List<Call>()
@@ -63,12 +64,12 @@ fn Morning.calls(self, edit rng: Rng) -> List<Call> {
   calls
 }
 
-fn Morning.rate_at(self, time: Int) -> F64 {
+fn MorningKind.rate_at(self, time: Int) -> F64 {
   progress = F64(time) / F64(shift_length)
   @quiet_rate + (@peak_rate - @quiet_rate) * 4.0 * progress * (1.0 - progress)
 }
 
-fn Morning.call(self, edit rng: Rng, arrives: Int) -> Call {
+fn MorningKind.call(self, edit rng: Rng, arrives: Int) -> Call {
   language: Language = match rng.below(100) {
     0..=62 => :english
     63..=90 => :french

@@ -3,7 +3,7 @@ import ./drafts { Draft, LastResort }
 import ./drawn { Drawn }
 import ./load { Load }
 import ./model { Model }
-import ./mornings { Morning }
+import ./mornings { MorningKind }
 import ./people { Language, Training }
 import ./samples { call_at, seat }
 import ./shift { Call, Seat }
@@ -185,6 +185,6 @@ test "a whole ice storm plays as the model does" {
     Clause { need: :spare_cree, language: :english, hold: 120 },
   ]
 
-  expect_same_as_model(Morning.storm.shift(1, usual_team), clauses)
-  expect_same_as_model(Morning.storm.shift(1, usual_team), clauses, last_resort: 30)
+  expect_same_as_model(MorningKind.storm.shift(1, usual_team), clauses)
+  expect_same_as_model(MorningKind.storm.shift(1, usual_team), clauses, last_resort: 30)
 }

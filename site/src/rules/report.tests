@@ -1,7 +1,7 @@
 import ./clauses { Clause }
 import ./drawn { Drawn }
 import ./model { Model }
-import ./mornings { Morning }
+import ./mornings { MorningKind }
 import ./people { Language, Topic }
 import ./replay { Replay }
 import ./shift { Shift }
@@ -130,7 +130,7 @@ test "a report is the plain one, for any targets on little mornings" (
 }
 
 test "a wrong language on a call that no target covers still takes away the score" {
-  shift = Morning.quiet.shift(1, usual_team)
+  shift = MorningKind.quiet.shift(1, usual_team)
   french = Target.calls(CallTarget { counted: :hang_ups, percent: 100, language: :french })
   own_language = Clause { need: :language, is_essential: true }
   strict = Report([french], [Logbook(Replay(shift, [own_language]))])
@@ -140,10 +140,10 @@ test "a wrong language on a call that no target covers still takes away the scor
 
 // So a cell always has a percentage and a worst morning.
 test "every kind of morning has calls in each language about each topic, among its twenty" {
-  kind = Morning.all[each(0..Morning.all.size)]
+  kind = MorningKind.all[each(0..MorningKind.all.size)]
   var found = Set<(Language, Topic)>()
-  for number in 1..=20 {
-    for call in kind.shift(number, []).calls { found.add((call.language, call.topic)) }
+  for morning_number in 1..=20 {
+    for call in kind.shift(morning_number, []).calls { found.add((call.language, call.topic)) }
   }
 
   expect found.size == Language.all.size * Topic.all.size

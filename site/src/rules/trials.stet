@@ -2,26 +2,26 @@
 // filed under all that it depends on, so after an edit the old ones can't be found.
 import ./clauses { Clause }
 import ./logbook { Logbook }
-import ./mornings { Morning }
+import ./mornings { MorningKind }
 import ./people { Agent }
 import ./replay { Replay }
 import ./targets { mornings_judged }
 
-pub data Setup { morning: Morning, team: List<Agent>, clauses: List<Clause> }
+pub data Setup { morning_kind: MorningKind, team: List<Agent>, clauses: List<Clause> }
 
-fn Setup.play(self, number: Int) -> Logbook {
+fn Setup.play(self, morning_number: Int) -> Logbook {
   // The claims below all rest on this, so they'd agree on a slip in it.
-  claim result == Logbook(Replay(@morning.shift(number, @team), @clauses))
+  claim result == Logbook(Replay(@morning_kind.shift(morning_number, @team), @clauses))
 
-  Logbook(Replay(@morning.shift(number, @team), @clauses))
+  Logbook(Replay(@morning_kind.shift(morning_number, @team), @clauses))
 }
 
 // One morning, on its way back from wherever it was played.
-pub type Played { pub readonly setup: Setup, pub readonly number: Int, book: Logbook }
-  claim @book == @setup.play(@number)
+pub type Played { pub readonly setup: Setup, pub readonly morning_number: Int, book: Logbook }
+  claim @book == @setup.play(@morning_number)
 
-pub fn Played.new(setup: Setup, number: Int) -> Played {
-  Played { setup, number, book: setup.play(number) }
+pub fn Played.new(setup: Setup, morning_number: Int) -> Played {
+  Played { setup, morning_number, book: setup.play(morning_number) }
 }
 
 pub type Trials { books: Map<Setup, List<Logbook>> = Map() }
@@ -50,9 +50,10 @@ pub fn Trials.finished(self, setup: Setup) -> read List<Logbook>? {
 // Only a setup's next morning is taken, so none is skipped or counted twice.
 pub fn Trials.add(edit self, played: Played) {
   spec before = (old self).mornings_played(played.setup)
-  claim @mornings_played(played.setup) == before + Int(played.number == before + 1 <= 20)
+  claim @mornings_played(played.setup) == before + Int(played.morning_number == before + 1 <= 20)
 
-  if played.number == @mornings_played(played.setup) + 1 and played.number <= mornings_judged {
+  if played.morning_number == @mornings_played(played.setup) + 1
+      and played.morning_number <= mornings_judged {
     @books.get_or_insert(played.setup, []).push(played.book)
   }
 }

@@ -2,7 +2,7 @@
 // targets that they're judged against.
 import json { Json }
 import ./drafts { Draft }
-import ./mornings { Morning }
+import ./mornings { MorningKind }
 import ./people { Agent }
 import ./targets { Target, Targets, most_targets, usual_targets }
 import ./team { usual_team }
@@ -13,13 +13,17 @@ pub const most_drafts = 6
 pub data Workspace {
   drafts: List<Draft> = drafts.examples,
   chosen: Size = 0,
-  morning: Morning = :ordinary,
-  seed: Int = 1,
+  morning_kind: MorningKind = :ordinary,
+  morning_number: Int = 1,
   team: List<Agent> = usual_team,
   targets: Targets = usual_targets,
 } where chosen < drafts.size <= most_drafts and team.size > 0
 
-pub Workspace is Json
+// These are the names in the workspaces that people have saved, so they have to stay.
+pub Workspace is Json {
+  morning_kind as "morning"
+  morning_number as "seed"
+}
 
 pub fn Workspace.draft(self) -> edit Draft { @drafts[@chosen] }
 
@@ -33,8 +37,8 @@ pub fn Workspace.has_same_work(self, other: Workspace) -> Bool {
 }
 
 pub fn Workspace.copy_draft(edit self) {
-  claim @team == old @team and @morning == old @morning and @seed == old @seed
-  claim @targets == old @targets
+  claim @morning_kind == old @morning_kind and @morning_number == old @morning_number
+  claim @team == old @team and @targets == old @targets
   claim @drafts.size == min(old @drafts.size + 1, most_drafts)
   claim @drafts[..old @drafts.size] == old @drafts
   claim if old @drafts.size < most_drafts {
@@ -50,8 +54,8 @@ pub fn Workspace.copy_draft(edit self) {
 
 pub fn Workspace.rename_draft(edit self, place: Size, name: Str) {
   require place < @drafts.size
-  claim @team == old @team and @morning == old @morning and @seed == old @seed
-  claim @targets == old @targets
+  claim @morning_kind == old @morning_kind and @morning_number == old @morning_number
+  claim @team == old @team and @targets == old @targets
   claim @chosen == old @chosen and @drafts.size == old @drafts.size
   claim every at, was in old @drafts {
     @drafts[at] == if at == place { Draft { ..was, name } } else { was }
@@ -63,8 +67,8 @@ pub fn Workspace.rename_draft(edit self, place: Size, name: Str) {
 // The last draft can't be deleted.
 pub fn Workspace.delete_draft(edit self, place: Size) {
   require place < @drafts.size
-  claim @team == old @team and @morning == old @morning and @seed == old @seed
-  claim @targets == old @targets
+  claim @morning_kind == old @morning_kind and @morning_number == old @morning_number
+  claim @team == old @team and @targets == old @targets
   claim if old @drafts.size == 1 { @drafts == old @drafts }
   claim if old @drafts.size > 1 {
     @drafts == (old @drafts)[..place] + (old @drafts)[place + 1..]
@@ -108,7 +112,7 @@ pub fn Workspace.remove_target(edit self, place: Size) {
 // Goes to another version, and chooses the draft that this changes so that the change can be seen.
 pub fn Workspace.restore(edit self, version: Workspace) {
   claim @drafts == version.drafts and @team == version.team and @targets == version.targets
-  claim @morning == version.morning and @seed == version.seed
+  claim @morning_kind == version.morning_kind and @morning_number == version.morning_number
 
   var shown = @chosen
   for place, draft in reverse version.drafts {

@@ -2,16 +2,20 @@ import json
 
 test "a workspace from before there were targets gets the usual four, and keeps the rest" {
   text = `{"drafts":[{"name":"Hiver","clauses":[]}],"chosen":0,"morning":"storm","seed":7}`
-  expect json.decode<Workspace>(text)
-    == Workspace { drafts: [Draft { name: "Hiver", clauses: [] }], morning: :storm, seed: 7 }
+  expect json.decode<Workspace>(text) == Workspace {
+    drafts: [Draft { name: "Hiver", clauses: [] }],
+    morning_kind: :storm,
+    morning_number: 7,
+  }
+
   expect json.decode<Workspace>(text).targets == usual_targets
 }
 
 test "a workspace is saved under the names that it has always had" {
   workspace = Workspace {
     drafts: [Draft { name: "Hiver", clauses: [], last_resort: 90 }],
-    morning: :storm,
-    seed: 7,
+    morning_kind: :storm,
+    morning_number: 7,
     team: usual_team[..1],
     targets: [:overwork(3)],
   }

@@ -1,7 +1,7 @@
 // What the controls do to the workspace. Rename and Delete have dialogs, and are in picking.stet.
 import ../rules/clauses { Clause, Need }
 import ../rules/drafts { LastResort }
-import ../rules/mornings { Morning }
+import ../rules/mornings { MorningKind }
 import ../rules/people { Agent }
 import ../rules/targets { Target }
 import ../rules/team { usual_team }
@@ -14,16 +14,16 @@ pub fn choose(place: Size) {
   saving.try_change(it => it.choose(place))
 }
 
-pub fn set_morning(kind: Morning) { make_step(it => it.morning = kind) }
+pub fn set_morning_kind(kind: MorningKind) { make_step(it => it.morning_kind = kind) }
 
-pub fn deal_new_calls() { make_step(it => it.seed = it.seed +% 1) }
+pub fn go_to_next_morning() { make_step(it => it.morning_number = it.morning_number +% 1) }
 
 // It's only a step to undo if the morning changes. Returns false if the tab had to catch up
 // instead.
-pub fn go_to_morning(draft: Size, number: Int) -> Bool {
+pub fn go_to_morning(draft: Size, morning_number: Int) -> Bool {
   make_step(it => {
     it.choose(draft)
-    it.seed = number
+    it.morning_number = morning_number
   })
 }
 

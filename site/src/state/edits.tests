@@ -4,9 +4,9 @@ import ../rules/workspace { Workspace }
 
 with test_tabs
 
-test "there are new calls after the largest seed" {
+test "there are new calls after the largest morning number" {
   tab = open_tab("/")
-  store(tab, Workspace { ..small, seed: Int.max_value() })
+  store(tab, Workspace { ..small, morning_number: Int.max_value() })
   figures = tab.texts(css(".figure"))
   tab.click("New calls")
   expect tab.texts(css(".figure")) != figures

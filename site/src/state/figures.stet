@@ -4,7 +4,7 @@ import ../rules/replay { Replay }
 import ../rules/waits { Tally }
 import ./plan
 
-pub live shift = plan.morning.shift(plan.seed, plan.team)
+pub live shift = plan.morning_kind.shift(plan.morning_number, plan.team)
 pub live played = Replay(@shift, plan.applied_clauses)
 pub live results = waits.results(@played)
 pub live tally = Tally(@results)

@@ -33,7 +33,7 @@ test "undoing a deletion shows that draft, and undoing new calls stays on the on
   expect chosen_name(tab) == "Anyone who's free"
 }
 
-type Edit = morning | calls | team | essential | duplicate | rename
+type Edit = morning_kind | new_calls | team | essential | duplicate | rename
 
 test "each kind of edit is one step to undo and redo" {
   tab = open_tab("/")
@@ -41,8 +41,8 @@ test "each kind of edit is one step to undo and redo" {
   shown = css(".figure, .figure-note, .draft-name")
   before = tab.texts(shown)
   match Edit.all[each(0..Edit.all.size)] {
-    :morning => tab.type("Morning", "Quiet Sunday")
-    :calls => tab.click("New calls")
+    :morning_kind => tab.type("Morning", "Quiet Sunday")
+    :new_calls => tab.click("New calls")
     :team => tab.click("Dale speaks French")
     :essential => tab.click("Clause 2 is essential")
     :duplicate => tab.click("Duplicate")

@@ -9,7 +9,7 @@ import ./screen
 var trials = Trials()
 
 live setups = plan.drafts.map(draft => Setup {
-  morning: plan.morning,
+  morning_kind: plan.morning_kind,
   team: plan.team,
   clauses: draft.applied_clauses(),
 })
@@ -38,8 +38,8 @@ task play_mornings {
 
 // A worker's script can't be loaded if the device has gone offline. Then the page does the work
 // itself, and takes its input between mornings.
-fn play(setup: Setup, number: Int) -> Played {
-  if await worker.run(() => Played(setup, number)) is some(played) { return played }
+fn play(setup: Setup, morning_number: Int) -> Played {
+  if await worker.run(() => Played(setup, morning_number)) is some(played) { return played }
   await sleep(10ms)
-  Played(setup, number)
+  Played(setup, morning_number)
 }

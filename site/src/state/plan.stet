@@ -7,8 +7,8 @@ pub live chosen = saving.current.chosen
 pub live chosen_draft = saving.current.draft()
 pub live name = saving.current.draft().name
 pub live last_resort = saving.current.draft().last_resort
-pub live morning = saving.current.morning
-pub live seed = saving.current.seed
+pub live morning_kind = saving.current.morning_kind
+pub live morning_number = saving.current.morning_number
 pub live team = saving.current.team
 pub live targets = saving.current.targets
 

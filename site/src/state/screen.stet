@@ -37,8 +37,8 @@ pub fn watch(call: Size) {
 }
 
 // Opens a screen at one draft's morning. The person may have scrolled far down the screen before.
-pub fn open_morning(wanted: Screen, draft: Size, number: Int) {
-  if not edits.go_to_morning(draft, number) { return }
+pub fn open_morning(wanted: Screen, draft: Size, morning_number: Int) {
+  if not edits.go_to_morning(draft, morning_number) { return }
   show(wanted)
   Window.focus("screens-tab")
   Window.scroll_to("screens")

@@ -179,7 +179,7 @@ test "on a phone, the word of dropped edits doesn't cover a later notice" {
 }
 
 // The morning's number stands for all of the work, since New calls is the only edit that's made.
-data Version { morning: Int = 1, chosen: Size = 0 }
+data Version { morning_number: Int = 1, chosen: Size = 0 }
 
 // A plain account of one tab and the storage. `seen` is what the tab last knew to be saved.
 data Account {
@@ -192,8 +192,8 @@ data Account {
 }
 
 fn Account.catch_up(edit self) {
-  has_edits = @shown.morning != @seen.morning
-  if @saved.morning != @seen.morning {
+  has_edits = @shown.morning_number != @seen.morning_number
+  if @saved.morning_number != @seen.morning_number {
     @has_dropped = has_edits
     @shown = @saved
     @to_undo = []
@@ -226,8 +226,8 @@ fn make_move(tab: BrowserTab, edit account: Account, move: Move, draft: Size, is
   match move {
     :new_calls => {
       tab.click("New calls")
-      if account.go_to(Version { ..shown, morning: shown.morning + 1 }) {
-        account.to_undo.push(shown.morning)
+      if account.go_to(Version { ..shown, morning_number: shown.morning_number + 1 }) {
+        account.to_undo.push(shown.morning_number)
       }
     }
     :choose => {
@@ -235,9 +235,9 @@ fn make_move(tab: BrowserTab, edit account: Account, move: Move, draft: Size, is
       _ = account.go_to(Version { ..shown, chosen: draft })
     }
     :undo => {
-      morning = account.to_undo.last() else return
+      morning_number = account.to_undo.last() else return
       tab.click("Undo")
-      if account.go_to(Version { ..shown, morning }) { _ = account.to_undo.pop() }
+      if account.go_to(Version { ..shown, morning_number }) { _ = account.to_undo.pop() }
     }
     :fill_or_free => {
       account.is_full = not account.is_full
@@ -250,12 +250,17 @@ fn make_move(tab: BrowserTab, edit account: Account, move: Move, draft: Size, is
     }
     :other_edits | :other_chooses => {
       if move == :other_edits {
-        account.saved.morning = account.saved.morning / 1000 * 1000 + 1000
+        account.saved.morning_number = account.saved.morning_number / 1000 * 1000 + 1000
       } else {
         account.saved.chosen = (account.saved.chosen + 1) % 3
       }
 
-      newer = Workspace { ..small, seed: account.saved.morning, chosen: account.saved.chosen }
+      newer = Workspace {
+        ..small,
+        morning_number: account.saved.morning_number,
+        chosen: account.saved.chosen,
+      }
+
       store(tab, newer, is_heard: is_heard)
       if is_heard { account.catch_up() }
     }
@@ -275,11 +280,12 @@ test "in any order of edits, full storage and another tab's saves, no work is lo
     // Whatever the account says, the other tab's latest edit is never overwritten.
     if move == :other_edits { others_edits += 1 }
     saved = stored(tab)
-    expect saved.seed / 1000 == others_edits
+    expect saved.morning_number / 1000 == others_edits
 
-    expect Version { morning: saved.seed, chosen: saved.chosen } == account.saved
+    expect Version { morning_number: saved.morning_number, chosen: saved.chosen } == account.saved
     letter = ["A", "B", "C"][account.shown.chosen]
-    expect tab.texts(css(".whose b")) == ["Draft {letter} on morning {account.shown.morning}"]
+    expect tab.texts(css(".whose b"))
+      == ["Draft {letter} on morning {account.shown.morning_number}"]
     expect says_it_cannot_save(tab) == (account.shown != account.seen)
     expect tab.is_enabled("Undo") == not account.to_undo.is_empty()
     expect tab.is_visible(dropped) == account.has_dropped

@@ -5,7 +5,7 @@ import ../rules/clauses { Clause }
 import ../rules/drafts { Draft }
 import ../rules/lists { places_where }
 import ../rules/model { Model }
-import ../rules/mornings { Morning }
+import ../rules/mornings { MorningKind }
 import ../rules/people { Language }
 import ../rules/shift { Shift }
 import ../rules/team { usual_team }
@@ -63,7 +63,7 @@ test "every column follows a change of morning, calls and team" {
   changed[2].line = :fibre
   for place, draft in drafts.examples {
     expect tab.texts(css("td:nth-child({place + 2}) .amount"))
-      == expected_column(Morning.storm.shift(2, changed), draft.clauses)
+      == expected_column(MorningKind.storm.shift(2, changed), draft.clauses)
   }
 }
 
@@ -133,8 +133,8 @@ test "each draft that's left out is named, and the one that remains has nothing 
 test "one call in the wrong language leaves a draft out, but only on the morning that it's taken" {
   var clauses = copy drafts.examples[0].clauses
   clauses[0] = Clause { need: :language, hold: 300 }
-  expect [1, 2].map(seed => expected_column(Morning.quiet.shift(seed, usual_team), clauses)[8])
-    == ["1", "0"]
+  shifts = [1, 2].map(it => MorningKind.quiet.shift(it, usual_team))
+  expect shifts.map(shift => expected_column(shift, clauses)[8]) == ["1", "0"]
 
   tab = open_tab("/")
   tab.type("Morning", "Quiet Sunday")
@@ -148,7 +148,7 @@ test "one call in the wrong language leaves a draft out, but only on the morning
 
 fn compare_six(name: Str, width: Int) -> BrowserTab {
   six = List.filled(6, Draft { name, clauses: [] })
-  tab = open_on(Workspace { drafts: six, morning: :quiet }, window: (width, 900))
+  tab = open_on(Workspace { drafts: six, morning_kind: :quiet }, window: (width, 900))
   tab.click("Compare drafts")
   tab
 }

@@ -8,8 +8,8 @@ pub view Headline() {
   live calls = figures.tally.calls()
 
   <p id="whose-figures" class="whose">
-    <b>"Draft {words.letter(plan.chosen)} on morning {plan.seed}"</b>
-    <span>" · {plan.morning.label} · {plan.name}"</span>
+    <b>"Draft {words.letter(plan.chosen)} on morning {plan.morning_number}"</b>
+    <span>" · {plan.morning_kind.label} · {plan.name}"</span>
   </p>
   <dl aria-labelledby="whose-figures">
     <Figure label="Answered" figure="{figures.tally.answered}" note="of {@calls} calls"/>

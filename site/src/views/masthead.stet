@@ -1,5 +1,5 @@
 import icons { Icon }
-import ../rules/mornings { Morning }
+import ../rules/mornings { MorningKind }
 import ../state/edits
 import ../state/history
 import ../state/plan
@@ -33,14 +33,18 @@ pub view Masthead() {
       >
         <Icon name={icons.redo_2}/>
       </button>
-      <select aria-label="Morning" value={plan.morning} on.change={edits.set_morning(value)}>
-        for morning in Morning.all { <option value={morning.name}>{morning.label}</option> }
+      <select
+        aria-label="Morning"
+        value={plan.morning_kind}
+        on.change={edits.set_morning_kind(value)}
+      >
+        for kind in MorningKind.all { <option value={kind.name}>{kind.label}</option> }
       </select>
-      <b class="morning-number" aria-live="polite">"Morning {plan.seed}"</b>
+      <b class="morning-number" aria-live="polite">"Morning {plan.morning_number}"</b>
       <button
         aria-label="New calls"
         data-tip="Go on to the next morning of this kind, for every draft"
-        on.click={edits.deal_new_calls()}
+        on.click={edits.go_to_next_morning()}
       >
         <Icon name={icons.dices}/><span class="wide-only">"New calls"</span>
       </button>

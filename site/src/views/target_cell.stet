@@ -36,7 +36,7 @@ view Details(draft: Size, finding: Finding) {
         <span class="met-on">{met_on(marks)}</span>
       }
       if finding.worst is some(worst) {
-        <Worst draft={draft} number={worst + 1} opens={:waits}/>
+        <Worst draft={draft} morning_number={worst + 1} opens={:waits}/>
       }
     }
     :overworked(agent, mornings) => {
@@ -44,20 +44,20 @@ view Details(draft: Size, finding: Finding) {
       <span class="counts">"overworked on {mornings}"</span>
       if finding.verdict?.strip is some(marks) { <Strip marks={marks}/> }
       if finding.worst is some(worst) {
-        <Worst draft={draft} number={worst + 1} opens={:load}/>
+        <Worst draft={draft} morning_number={worst + 1} opens={:load}/>
       }
     }
     :nobody_overworked => <span class="counts">"Nobody is ever overworked"</span>
   }
 }
 
-view Worst(draft: Size, number: Int, opens: Screen) {
+view Worst(draft: Size, morning_number: Int, opens: Screen) {
   <button
     class="link worst"
-    data-tip="Open {opens.label} for draft {words.letter(draft)} on morning {number}"
-    on.click={screen.open_morning(opens, draft, number)}
+    data-tip="Open {opens.label} for draft {words.letter(draft)} on morning {morning_number}"
+    on.click={screen.open_morning(opens, draft, morning_number)}
   >
-    "worst: morning {number}"
+    "worst: morning {morning_number}"
   </button>
 }
 

@@ -17,8 +17,8 @@ pub view TargetsScreen() {
   <section class="stack" aria-label="Service targets" tabindex="-1">
     <header class="row">
       <p class="hint">
-        "Every draft gets mornings 1 to {mornings_judged} of {plan.morning.label}, with your team. "
-        "You can have {most_targets} targets."
+        "Every draft gets mornings 1 to {mornings_judged} of {plan.morning_kind.label}, "
+        "with your team. You can have {most_targets} targets."
       </p>
       <AddTarget/>
     </header>

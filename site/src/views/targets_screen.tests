@@ -13,9 +13,9 @@ fn finish(tab: BrowserTab) {
   expect becomes_true(5s, () => tab.count(css("progress")) == 0)
 }
 
-fn open_judged(morning: Str = "Ordinary Tuesday") -> BrowserTab {
+fn open_judged(morning_kind: Str = "Ordinary Tuesday") -> BrowserTab {
   tab = open_tab("/")
-  tab.type("Morning", morning)
+  tab.type("Morning", morning_kind)
   tab.click("Targets")
   finish(tab)
   tab
@@ -195,7 +195,7 @@ test "a draft with calls in the wrong language keeps its figures, and gets no ve
 
 test "one call in the wrong language takes away the verdicts, though it isn't on the morning shown" {
   set_time_limit(120s)
-  tab = open_judged(morning: "Quiet Sunday")
+  tab = open_judged(morning_kind: "Quiet Sunday")
   tab.click("Draft C: Anyone who's free")
   tab.click("Clause 1 is essential")
   tab.type("Wait before clause 1 relaxes", "300")
@@ -257,7 +257,7 @@ test "each draft is judged with its own last resort, which is copied, and undone
 
 test "a quiet morning may have nobody overworked, and no calls of a kind" {
   set_time_limit(120s)
-  tab = open_judged(morning: "Quiet Sunday")
+  tab = open_judged(morning_kind: "Quiet Sunday")
   expect scores(tab) == ["Meets 4 of 4", "Meets 1 of 4", "Meets 4 of 4"]
   expect ['A', 'C'].all(draft => cell(tab, 4, draft) == "Met, Nobody is ever overworked")
   expect tab.count(css("{cell_at(4, 'A')} .strip")) == 0
@@ -360,8 +360,8 @@ test "a worst morning opens for its own draft, and is one step to undo" {
 
 test "a tab that missed the deletion of a draft doesn't open another draft's morning for it" {
   set_time_limit(120s)
-  tab = open_judged(morning: "Quiet Sunday")
-  newer = Workspace { drafts: drafts.examples[1..], morning: :quiet }
+  tab = open_judged(morning_kind: "Quiet Sunday")
+  newer = Workspace { drafts: drafts.examples[1..], morning_kind: :quiet }
   store(tab, newer, is_heard: false)
   press_worst(tab, 1, 'A')
   expect screen_draft_and_morning(tab) == ["Targets", "A", "Morning 1"]
@@ -372,7 +372,7 @@ test "a tab that missed the deletion of a draft doesn't open another draft's mor
 test "a worst morning from far down the table opens at the top of its screen" {
   set_time_limit(120s)
   (width, height) = each((1280, 720), (360, 740))
-  tab = open_judged(morning: "Quiet Sunday")
+  tab = open_judged(morning_kind: "Quiet Sunday")
   tab.resize(width, height)
   press_worst(tab, 3, 'C')
   expect screen_draft_and_morning(tab)[..2] == ["Who waits", "C"] and tab.is_focused("Who waits")
@@ -381,14 +381,14 @@ test "a worst morning from far down the table opens at the top of its screen" {
 
 test "the second half of a double click on a worst morning presses nothing on the next screen" {
   set_time_limit(120s)
-  tab = open_judged(morning: "Quiet Sunday")
+  tab = open_judged(morning_kind: "Quiet Sunday")
   tab.double_click(css("{cell_at(3, 'C')} .worst"))
   expect screen_draft_and_morning(tab) == ["Who waits", "C", "Morning 14"]
 }
 
 test "a tab that slept through another's edit has no old figures when it's shown again" {
   set_time_limit(120s)
-  tab = open_judged(morning: "Quiet Sunday")
+  tab = open_judged(morning_kind: "Quiet Sunday")
   tab.hide()
   store_text(tab, `{"morning":"storm"}`, is_heard: false)
   tab.show()

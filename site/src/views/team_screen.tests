@@ -1,7 +1,7 @@
 import test_tabs { css, open_tab }
 import ../expected { first_clauses, first_shift }
 import ../helpers { answered }
-import ../rules/mornings { Morning }
+import ../rules/mornings { MorningKind }
 
 with test_tabs
 
@@ -17,7 +17,7 @@ test "changes to the team are replayed, until it's reset" {
   changed[5].skills.claims = :specialist
   changed[2].line = :fibre
   expect tab.texts(css(".figure"))
-    == expected.headline(Morning.ordinary.shift(1, changed), first_clauses())
+    == expected.headline(MorningKind.ordinary.shift(1, changed), first_clauses())
   tab.click("Reset the team")
   expect tab.texts(css(".figure")) == expected.headline(first_shift(), first_clauses())
   expect tab.is_disabled("Gilles speaks French") and not tab.is_disabled("Luc speaks French")
