@@ -14,11 +14,13 @@ data TargetRow { place: Size }
 TargetRow is fields.Fields
 
 pub view TargetsScreen() {
+  live kind = plan.morning_kind
+
   <section class="stack" aria-label="Service targets" tabindex="-1">
     <header class="row">
       <p class="hint">
-        "Every draft gets mornings 1 to {mornings_judged} of {plan.morning_kind.label}, "
-        "with your team. You can have {most_targets} targets."
+        "Every draft gets mornings 1 to {mornings_judged} of {@kind.label}, with your team. "
+        "You can have {most_targets} targets."
       </p>
       <AddTarget/>
     </header>
