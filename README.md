@@ -25,7 +25,7 @@ Undo takes the clause away again. To keep both versions, press Duplicate before 
 
 A proof holds for any clauses, team and shift. **The proofs cover the working out, and not the screens.** It's only tested that each rule is given the right draft, last resort, counts, call or moment, and that its answer reaches the right place on the page, in the right words. The proofs also take the table of towns and regions as given, and don't show that the page never stops with an error.
 
-- **Calls.** The rules under [Who gets a call](#who-gets-a-call) are proved, along with what each requirement means, which calls a clause covers, and which clauses the last resort cuts short. For a call's length, the proof covers just working it out. That the replay then uses it, and how much of a call is left after a cut-off, are only tested.
+- **Calls.** It's proved that an essential clause never relaxes, that an agent holds one call at a time, and that no call is lost. The other rules under [Who gets a call](#who-gets-a-call) are proved too, along with what each requirement means, which calls a clause covers, and which clauses the last resort cuts short. For a call's length, the proof covers just working it out. That the replay then uses it, and how much of a call is left after a cut-off, are only tested.
 - **Mornings.** It's proved that the clauses can't change a morning's calls or outages, that the calls are in order of arrival, and that no two of an agent's outages overlap. The rest of making up a morning is only tested.
 - **Replay.** The reasons, their order and their countdowns are proved, as are Next holdup and the moment at which a call is watched. The story of a call and the list of its pool are only tested.
 - **Who may answer.** Each agent's wait, and the clauses that keep them out for good, are proved. Grouping the agents into steps, the "Last resort" mark and the warnings under the five figures are only tested.
